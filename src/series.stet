@@ -1,0 +1,33 @@
+// The routes for retention series.
+import error
+import json { Json }
+import sql { Row }
+import server/db { Page, Tx }
+import server/http { Created, SignedIn }
+import server/owned
+import server/row_ids { Id }
+import server/verbs { Verbs }
+import ./access { AllSeries }
+import ./names { Description, Name }
+
+pub fn add_routes(edit router: http.Router<Text>) {
+  router.change("POST /series", add_series)
+  router.read("GET /series", list_series)
+}
+
+data Series is Json, Row { id: Id<AllSeries>, code: Text, title: Text }
+data NewSeries is Json { code: Name, title: Description }
+
+fn add_series(_: SignedIn<Text>, edit tx: Tx, new: NewSeries) -> Created<Series> {
+  added = tx.execute_one<Series>("""
+    insert into {access.series()} (code, title) values ({new.code}, {new.title})
+    on conflict (code) do nothing returning *
+    """)
+    else fail error.conflict("Another series has that code.", code: "code_taken")
+
+  Created(added)
+}
+
+fn list_series(_: SignedIn<Text>, paging: owned.Wanted<1000>) -> Page<Series> {
+  db.page<Series>(access.series(), "code", paging.page())
+}
