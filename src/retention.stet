@@ -1,0 +1,103 @@
+// When a file falls due: which version of its series' schedule governs it, and what that gives.
+import json { Json }
+import sql { Row }
+import time { Date }
+
+// The name of an event in a file's life, such as closure or final_payment.
+pub type Trigger = Text
+  where 1 <= it.size <= 50 and it.bytes.all(c => c is 'a'..='z' | '0'..='9' | '_'),
+    "must have 1 to 50 lower-case letters, digits and underscores"
+
+// With these ranges, every due date has a year of four digits.
+pub type EventDate = Date where 1 <= it.year <= 8999, "must be in the years 1 to 8999"
+pub type Years = Int where 0 <= it <= 500
+pub type Months = Int where 0 <= it <= 6000
+
+// The date of each trigger that a file has had.
+pub type Dates = Map<Trigger, EventDate>
+
+pub type Action = review | destroy
+pub Action is Json
+pub Action is Row
+
+// Keep a file for `years` and `months` together after its `trigger`, and then take the `action`.
+pub data Schedule is Json, Row { trigger: Trigger, years: Years, months: Months, action: Action }
+
+// A revision with no effective date is retroactive.
+pub data Revision { schedule: Schedule, effective: EventDate? }
+
+// A series' schedule, with its revisions in the order in which they were made.
+pub data History { original: Schedule, revisions: List<Revision> }
+
+pub type Standing = held | awaiting_trigger | due(Date)
+
+spec fn days_in(year: Int, month: Int) -> Int {
+  is_leap = year % 4 == 0 and (year % 100 != 0 or year % 400 == 0)
+  match month {
+    2 => if is_leap { 29 } else { 28 }
+    4 | 6 | 9 | 11 => 30
+    else => 31
+  }
+}
+
+pub fn Schedule.due_date(self, start: EventDate) -> Date {
+  claim never panics
+  claim result.year * 12 + result.month == (start.year + @years) * 12 + start.month + @months
+  claim result.day == min(start.day, days_in(result.year, result.month))
+
+  // No file is due before its trigger.
+  claim result >= start
+
+  // The period is added in one go. Adding the years first would turn 29 February into the 28th,
+  // even if the months then led to a longer month.
+  start.plus_months(@years * 12 + @months) else panic("the ranges keep the year under 10000")
+}
+
+// Whether the revision replaces `current` as the schedule of a file with these dates.
+fn Revision.takes_over(self, current: Schedule, dates: Dates) -> Bool {
+  effective = @effective else return true
+  began = dates.get(current.trigger) else return true
+  began >= effective
+}
+
+spec fn after_revisions(original: Schedule, revisions: [Revision], dates: Dates) -> Schedule {
+  last = revisions.last() else return original
+  before = after_revisions(original, revisions[..revisions.size - 1], dates)
+  had_begun = last.effective is some(day) and dates.get(before.trigger) is some(on) and on < day
+  if had_begun { before } else { last.schedule }
+}
+
+pub fn History.schedule_for(self, dates: Dates) -> Schedule {
+  claim result == after_revisions(@original, @revisions, dates)
+
+  var current = copy @original
+  for at, revision in @revisions {
+    invariant current == after_revisions(@original, @revisions[..at], dates)
+
+    if revision.takes_over(current, dates) { current = revision.schedule }
+  }
+
+  current
+}
+
+pub fn Schedule.standing(self, dates: Dates, is_held: Bool) -> Standing {
+  claim (result is :held) == is_held
+  claim (result is :due(_)) == (not is_held and dates.has(@trigger))
+  claim if result is :due(day) and dates.get(@trigger) is some(start) { day == @due_date(start) }
+
+  if is_held { return :held }
+  start = dates.get(@trigger) else return :awaiting_trigger
+  :due(@due_date(start))
+}
+
+// A retroactive revision reaches every file. Any other spares those whose period had begun.
+pub proof fn effect_of_revising(before: History, after: History, new: Revision, dates: Dates) {
+  require after.original == before.original and after.revisions == before.revisions + [new]
+
+  claim if new.effective is none { after.schedule_for(dates) == new.schedule }
+  claim if new.effective is some(day)
+      and dates.get(before.schedule_for(dates).trigger) is some(began)
+      and began < day {
+    after.schedule_for(dates) == before.schedule_for(dates)
+  }
+}
