@@ -64,3 +64,8 @@ pub AllSeries is row_ids.Table {
 }
 
 pub fn series() -> sql.Writable<AllSeries, sql.Everyone> { AllSeries.rows() }
+
+pub type Schedules {}
+Schedules is tables.Shared { name = "schedule" }
+
+pub fn schedules() -> sql.Writable<Schedules, sql.Everyone> { Schedules.rows() }

@@ -32,5 +32,19 @@ pub Migrations is db.Schema {
           title text not null)
         """,
     ),
+    db.step(
+      "create_schedule",
+      """
+        create table schedule (
+          id bigserial primary key,
+          series_id bigint not null references series,
+          trigger text not null,
+          years int not null,
+          months int not null,
+          action text not null,
+          effective date);
+        create index schedule_by_series on schedule (series_id, id)
+        """,
+    ),
   ]
 }

@@ -24,10 +24,11 @@ pub Action is Row
 pub data Schedule is Json, Row { trigger: Trigger, years: Years, months: Months, action: Action }
 
 // A revision with no effective date is retroactive.
-pub data Revision { schedule: Schedule, effective: EventDate? }
+pub data Revision is Row { schedule: Schedule, effective: EventDate? }
+pub Revision is Json { writes_null = true }
 
 // A series' schedule, with its revisions in the order in which they were made.
-pub data History { original: Schedule, revisions: List<Revision> }
+pub data History is Json { original: Schedule, revisions: List<Revision> }
 
 pub type Standing = held | awaiting_trigger | due(Date)
 

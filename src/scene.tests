@@ -3,7 +3,7 @@
 import json
 import keys { FakeKeys }
 import server/db { Schema }
-import server/scenarios { TestClient, as_user }
+import server/scenarios { Reply, TestClient, as_user }
 import server/test_db
 import ./database
 import ./main
@@ -27,4 +27,26 @@ pub fn add_manager(name: Str) -> TestClient {
   body = json.object().put("name", name).put("role", "manager").finish()
   id = admin().post("/accounts", body).int_at("id")
   with_token(name, admin().post("/accounts/{id}/token", "").text_at("token"))
+}
+
+pub fn keep(months: Int, after: Str = "closure") -> Text {
+  json.object()
+    .put("trigger", after)
+    .put("years", months / 12)
+    .put("months", months % 12)
+    .put("action", "review")
+    .finish()
+}
+
+pub fn post_series(code: Str, schedule: Str) -> Reply {
+  admin()
+    .post("/series", "\{\"code\":{json.quote(code)},\"title\":\"Papers\",\"schedule\":{schedule}}")
+}
+
+pub fn add_series(code: Str, schedule: Str) -> Int { post_series(code, schedule).int_at("id") }
+
+// With no date, the revision is retroactive.
+pub fn revise(series_id: Int, schedule: Str, effective: Str? = none) -> Reply {
+  reach = if effective is some(day) { "\"effective\":\"{day}\"" } else { `"retroactive":true` }
+  admin().post("/series/{series_id}/revisions", "\{\"schedule\":{schedule},{reach}}")
 }

@@ -9,6 +9,8 @@ import server/row_ids { Id }
 import server/verbs { Verbs }
 import ./access { AllSeries }
 import ./names { Description, Name }
+import ./retention { Revision, Schedule }
+import ./schedules
 
 pub fn add_routes(edit router: http.Router<Text>) {
   router.change("POST /series", add_series)
@@ -16,7 +18,7 @@ pub fn add_routes(edit router: http.Router<Text>) {
 }
 
 data Series is Json, Row { id: Id<AllSeries>, code: Text, title: Text }
-data NewSeries is Json { code: Name, title: Description }
+data NewSeries is Json { code: Name, title: Description, schedule: Schedule }
 
 fn add_series(_: SignedIn<Text>, edit tx: Tx, new: NewSeries) -> Created<Series> {
   added = tx.execute_one<Series>("""
@@ -25,9 +27,16 @@ fn add_series(_: SignedIn<Text>, edit tx: Tx, new: NewSeries) -> Created<Series>
     """)
     else fail error.conflict("Another series has that code.", code: "code_taken")
 
+  schedules.add(edit tx, added.id.value, Revision { schedule: new.schedule, effective: none })
   Created(added)
 }
 
 fn list_series(_: SignedIn<Text>, paging: owned.Wanted<1000>) -> Page<Series> {
   db.page<Series>(access.series(), "code", paging.page())
+}
+
+pub fn must_exist(edit tx: Tx, id: Int) {
+  if tx.find<Series>(access.series(), id) is none {
+    fail error.not_found("There's no such series.")
+  }
 }

@@ -1,0 +1,48 @@
+// Each series' schedule and its revisions. They're only ever added, so the whole history is kept.
+import error
+import json { Json }
+import server/db { Tx }
+import server/http { SignedIn }
+import server/verbs { Verbs }
+import ./access
+import ./retention { EventDate, History, Revision, Schedule }
+import ./series
+
+pub fn add_routes(edit router: http.Router<Text>) {
+  router.change("POST /series/:id/revisions", revise)
+  router.query("GET /series/:id/schedule", show_history)
+}
+
+// The first of a series' rows is its original schedule, and the others are revisions.
+pub fn add(edit tx: Tx, series_id: Int, new: Revision) {
+  Schedule { trigger, years, months, action } = new.schedule
+  tx.execute("""
+    insert into {access.schedules()} (series_id, trigger, years, months, action, effective)
+    values ({series_id}, {trigger}, {years}, {months}, {action}, {new.effective})
+    """)
+}
+
+pub fn history(edit tx: Tx, series_id: Int) -> History {
+  var revisions =
+    tx.all<Revision>("select * from {access.schedules()} where series_id = {series_id} order by id")
+  if revisions.is_empty() { panic("a series is added together with its schedule") }
+  original = revisions.remove(0)
+  History { original: original.schedule, revisions }
+}
+
+data NewRevision is Json { schedule: Schedule, effective: EventDate?, retroactive: Bool = false }
+
+fn revise(_: SignedIn<Text>, edit tx: Tx, id: Int, new: NewRevision) {
+  // A date that was forgotten mustn't make a revision retroactive.
+  if new.retroactive == (new.effective is not none) {
+    fail error.bad_request(`Give either an "effective" date or "retroactive": true.`)
+  }
+
+  series.must_exist(edit tx, id)
+  add(edit tx, id, Revision { schedule: new.schedule, effective: new.effective })
+}
+
+fn show_history(_: SignedIn<Text>, edit tx: Tx, id: Int) -> History {
+  series.must_exist(edit tx, id)
+  history(edit tx, id)
+}
