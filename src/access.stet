@@ -69,3 +69,13 @@ pub type Schedules {}
 Schedules is tables.Shared { name = "schedule" }
 
 pub fn schedules() -> sql.Writable<Schedules, sql.Everyone> { Schedules.rows() }
+
+pub type Files {}
+Files is tables.Shared { name = "file" }
+
+pub Files is row_ids.Table {
+  Key = Int
+  fn column() -> row_ids.Column { Files.whole().ids_in("id") }
+}
+
+pub fn files() -> sql.Writable<Files, sql.Everyone> { Files.rows() }

@@ -46,5 +46,17 @@ pub Migrations is db.Schema {
         create index schedule_by_series on schedule (series_id, id)
         """,
     ),
+    db.step(
+      "create_file",
+      """
+        create table file (
+          id bigserial primary key,
+          reference text not null unique,
+          series_id bigint not null references series,
+          agency text not null,
+          dates jsonb not null);
+        create index file_by_series on file (series_id, id)
+        """,
+    ),
   ]
 }

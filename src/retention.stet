@@ -13,8 +13,10 @@ pub type EventDate = Date where 1 <= it.year <= 8999, "must be in the years 1 to
 pub type Years = Int where 0 <= it <= 500
 pub type Months = Int where 0 <= it <= 6000
 
+pub const max_triggers = 32
+
 // The date of each trigger that a file has had.
-pub type Dates = Map<Trigger, EventDate>
+pub type Dates = Map<Trigger, EventDate> where it.size <= max_triggers
 
 pub type Action = review | destroy
 pub Action is Json

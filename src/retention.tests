@@ -21,8 +21,7 @@ test due {
 }
 
 fn standing_of(history: History, events: [(Str, Str)]) -> Standing {
-  var dates = Dates()
-  for (trigger, day) in events { dates[trigger] = date(day) }
+  dates: Dates = Map.of(events, ((trigger, day)) => (Trigger(trigger), date(day)))
   history.schedule_for(dates).standing(dates, false)
 }
 

@@ -50,3 +50,16 @@ pub fn revise(series_id: Int, schedule: Str, effective: Str? = none) -> Reply {
   reach = if effective is some(day) { "\"effective\":\"{day}\"" } else { `"retroactive":true` }
   admin().post("/series/{series_id}/revisions", "\{\"schedule\":{schedule},{reach}}")
 }
+
+pub data TestFile is json.Json {
+  reference: Text,
+  series_id: Int,
+  agency: Text = "Water",
+  dates: Map<Text, Text> = Map(),
+}
+
+pub fn closed(day: Str) -> Map<Text, Text> { Map.of_pairs([("closure", copy day)]) }
+
+pub fn post_file(file: TestFile) -> Reply { admin().post("/files", json.encode(file)) }
+pub fn put_file(id: Int, file: TestFile) -> Reply { admin().put("/files/{id}", json.encode(file)) }
+pub fn add_file(file: TestFile) -> Int { post_file(file).int_at("id") }

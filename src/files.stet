@@ -1,0 +1,84 @@
+// The routes for the archive's files.
+import error
+import json { Json }
+import sql { Row }
+import time { Date }
+import server/db { Page, Tx }
+import server/http { Created, SignedIn }
+import server/owned
+import server/row_ids { Id }
+import server/verbs { Verbs }
+import ./access { Files }
+import ./names { Name }
+import ./retention { Dates, Schedule }
+import ./schedules
+import ./series
+
+pub fn add_routes(edit router: http.Router<Text>) {
+  router.change("POST /files", add_file)
+  router.read("GET /files", list_files)
+  router.query("GET /files/:id", show_file)
+  router.change("PUT /files/:id", replace_file)
+  router.change("DELETE /files/:id", delete_file)
+}
+
+data File is Json, Row {
+  id: Id<Files>,
+  reference: Text,
+  series_id: Int,
+  agency: Text,
+  dates: json.AsText<Dates>,
+}
+
+// `dates` is required, so that a PUT can't erase them by leaving it out.
+data NewFile is Json { reference: Name, series_id: Int, agency: Name, dates: json.AsText<Dates> }
+
+fn find(edit tx: Tx, id: Int) -> File {
+  tx.find<File>(access.files(), id) else fail error.not_found("There's no such file.")
+}
+
+fn add_file(_: SignedIn<Text>, edit tx: Tx, new: NewFile) -> Created<File> {
+  series.must_exist(edit tx, new.series_id)
+  added = tx.execute_one<File>("""
+    insert into {access.files()} (reference, series_id, agency, dates)
+    values ({new.reference}, {new.series_id}, {new.agency}, {new.dates})
+    on conflict (reference) do nothing returning *
+    """)
+    else fail error.conflict("Another file has that reference.", code: "reference_taken")
+
+  Created(added)
+}
+
+data Search is http.Query { series_id: Int?, reference: Text? }
+
+fn list_files(_: SignedIn<Text>, search: Search, paging: owned.Wanted<1000>) -> Page<File> {
+  var rows = access.files()
+  if search.series_id is some(id) { rows = rows.where("series_id = {id}") }
+  if search.reference is some(reference) { rows = rows.where("reference = {reference}") }
+  db.page<File>(rows, "id", paging.page())
+}
+
+data FileStatus is Json { file: File, schedule: Schedule, status: Literal, due_on: Date? = none }
+
+fn show_file(_: SignedIn<Text>, edit tx: Tx, id: Int) -> FileStatus {
+  file = find(edit tx, id)
+  schedule = schedules.history(edit tx, file.series_id).schedule_for(file.dates.value)
+  match schedule.standing(file.dates.value, is_held: false) {
+    :held => FileStatus { file, schedule, status: "held" }
+    :awaiting_trigger => FileStatus { file, schedule, status: "awaiting_trigger" }
+    :due(day) => FileStatus { file, schedule, status: "scheduled", due_on: day }
+  }
+}
+
+fn replace_file(_: SignedIn<Text>, edit tx: Tx, id: Int, new: NewFile) -> File {
+  before = find(edit tx, id)
+  series.must_exist(edit tx, new.series_id)
+  NewFile { reference, series_id, agency, dates } = new
+  after = File { id: before.id, reference, series_id, agency, dates }
+  tx.save(access.files(), before, after)
+  after
+}
+
+fn delete_file(_: SignedIn<Text>, edit tx: Tx, id: Int) {
+  tx.must_change("delete from {access.files()} where id = {id}")
+}
