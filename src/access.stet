@@ -79,3 +79,13 @@ pub Files is row_ids.Table {
 }
 
 pub fn files() -> sql.Writable<Files, sql.Everyone> { Files.rows() }
+
+pub type Holds {}
+Holds is tables.Shared { name = "hold" }
+
+pub Holds is row_ids.Table {
+  Key = Int
+  fn column() -> row_ids.Column { Holds.whole().ids_in("id") }
+}
+
+pub fn holds() -> sql.Writable<Holds, sql.Everyone> { Holds.rows() }

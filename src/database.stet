@@ -1,5 +1,6 @@
 // The tables.
 import server/db
+import server/db_rules
 import server/idempotency_sql
 
 pub type Migrations {}
@@ -57,6 +58,34 @@ pub Migrations is db.Schema {
           dates jsonb not null);
         create index file_by_series on file (series_id, id)
         """,
+    ),
+    db.step(
+      "create_hold",
+      """
+        create table hold (
+          id bigserial primary key,
+          series_id bigint references series,
+          file_id bigint references file,
+          reason text not null,
+          placed_at timestamptz not null default now(),
+          constraint holds_one_thing check ((series_id is null) <> (file_id is null)));
+        create index hold_by_series on hold (series_id);
+        create index hold_by_file on hold (file_id)
+        """,
+    ),
+    db_rules.on_delete(
+      "held_file_is_kept",
+      "file",
+      "not exists (select 1 from hold where file_id = old.id or series_id = old.series_id)",
+    ),
+    db_rules.on_update(
+      "held_file_stays_in_its_series",
+      "file",
+      """
+        new.series_id = old.series_id
+          or not exists (select 1 from hold where file_id = old.id or series_id = old.series_id)
+        """,
+      message: "A file under a hold can't move to another series.",
     ),
   ]
 }

@@ -22,7 +22,7 @@ pub fn add_routes(edit router: http.Router<Text>) {
   router.change("DELETE /files/:id", delete_file)
 }
 
-data File is Json, Row {
+pub data File is Json, Row {
   id: Id<Files>,
   reference: Text,
   series_id: Int,
@@ -33,8 +33,20 @@ data File is Json, Row {
 // `dates` is required, so that a PUT can't erase them by leaving it out.
 data NewFile is Json { reference: Name, series_id: Int, agency: Name, dates: json.AsText<Dates> }
 
-fn find(edit tx: Tx, id: Int) -> File {
-  tx.find<File>(access.files(), id) else fail error.not_found("There's no such file.")
+pub data Found is Row { file: File, is_held: Bool }
+
+// Every file, with whether it's under any hold. Nothing else works that out.
+pub fn with_holds() -> sql.Rows<Found> {
+  """
+    select file.*,
+      exists (select 1 from {access.holds()} where hold.series_id = file.series_id)
+        or exists (select 1 from {access.holds()} where hold.file_id = file.id) as is_held
+    from {access.files()}
+    """
+}
+
+pub fn find(edit tx: Tx, id: Int) -> Found {
+  tx.find<Found>(with_holds(), id) else fail error.not_found("There's no such file.")
 }
 
 fn add_file(_: SignedIn<Text>, edit tx: Tx, new: NewFile) -> Created<File> {
@@ -61,9 +73,9 @@ fn list_files(_: SignedIn<Text>, search: Search, paging: owned.Wanted<1000>) -> 
 data FileStatus is Json { file: File, schedule: Schedule, status: Literal, due_on: Date? = none }
 
 fn show_file(_: SignedIn<Text>, edit tx: Tx, id: Int) -> FileStatus {
-  file = find(edit tx, id)
+  Found { file, is_held } = find(edit tx, id)
   schedule = schedules.history(edit tx, file.series_id).schedule_for(file.dates.value)
-  match schedule.standing(file.dates.value, is_held: false) {
+  match schedule.standing(file.dates.value, is_held) {
     :held => FileStatus { file, schedule, status: "held" }
     :awaiting_trigger => FileStatus { file, schedule, status: "awaiting_trigger" }
     :due(day) => FileStatus { file, schedule, status: "scheduled", due_on: day }
@@ -71,7 +83,7 @@ fn show_file(_: SignedIn<Text>, edit tx: Tx, id: Int) -> FileStatus {
 }
 
 fn replace_file(_: SignedIn<Text>, edit tx: Tx, id: Int, new: NewFile) -> File {
-  before = find(edit tx, id)
+  before = find(edit tx, id).file
   series.must_exist(edit tx, new.series_id)
   NewFile { reference, series_id, agency, dates } = new
   after = File { id: before.id, reference, series_id, agency, dates }
@@ -80,5 +92,7 @@ fn replace_file(_: SignedIn<Text>, edit tx: Tx, id: Int, new: NewFile) -> File {
 }
 
 fn delete_file(_: SignedIn<Text>, edit tx: Tx, id: Int) {
+  // The database would refuse too, but wouldn't say why.
+  if find(edit tx, id).is_held { fail error.conflict("A file under a hold can't be deleted.") }
   tx.must_change("delete from {access.files()} where id = {id}")
 }

@@ -12,6 +12,7 @@ import ./access { Role }
 import ./accounts
 import ./database
 import ./files
+import ./holds
 import ./schedules
 import ./series
 
@@ -20,6 +21,7 @@ fn add_routes(edit router: http.Router<Text>) {
   series.add_routes(edit router)
   schedules.add_routes(edit router)
   files.add_routes(edit router)
+  holds.add_routes(edit router)
   router.health("/healthz", () => true)
 }
 

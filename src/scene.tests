@@ -63,3 +63,11 @@ pub fn closed(day: Str) -> Map<Text, Text> { Map.of_pairs([("closure", copy day)
 pub fn post_file(file: TestFile) -> Reply { admin().post("/files", json.encode(file)) }
 pub fn put_file(id: Int, file: TestFile) -> Reply { admin().put("/files/{id}", json.encode(file)) }
 pub fn add_file(file: TestFile) -> Int { post_file(file).int_at("id") }
+
+fn add_hold(field: Str, id: Int) -> Int {
+  admin().post("/holds", json.object().put(field, id).put("reason", "Suit").finish()).int_at("id")
+}
+
+pub fn hold_series(id: Int) -> Int { add_hold("series_id", id) }
+pub fn hold_file(id: Int) -> Int { add_hold("file_id", id) }
+pub fn lift(hold_id: Int) { expect admin().delete("/holds/{hold_id}").status() == 204 }

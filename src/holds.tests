@@ -1,0 +1,67 @@
+import keys
+import server/scenarios
+import server/test_db
+import ./scene {
+  TestFile, add_file, add_series, admin, closed, hold_file, hold_series, keep, put_file, test_keys,
+  with_server,
+}
+
+with scenarios
+with Keys, keys.KeyChecks = test_keys()
+
+fn status_of(file_id: Int) -> Text { admin().get("/files/{file_id}").text_at("status") }
+
+test "a file is held until the last of its holds is lifted" {
+  with_server(() => {
+    series_id = add_series("A", keep(1))
+    first = add_file(TestFile { reference: "f", series_id, dates: closed("2020-01-01") })
+    on_file = hold_file(first)
+    on_series = hold_series(series_id)
+    later = add_file(TestFile { reference: "g", series_id })
+    expect status_of(first) == "held" and status_of(later) == "held"
+    expect admin().get("/holds").int_at("items.size") == 2
+
+    scene.lift(on_series)
+    expect status_of(first) == "held" and status_of(later) == "awaiting_trigger"
+    scene.lift(on_file)
+    expect status_of(first) == "scheduled"
+    expect admin().delete("/holds/{on_file}").status() == 404
+  })
+}
+
+test "a held file can be corrected, but not deleted or moved" {
+  with_server(() => {
+    file = TestFile { reference: "f", series_id: add_series("A", keep(1)) }
+    moved = TestFile { ..file, series_id: add_series("B", keep(1)) }
+    id = add_file(file)
+    hold = if each(true, false) { hold_file(id) } else { hold_series(file.series_id) }
+
+    refused = admin().delete("/files/{id}")
+    expect refused.status() == 409
+    expect refused.text_at("error") == "A file under a hold can't be deleted."
+    with db.Pool = db.new_pool(), db.Db = test_db.of_scene() {
+      expect db.execute("delete from {access.files()}") fails error.Error { .. }
+    }
+
+    expect put_file(id, moved).status() == 409
+    expect put_file(id, TestFile { ..file, dates: closed("2020-01-01") }).status() == 200
+
+    scene.lift(hold)
+    expect put_file(id, moved).status() == 200
+    expect admin().delete("/files/{id}").status() == 204
+  })
+}
+
+test "a hold is on one thing that exists" {
+  with_server(() => {
+    _ = add_file(TestFile { reference: "f", series_id: add_series("A", keep(1)) })
+    for (body, status) in [
+      (`{"reason":"Suit"}`, 400),
+      (`{"reason":"Suit","series_id":1,"file_id":1}`, 400),
+      (`{"reason":"Suit","series_id":2}`, 404),
+      (`{"reason":"Suit","file_id":2}`, 404),
+    ] {
+      expect admin().post("/holds", body).status() == status
+    }
+  })
+}
