@@ -5,6 +5,7 @@ import cores
 import keys
 import settings
 import system
+import zone { Zone }
 import server/config
 import server/db { Db, Tx }
 import server/http
@@ -12,6 +13,7 @@ import ./access { Role }
 import ./accounts
 import ./database
 import ./files
+import ./forecast
 import ./holds
 import ./schedules
 import ./series
@@ -22,10 +24,12 @@ fn add_routes(edit router: http.Router<Text>) {
   schedules.add_routes(edit router)
   files.add_routes(edit router)
   holds.add_routes(edit router)
+  forecast.add_routes(edit router)
   router.health("/healthz", () => true)
 }
 
-// HOSTS lists the names that the server answers to, and DATABASE_URL names the database.
+// HOSTS lists the names that the server answers to, DATABASE_URL names the database, and TZ the
+// archive's time zone.
 pub fn main() {
   system.private_file_modes()  // so that this machine's other users can't read what it saves
   host = settings.host("HOST") else "127.0.0.1"
@@ -35,6 +39,7 @@ pub fn main() {
     fail config.invalid("ADMIN_TOKEN", "it's under 16 bytes, so it could be guessed")
   }
 
+  local_zone = zone.local(system.time_zone())
   http_config = http.Config { max_body: 65_536, staff_role: Int(Role.admin) }
 
   // Check the settings first, since a migration can't be undone.
@@ -48,7 +53,7 @@ pub fn main() {
   // Up to four cores serve requests. They share what's created above, and the database's
   // connections. Each has its own copy of anything that's created inside this call.
   cores.each(config.core_count(port), _ => {
-    with Db = opened {
+    with Db = opened, settings.Given<Zone> = settings.give(local_zone) {
       http.serve(
         host,
         port,

@@ -15,7 +15,11 @@ pub fn test_keys() -> FakeKeys {
   FakeKeys.with_keys([("DATABASE_URL", "".bytes), ("ADMIN_TOKEN", admin_token.bytes)])
 }
 
-pub fn with_server(scene: fn()) { test_db.run(main.main, database.Migrations.steps, scene) }
+pub fn with_server(scene: fn()) { with_settings([], scene) }
+
+pub fn with_settings(settings: [Str], scene: fn()) {
+  test_db.run(main.main, database.Migrations.steps, settings: settings, scene)
+}
 
 fn with_token(name: Str, token: Str) -> TestClient {
   as_user(name).with_header("authorization", "Bearer {token}")
@@ -71,3 +75,9 @@ fn add_hold(field: Str, id: Int) -> Int {
 pub fn hold_series(id: Int) -> Int { add_hold("series_id", id) }
 pub fn hold_file(id: Int) -> Int { add_hold("file_id", id) }
 pub fn lift(hold_id: Int) { expect admin().delete("/holds/{hold_id}").status() == 204 }
+
+// The total of a forecast for March to May, as "[due] held beyond_horizon files".
+pub fn total(query: Str = "", client: TestClient = admin()) -> Text {
+  reply = client.get("/forecast?months=3&{query}")
+  ["due", "held", "beyond_horizon", "files"].map(field => reply.json_at("total.{field}")).join(" ")
+}

@@ -17,7 +17,7 @@ pub fn add_routes(edit router: http.Router<Text>) {
   router.read("GET /series", list_series)
 }
 
-data Series is Json, Row { id: Id<AllSeries>, code: Text, title: Text }
+pub data Series is Json, Row { id: Id<AllSeries>, code: Text, title: Text }
 data NewSeries is Json { code: Name, title: Description, schedule: Schedule }
 
 fn add_series(_: SignedIn<Text>, edit tx: Tx, new: NewSeries) -> Created<Series> {

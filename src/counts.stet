@@ -1,0 +1,51 @@
+// The counts of one series' files.
+import json { Json }
+import time { YearMonth }
+import server/db { Tx }
+import ./files { Found }
+import ./retention { Dates, History }
+import ./schedules
+import ./tally { Tally }
+
+// The files of a series that no filter can tell apart.
+pub data Group is Json { agency: Text, trigger: Text }
+
+pub type Counts = Map<Group, Tally>
+
+spec fn due_in(counts: Counts, group: Group, month: YearMonth) -> Int {
+  if counts.get(group) is some(found) { found.due_in(month) } else { 0 }
+}
+
+fn count_file(edit counts: Counts, history: History, agency: Str, dates: Dates, is_held: Bool) {
+  claim counts.values().sum(part => part.files) == (old counts).values().sum(part => part.files) + 1
+
+  // A held file is never counted as due.
+  claim every group: Group, month: YearMonth {
+    if is_held {
+      due_in(counts, group, month) == due_in(old counts, group, month)
+    }
+  }
+
+  schedule = history.schedule_for(dates)
+  group = Group { agency, trigger: schedule.trigger }
+  counts.get_or_insert(group, Tally.new()).add(schedule.standing(dates, is_held))
+}
+
+// Reads the files in batches, so that a series needn't fit in memory.
+pub fn recount(edit tx: Tx, series_id: Int, batch_size: Int = 2000) -> Counts {
+  history = schedules.history(edit tx, series_id)
+  var counts = Counts(), last_id = 0
+  loop {
+    batch = tx.all<Found>("""
+      select * from {files.with_holds()} as found
+      where series_id = {series_id} and id > {last_id} order by id limit {batch_size}
+      """)
+
+    for found in batch {
+      count_file(edit counts, history, found.file.agency, found.file.dates.value, found.is_held)
+      last_id = found.file.id.value
+    }
+
+    if batch.size < batch_size { return counts }
+  }
+}

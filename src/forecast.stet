@@ -1,0 +1,44 @@
+// The forecast: how many of each series' files fall due in each of the coming months.
+import format { Flat }
+import json { Json }
+import settings { Given }
+import time { YearMonth }
+import zone { Zone }
+import server/db { Tx }
+import server/http { SignedIn }
+import server/verbs { Verbs }
+import ./access
+import ./counts
+import ./series { Series }
+import ./tally { Horizon, Line, Window }
+
+pub fn add_routes(edit router: http.Router<Text>) {
+  // A forecast may have to count every file in the archive.
+  router.with(http.Options { time_limit: 5m, cpu: 60s }, group => {
+    group.query("GET /forecast", forecast)
+  })
+}
+
+data Wanted is http.Query { months: Horizon = 36 }
+
+data SeriesLine is Json { series: Series, line: Flat<Line> }
+data Forecast is Json { months: List<YearMonth>, lines: List<SeriesLine>, total: Line }
+
+fn forecast(_: SignedIn<Text>, edit tx: Tx, wanted: Wanted) -> Forecast {
+  this_month = Given<Zone>.get().to_local(Clock.now()).date.year_month()
+  window = Window { first: this_month, months: wanted.months }
+
+  var lines = List<SeriesLine>(), total = Line.empty(window)
+  for series in tx.all<Series>("select * from {access.series()} order by code") {
+    var line = Line.empty(window)
+    for _, part in counts.recount(edit tx, series.id.value) {
+      line.add(part, window)
+      total.add(part, window)
+    }
+
+    lines.push(SeriesLine { series, line: Flat(line) })
+  }
+
+  last_month = this_month.plus_months(window.months - 1) else panic("it's long before 9999")
+  Forecast { months: this_month.through(last_month), lines, total }
+}
