@@ -5,9 +5,11 @@ import json { Json }
 import keys
 import sql { Row }
 import server/auth
+import server/db { Tx }
 import server/http { Staff }
 import server/row_ids
 import server/tables
+import ./counts
 
 // ## Callers
 // A manager may do all of the archive's work. An admin, who is the library's `Staff`, may also add
@@ -68,7 +70,7 @@ pub fn series() -> sql.Writable<AllSeries, sql.Everyone> { AllSeries.rows() }
 pub type Schedules {}
 Schedules is tables.Shared { name = "schedule" }
 
-pub fn schedules() -> sql.Writable<Schedules, sql.Everyone> { Schedules.rows() }
+pub fn schedules() -> sql.Rows<Schedules> { Schedules.rows().read_only() }
 
 pub type Files {}
 Files is tables.Shared { name = "file" }
@@ -78,7 +80,7 @@ pub Files is row_ids.Table {
   fn column() -> row_ids.Column { Files.whole().ids_in("id") }
 }
 
-pub fn files() -> sql.Writable<Files, sql.Everyone> { Files.rows() }
+pub fn files() -> sql.Rows<Files> { Files.rows().read_only() }
 
 pub type Holds {}
 Holds is tables.Shared { name = "hold" }
@@ -88,4 +90,33 @@ pub Holds is row_ids.Table {
   fn column() -> row_ids.Column { Holds.whole().ids_in("id") }
 }
 
-pub fn holds() -> sql.Writable<Holds, sql.Everyone> { Holds.rows() }
+pub fn holds() -> sql.Rows<Holds> { Holds.rows().read_only() }
+
+// ## Changing what's counted
+// Schedules, files and holds can only be written through a Change. It forgets the stored counts of
+// some series, and reaches only their rows, so no write can leave a count out of date.
+
+pub check Change { series_ids: List<Int> }
+
+pub fn change(edit tx: Tx, series_ids: [Int]) -> Change {
+  // Each series is locked until the commit. Taking them in order avoids a deadlock.
+  var ids = series_ids.sorted()
+  ids.dedup()
+  for id in ids { counts.forget(edit tx, id) }
+  Change { series_ids: ids }
+}
+
+pub fn Change.schedules(self) -> sql.Writable<Schedules, sql.Everyone> {
+  Schedules.rows().restrict_to("series_id = any({@series_ids})")
+}
+
+pub fn Change.files(self) -> sql.Writable<Files, sql.Everyone> {
+  Files.rows().restrict_to("series_id = any({@series_ids})")
+}
+
+pub fn Change.holds(self) -> sql.Writable<Holds, sql.Everyone> {
+  Holds.rows().restrict_to("""
+    coalesce(hold.series_id, (select file.series_id from {files()} where file.id = hold.file_id))
+      = any({@series_ids})
+    """)
+}

@@ -1,6 +1,7 @@
-// The counts of one series' files.
+// The counts of one series' files, which are stored until something changes them.
 import json { Json }
 import time { YearMonth }
+import server/cached
 import server/db { Tx }
 import ./files { Found }
 import ./retention { Dates, History }
@@ -32,7 +33,7 @@ fn count_file(edit counts: Counts, history: History, agency: Str, dates: Dates, 
 }
 
 // Reads the files in batches, so that a series needn't fit in memory.
-pub fn recount(edit tx: Tx, series_id: Int, batch_size: Int = 2000) -> Counts {
+fn recount(edit tx: Tx, series_id: Int, batch_size: Int = 2000) -> Counts {
   history = schedules.history(edit tx, series_id)
   var counts = Counts(), last_id = 0
   loop {
@@ -48,4 +49,27 @@ pub fn recount(edit tx: Tx, series_id: Int, batch_size: Int = 2000) -> Counts {
 
     if batch.size < batch_size { return counts }
   }
+}
+
+// The cache's owner is the series' id, so each series is forgotten by itself.
+data SeriesCounts is Json {}
+
+SeriesCounts is cached.Question<Text> {
+  name = "series_counts"
+  ttl = 24h
+  ends_at_changes = false  // `access.change` says when they end.
+
+  fn answer(self, series_id: Text, edit tx: Tx) -> Counts {
+    recount(edit tx, series_id.to_int() else panic("the owner is a series' id"))
+  }
+}
+
+// Returns the counts as of `tx`'s snapshot, and recounts only if they aren't stored.
+pub fn stored(edit tx: Tx, series_id: Int) -> Counts {
+  cached.get(edit tx, "{series_id}", SeriesCounts {})
+}
+
+// Takes effect on every copy of the server, when `tx` commits.
+pub fn forget(edit tx: Tx, series_id: Int) {
+  cached.forget<SeriesCounts, Text>(edit tx, "{series_id}")
 }

@@ -1,7 +1,9 @@
+import error
 import keys
 import server/scenarios
 import server/test_db
-import ./scene { TestFile, add_file, add_series, closed, keep, test_keys, with_server }
+import ./scene { TestFile, add_file, add_series, closed, keep, total, test_keys, with_server }
+import ./access
 
 with scenarios
 with Keys, keys.KeyChecks = test_keys()
@@ -19,6 +21,72 @@ test "a recount sees each file once, wherever its batches end" {
         counts = db.snapshot(tx => recount(edit tx, ours, batch_size))
         expect counts.values().map(part => part.files) == [4]
       }
+    }
+  })
+}
+
+test "counts are stored, and a change forgets only its own series'" {
+  with_server(() => {
+    ids = [add_series("A", keep(1)), add_series("B", keep(2))]
+    for series_id in ids {
+      _ = add_file(TestFile { reference: "{series_id}", series_id, dates: closed("2027-02-01") })
+    }
+
+    expect total() == "[1,1,0] 0 0 2"
+    scene.reopen_files_unnoticed()
+    expect total() == "[1,1,0] 0 0 2"
+    scene.lift(scene.hold_series(ids[0]))
+    expect total() == "[0,1,0] 0 1 2"
+  })
+}
+
+test "each kind of change shows in the next forecast" {
+  with_server(() => {
+    (short, long) = (add_series("A", keep(1)), add_series("B", keep(2)))
+    expect total() == "[0,0,0] 0 0 0"
+    file = TestFile { reference: "f", series_id: short, dates: closed("2027-02-01") }
+    id = add_file(file)
+    expect total() == "[1,0,0] 0 0 1"
+    _ = scene.revise(short, keep(3))
+    expect total() == "[0,0,1] 0 0 1"
+
+    hold = if each(true, false) { scene.hold_file(id) } else { scene.hold_series(short) }
+    expect total() == "[0,0,0] 1 0 1"
+    scene.lift(hold)
+    expect total() == "[0,0,1] 0 0 1"
+
+    _ = scene.put_file(id, TestFile { ..file, series_id: long })
+    expect total() == "[0,1,0] 0 0 1"
+    _ = scene.admin().delete("/files/{id}")
+    expect total() == "[0,0,0] 0 0 0"
+  })
+}
+
+test "stored counts stay right when a new month begins" {
+  scene.with_settings(["TZ=HST10"], () => {
+    series_id = add_series("A", keep(3))
+    _ = add_file(TestFile { reference: "f", series_id, dates: closed("2027-02-01") })
+    expect total() == "[0,0,0] 0 1 1"
+    scenarios.wait(1h)
+    expect total() == "[0,0,1] 0 0 1"
+  })
+}
+
+test "a change can't write to a series whose counts it didn't forget" {
+  with_server(() => {
+    (ours, other) = (add_series("A", keep(1)), add_series("B", keep(1)))
+    _ = add_file(TestFile { reference: "f", series_id: ours })
+    file_id = add_file(TestFile { reference: "g", series_id: other })
+    attempt = each(0..3)
+    with db.Pool = db.new_pool(), db.Db = test_db.of_scene() {
+      expect db.transaction(tx => {
+        change = access.change(edit tx, [ours])
+        tx.must_change(match attempt {
+          0 => "delete from {change.files()} where id = {file_id}"
+          1 => "update {change.files()} set series_id = {other}"
+          else => "insert into {change.holds()} (file_id, reason) values ({file_id}, 'Suit')"
+        })
+      }) fails error.Error { status: 403 | 404, .. }
     }
   })
 }

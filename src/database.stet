@@ -1,4 +1,5 @@
 // The tables.
+import server/cached
 import server/db
 import server/db_rules
 import server/idempotency_sql
@@ -87,5 +88,6 @@ pub Migrations is db.Schema {
         """,
       message: "A file under a hold can't move to another series.",
     ),
+    cached.create_table,
   ]
 }

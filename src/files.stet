@@ -51,8 +51,9 @@ pub fn find(edit tx: Tx, id: Int) -> Found {
 
 fn add_file(_: SignedIn<Text>, edit tx: Tx, new: NewFile) -> Created<File> {
   series.must_exist(edit tx, new.series_id)
+  change = access.change(edit tx, [new.series_id])
   added = tx.execute_one<File>("""
-    insert into {access.files()} (reference, series_id, agency, dates)
+    insert into {change.files()} (reference, series_id, agency, dates)
     values ({new.reference}, {new.series_id}, {new.agency}, {new.dates})
     on conflict (reference) do nothing returning *
     """)
@@ -87,12 +88,16 @@ fn replace_file(_: SignedIn<Text>, edit tx: Tx, id: Int, new: NewFile) -> File {
   series.must_exist(edit tx, new.series_id)
   NewFile { reference, series_id, agency, dates } = new
   after = File { id: before.id, reference, series_id, agency, dates }
-  tx.save(access.files(), before, after)
+  change = access.change(edit tx, [before.series_id, after.series_id])
+  tx.save(change.files(), before, after)
   after
 }
 
 fn delete_file(_: SignedIn<Text>, edit tx: Tx, id: Int) {
+  Found { file, is_held } = find(edit tx, id)
+
   // The database would refuse too, but wouldn't say why.
-  if find(edit tx, id).is_held { fail error.conflict("A file under a hold can't be deleted.") }
-  tx.must_change("delete from {access.files()} where id = {id}")
+  if is_held { fail error.conflict("A file under a hold can't be deleted.") }
+  change = access.change(edit tx, [file.series_id])
+  tx.delete(change.files(), file)
 }

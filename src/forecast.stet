@@ -31,7 +31,7 @@ fn forecast(_: SignedIn<Text>, edit tx: Tx, wanted: Wanted) -> Forecast {
   var lines = List<SeriesLine>(), total = Line.empty(window)
   for series in tx.all<Series>("select * from {access.series()} order by code") {
     var line = Line.empty(window)
-    for _, part in counts.recount(edit tx, series.id.value) {
+    for _, part in counts.stored(edit tx, series.id.value) {
       line.add(part, window)
       total.add(part, window)
     }

@@ -30,15 +30,23 @@ data Hold is Json, Row {
 
 data NewHold is Json { series_id: Int?, file_id: Int?, reason: Description }
 
-fn place(_: SignedIn<Text>, edit tx: Tx, new: NewHold) -> Created<Hold> {
-  match (new.series_id, new.file_id) {
-    (some(id), none) => series.must_exist(edit tx, id)
-    (none, some(id)) => _ = files.find(edit tx, id)
+// The series whose counts change when a hold on this series or file is placed or lifted.
+fn affected_series(edit tx: Tx, series_id: Int?, file_id: Int?) -> Int {
+  match (series_id, file_id) {
+    (some(id), none) => {
+      series.must_exist(edit tx, id)
+      id
+    }
+    (none, some(id)) => files.find(edit tx, id).file.series_id
     else => fail error.bad_request(`Give either a "series_id" or a "file_id".`)
   }
+}
 
+fn place(_: SignedIn<Text>, edit tx: Tx, new: NewHold) -> Created<Hold> {
+  series_id = affected_series(edit tx, new.series_id, new.file_id)
+  change = access.change(edit tx, [series_id])
   Created(row.required(tx.execute_one<Hold>("""
-    insert into {access.holds()} (series_id, file_id, reason)
+    insert into {change.holds()} (series_id, file_id, reason)
     values ({new.series_id}, {new.file_id}, {new.reason}) returning *
     """)))
 }
@@ -48,5 +56,8 @@ fn list_holds(_: SignedIn<Text>, paging: owned.Wanted<1000>) -> Page<Hold> {
 }
 
 fn lift(_: SignedIn<Text>, edit tx: Tx, id: Int) {
-  tx.must_change("delete from {access.holds()} where id = {id}")
+  hold = tx.find<Hold>(access.holds(), id) else fail error.not_found("There's no such hold.")
+  series_id = affected_series(edit tx, hold.series_id, hold.file_id)
+  change = access.change(edit tx, [series_id])
+  tx.delete(change.holds(), hold)
 }

@@ -40,7 +40,10 @@ test "a held file can be corrected, but not deleted or moved" {
     expect refused.status() == 409
     expect refused.text_at("error") == "A file under a hold can't be deleted."
     with db.Pool = db.new_pool(), db.Db = test_db.of_scene() {
-      expect db.execute("delete from {access.files()}") fails error.Error { .. }
+      expect db.transaction(tx => {
+        change = access.change(edit tx, [file.series_id])
+        tx.must_change("delete from {change.files()}")
+      }) fails error.Error { .. }
     }
 
     expect put_file(id, moved).status() == 409

@@ -81,3 +81,10 @@ pub fn total(query: Str = "", client: TestClient = admin()) -> Text {
   reply = client.get("/forecast?months=3&{query}")
   ["due", "held", "beyond_horizon", "files"].map(field => reply.json_at("total.{field}")).join(" ")
 }
+
+// Changes every file's dates as another program would, so that only a recount notices.
+pub fn reopen_files_unnoticed() {
+  with db.Pool = db.new_pool(), db.Db = test_db.of_scene() {
+    _ = db.execute(db.unchecked("update file set dates = '\{}'"))
+  }
+}

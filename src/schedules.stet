@@ -16,8 +16,9 @@ pub fn add_routes(edit router: http.Router<Text>) {
 // The first of a series' rows is its original schedule, and the others are revisions.
 pub fn add(edit tx: Tx, series_id: Int, new: Revision) {
   Schedule { trigger, years, months, action } = new.schedule
+  change = access.change(edit tx, [series_id])
   tx.execute("""
-    insert into {access.schedules()} (series_id, trigger, years, months, action, effective)
+    insert into {change.schedules()} (series_id, trigger, years, months, action, effective)
     values ({series_id}, {trigger}, {years}, {months}, {action}, {new.effective})
     """)
 }
