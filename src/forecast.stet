@@ -9,6 +9,7 @@ import server/http { SignedIn }
 import server/verbs { Verbs }
 import ./access
 import ./counts
+import ./selection { FilterText, Selection }
 import ./series { Series }
 import ./tally { Horizon, Line, Window }
 
@@ -19,24 +20,46 @@ pub fn add_routes(edit router: http.Router<Text>) {
   })
 }
 
-data Wanted is http.Query { months: Horizon = 36 }
+data Wanted is http.Query {
+  months: Horizon = 36,
+  series: List<Text> = [],
+  agency: List<Text> = [],
+  trigger: List<Text> = [],
+  filter: FilterText?,
+}
+
+fn Wanted.selection(self) -> Selection {
+  var chosen = selection.everything()
+  chosen.narrow_to(:series, @series)
+  chosen.narrow_to(:agency, @agency)
+  chosen.narrow_to(:trigger, @trigger)
+  if @filter is some(text) { chosen.narrow(text) }
+  chosen
+}
 
 data SeriesLine is Json { series: Series, line: Flat<Line> }
 data Forecast is Json { months: List<YearMonth>, lines: List<SeriesLine>, total: Line }
 
 fn forecast(_: SignedIn<Text>, edit tx: Tx, wanted: Wanted) -> Forecast {
+  chosen = wanted.selection()
   this_month = Given<Zone>.get().to_local(Clock.now()).date.year_month()
   window = Window { first: this_month, months: wanted.months }
 
   var lines = List<SeriesLine>(), total = Line.empty(window)
   for series in tx.all<Series>("select * from {access.series()} order by code") {
+    covers_all = chosen.covers_series(series.code)
+    if covers_all == some(false) { continue }
+
     var line = Line.empty(window)
-    for _, part in counts.stored(edit tx, series.id.value) {
+    for group, part in counts.stored(edit tx, series.id.value) {
+      if not chosen.covers(series.code, group) { continue }
       line.add(part, window)
       total.add(part, window)
     }
 
-    lines.push(SeriesLine { series, line: Flat(line) })
+    if line.files > 0 or covers_all == some(true) {
+      lines.push(SeriesLine { series, line: Flat(line) })
+    }
   }
 
   last_month = this_month.plus_months(window.months - 1) else panic("it's long before 9999")

@@ -49,3 +49,26 @@ test "the forecast begins with this month in the archive's time zone" {
     expect admin().get("/forecast").text_at("months.0") == "2027-03"
   })
 }
+
+test "filters pick files by agency, series and the trigger that governs them" {
+  with_server(() => {
+    (a, b) = (add_series("A", keep(1)), add_series("B", keep(2)))
+    _ = add_series("Empty", keep(1))
+    dates = closed("2027-02-01")
+    _ = add_file(TestFile { reference: "1", series_id: a, dates })
+    _ = add_file(TestFile { reference: "2", series_id: a, dates, agency: "Roads" })
+    _ = add_file(TestFile { reference: "3", series_id: b, dates })
+    _ = add_file(TestFile { reference: "4", series_id: b })
+    _ = scene.revise(b, keep(2, "final_payment"), "2027-03-01")
+
+    expect total("agency=Water") == "[1,1,0] 0 1 3"
+    expect total("agency=Water&agency=Roads&series=A") == "[2,0,0] 0 0 2"
+    expect total("trigger=final_payment") == "[0,0,0] 0 1 1"
+    filter = `series = "B" or agency = "Roads"`.percent_encode()
+    expect total("trigger=closure&filter={filter}") == "[1,1,0] 0 0 2"
+
+    expect admin().get("/forecast?agency=Roads").int_at("lines.size") == 1
+    expect admin().get("/forecast?series=Empty").int_at("lines.size") == 1
+    expect admin().get("/forecast?filter=title%3D'x'").status() == 400
+  })
+}

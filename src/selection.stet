@@ -1,0 +1,64 @@
+// Which files a forecast covers, by their agency, series and trigger.
+import error
+import filters { Filter, Operand, Record, Value }
+import ./counts { Group }
+
+pub type FilterText = Text where it.size <= 10_000
+
+// A file has to pass all of the conditions. They only compare the three fields with texts, so they
+// have an answer for every file.
+pub type Selection { conditions: List<Filter> = [] }
+
+pub type Field = agency | series | trigger
+
+pub fn everything() -> Selection { Selection {} }
+
+// Narrows it by a filter such as `agency = "Water" and trigger != "closure"`, or fails with 400.
+pub fn Selection.narrow(edit self, text: FilterText) {
+  filter = filters.parse(text)
+
+  // There are no paths if it's too deep to evaluate, once it's inside the `all_of` in `decide`.
+  if Filter.all_of([filter]).paths() is none or not is_about_fields(filter) {
+    fail error.bad_request(
+      "A filter can only compare agency, series and trigger with quoted texts."
+    )
+  }
+
+  @conditions.push(filter)
+}
+
+// Narrows it to the files whose `field` has one of the `values`, if there are any.
+pub fn Selection.narrow_to(edit self, field: Field, values: [Text]) {
+  if values.is_empty() { return }
+  name = filters.Name { text: field.name }
+  @conditions.push(:one_of(:field(name), values.map(value => Value.text(value))))
+}
+
+fn is_about_fields(filter: Filter) -> Bool {
+  match filter {
+    :all_of(parts) | :any_of(parts) | :none_of(parts) => parts.all(part => is_about_fields(part))
+    :compare(left, _, right) => is_text(left) and is_text(right)
+    :one_of(operand, values) => is_text(operand) and values.all(value => value is :text(_))
+    :is_null(_) | :exists(_, _) => false
+  }
+}
+
+fn is_text(operand: Operand) -> Bool {
+  match operand {
+    :field(name) => Field.from_name(name.text) is not none
+    :value(value) => value is :text(_)
+  }
+}
+
+fn Selection.decide(self, known: [(Field, Str)]) -> Bool? {
+  record: Record = Map.of(known, ((field, value)) => (copy field.name, Value.text(value)))
+  Filter.all_of(copy @conditions).matches(record)
+}
+
+// Whether it covers all of a series' files or none of them. It's none if that depends on the file.
+pub fn Selection.covers_series(self, code: Str) -> Bool? { @decide([(:series, code)]) }
+
+pub fn Selection.covers(self, code: Str, group: Group) -> Bool {
+  @decide([(:series, code), (:agency, group.agency), (:trigger, group.trigger)])
+    else panic("`narrow` only accepts filters that these fields decide")
+}
