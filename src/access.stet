@@ -6,7 +6,7 @@ import keys
 import sql { Row }
 import server/auth
 import server/db { Tx }
-import server/http { Staff }
+import server/http { SignedIn, Staff }
 import server/row_ids
 import server/tables
 import ./counts
@@ -52,6 +52,22 @@ Accounts is tables.OfMember {
 
 pub fn accounts_for_staff(staff: Staff<Text>) -> sql.Writable<Accounts, sql.Everyone> {
   Accounts.whole().for_staff(staff)
+}
+
+pub type SavedFilters {}
+
+SavedFilters is tables.OfMember {
+  name = "saved_filter"
+  member_column = "account_id"
+}
+
+pub SavedFilters is row_ids.Table {
+  Key = Int
+  fn column() -> row_ids.Column { SavedFilters.whole().ids_in("id") }
+}
+
+pub fn own_filters(caller: SignedIn<Text>) -> sql.Writable<SavedFilters> {
+  SavedFilters.writable(caller.owner())
 }
 
 // ## The archive

@@ -89,5 +89,16 @@ pub Migrations is db.Schema {
       message: "A file under a hold can't move to another series.",
     ),
     cached.create_table,
+    db.step(
+      "create_saved_filter",
+      """
+        create table saved_filter (
+          id bigserial primary key,
+          account_id bigint not null references account,
+          name text not null,
+          filter text not null,
+          unique (account_id, name))
+        """,
+    ),
   ]
 }

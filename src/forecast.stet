@@ -9,6 +9,7 @@ import server/http { SignedIn }
 import server/verbs { Verbs }
 import ./access
 import ./counts
+import ./saved_filters
 import ./selection { FilterText, Selection }
 import ./series { Series }
 import ./tally { Horizon, Line, Window }
@@ -26,22 +27,24 @@ data Wanted is http.Query {
   agency: List<Text> = [],
   trigger: List<Text> = [],
   filter: FilterText?,
+  saved_filter: Int?,
 }
 
-fn Wanted.selection(self) -> Selection {
+fn Wanted.selection(self, caller: SignedIn<Text>, edit tx: Tx) -> Selection {
   var chosen = selection.everything()
   chosen.narrow_to(:series, @series)
   chosen.narrow_to(:agency, @agency)
   chosen.narrow_to(:trigger, @trigger)
   if @filter is some(text) { chosen.narrow(text) }
+  if @saved_filter is some(id) { chosen.narrow(saved_filters.text_of(caller, edit tx, id)) }
   chosen
 }
 
 data SeriesLine is Json { series: Series, line: Flat<Line> }
 data Forecast is Json { months: List<YearMonth>, lines: List<SeriesLine>, total: Line }
 
-fn forecast(_: SignedIn<Text>, edit tx: Tx, wanted: Wanted) -> Forecast {
-  chosen = wanted.selection()
+fn forecast(caller: SignedIn<Text>, edit tx: Tx, wanted: Wanted) -> Forecast {
+  chosen = wanted.selection(caller, edit tx)
   this_month = Given<Zone>.get().to_local(Clock.now()).date.year_month()
   window = Window { first: this_month, months: wanted.months }
 

@@ -1,0 +1,50 @@
+// The filters that each manager has saved for themselves.
+import error
+import json { Json }
+import sql { Row }
+import server/db { Page, Tx }
+import server/http { Created, SignedIn }
+import server/owned
+import server/row_ids { Id }
+import server/verbs { Verbs }
+import ./access { SavedFilters }
+import ./names { Name }
+import ./selection { FilterText }
+
+pub fn add_routes(edit router: http.Router<Text>) {
+  router.change("POST /filters", save_filter)
+  router.read("GET /filters", list_filters)
+  router.change("DELETE /filters/:id", delete_filter)
+}
+
+data SavedFilter is Json, Row { id: Id<SavedFilters>, name: Text, filter: FilterText }
+data NewFilter is Json { name: Name, filter: FilterText }
+
+fn save_filter(caller: SignedIn<Text>, edit tx: Tx, new: NewFilter) -> Created<SavedFilter> {
+  // A mistake is reported now, and not when the filter is first used.
+  var tried = selection.everything()
+  tried.narrow(new.filter)
+
+  saved = tx.execute_one<SavedFilter>("""
+    insert into {access.own_filters(caller)} (name, filter) values ({new.name}, {new.filter})
+    on conflict (account_id, name) do nothing returning *
+    """)
+    else fail error.conflict("You have another filter with that name.", code: "name_taken")
+
+  Created(saved)
+}
+
+fn list_filters(caller: SignedIn<Text>, paging: owned.Wanted<100>) -> Page<SavedFilter> {
+  db.page<SavedFilter>(access.own_filters(caller), "name", paging.page())
+}
+
+fn delete_filter(caller: SignedIn<Text>, edit tx: Tx, id: Int) {
+  tx.must_change("delete from {access.own_filters(caller)} where id = {id}")
+}
+
+pub fn text_of(caller: SignedIn<Text>, edit tx: Tx, id: Int) -> FilterText {
+  saved = tx.find<SavedFilter>(access.own_filters(caller), id)
+    else fail error.not_found("You have no such filter.")
+
+  saved.filter
+}

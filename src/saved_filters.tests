@@ -1,0 +1,48 @@
+import keys
+import server/scenarios
+import ./scene {
+  TestFile, add_file, add_manager, add_series, closed, keep, total, test_keys, with_server,
+}
+
+with scenarios
+with Keys, keys.KeyChecks = test_keys()
+
+fn save(client: scenarios.TestClient, name: Str, filter: Str) -> scenarios.Reply {
+  client.post("/filters", json.object().put("name", name).put("filter", filter).finish())
+}
+
+test "a saved filter narrows its owner's forecast, and nobody else can use it" {
+  with_server(() => {
+    (ann, bo) = (add_manager("ann"), add_manager("bo"))
+    file = TestFile {
+      reference: "1",
+      series_id: add_series("A", keep(1)),
+      dates: closed("2027-02-01"),
+    }
+
+    _ = add_file(file)
+    _ = add_file(TestFile { ..file, reference: "2", agency: "Roads" })
+
+    id = save(ann, "Mine", `agency = "Roads"`).int_at("id")
+    expect total("saved_filter={id}", ann) == "[1,0,0] 0 0 1"
+    expect total("saved_filter={id}&agency=Water", ann) == "[0,0,0] 0 0 0"
+
+    expect bo.get("/filters").int_at("items.size") == 0
+    expect bo.get("/forecast?saved_filter={id}").status() == 404
+    expect bo.delete("/filters/{id}").status() == 404
+
+    expect ann.get("/filters").text_at("items.0.filter") == `agency = "Roads"`
+    expect ann.delete("/filters/{id}").status() == 204
+    expect ann.get("/forecast?saved_filter={id}").status() == 404
+  })
+}
+
+test "a filter is saved only if it's valid, and its name is new to that manager" {
+  with_server(() => {
+    (ann, bo) = (add_manager("ann"), add_manager("bo"))
+    expect save(ann, "Mine", `agncy = "Roads"`).status() == 400
+    expect save(ann, "Mine", `agency = "Roads"`).status() == 201
+    expect save(ann, "Mine", `agency = "Water"`).status() == 409
+    expect save(bo, "Mine", `agency = "Water"`).status() == 201
+  })
+}
