@@ -1,4 +1,5 @@
 // The forecast: how many of each series' files fall due in each of the coming months.
+import csv
 import format { Flat }
 import json { Json }
 import settings { Given }
@@ -6,6 +7,7 @@ import time { YearMonth }
 import zone { Zone }
 import server/db { Tx }
 import server/http { SignedIn }
+import server/sheets
 import server/verbs { Verbs }
 import ./access
 import ./counts
@@ -18,6 +20,7 @@ pub fn add_routes(edit router: http.Router<Text>) {
   // A forecast may have to count every file in the archive.
   router.with(http.Options { time_limit: 5m, cpu: 60s }, group => {
     group.query("GET /forecast", forecast)
+    group.query("GET /forecast.csv", download)
   })
 }
 
@@ -67,4 +70,35 @@ fn forecast(caller: SignedIn<Text>, edit tx: Tx, wanted: Wanted) -> Forecast {
 
   last_month = this_month.plus_months(window.months - 1) else panic("it's long before 9999")
   Forecast { months: this_month.through(last_month), lines, total }
+}
+
+fn download(caller: SignedIn<Text>, edit tx: Tx, wanted: Wanted) -> http.Response {
+  Forecast { months, lines, total } = forecast(caller, edit tx, wanted)
+  var sheet = csv.Writer.for_people(',', [:words, :words])
+  sheet.write_row(["Series", "Title"] + months.map(month => "{month}") + total_headings)
+  for row in lines {
+    write_line(edit sheet, row.series.code, row.series.title, row.line.value)
+  }
+
+  write_line(edit sheet, "", "Total", total)
+  sheets.download("forecast.csv", sheet)
+}
+
+const total_headings: List<Text> = [
+  "Held",
+  "Beyond horizon",
+  "Files",
+  "Overdue (in first month)",
+  "Awaiting trigger (in beyond horizon)",
+]
+
+fn write_line(edit sheet: csv.Writer, code: Str, title: Str, line: Line) {
+  sheet.write_cell(code)
+  sheet.write_cell(title)
+  for count in line.due { sheet.write_cell("{count}") }
+  for count in [line.held, line.beyond_horizon, line.files, line.overdue, line.awaiting_trigger] {
+    sheet.write_cell("{count}")
+  }
+
+  sheet.end_row()
 }

@@ -72,3 +72,32 @@ test "filters pick files by agency, series and the trigger that governs them" {
     expect admin().get("/forecast?filter=title%3D'x'").status() == 400
   })
 }
+
+test "the spreadsheet has the filtered forecast, and no cell that could run as a formula" {
+  with_server(() => {
+    (a, b) = (add_series("=1+1", keep(1)), add_series("007", keep(2)))
+    for n in 0..3 {
+      _ = add_file(TestFile { reference: "open {n}", series_id: a })
+    }
+
+    _ = add_file(TestFile { reference: "late", series_id: a, dates: closed("2001-01-01") })
+    _ = add_file(TestFile { reference: "far", series_id: a, dates: closed("2090-01-01") })
+    _ = add_file(TestFile { reference: "april", series_id: b, dates: closed("2027-02-01") })
+    _ = add_file(TestFile { reference: "other", series_id: b, agency: "Roads" })
+    for n in 0..2 {
+      _ = scene.hold_file(add_file(TestFile { reference: "held {n}", series_id: b }))
+    }
+
+    reply = admin().get("/forecast.csv?months=2&agency=Water")
+    expect reply.header("content-type") == sheets.content_type
+    expect reply.header("content-disposition").contains("forecast.csv")
+    expect reply.body.starts_with("\u{feff}")
+    expect csv.rows(reply.body, ',').map(cells => cells.join(",")) == [
+      "Series,Title,2027-03,2027-04,Held,Beyond horizon,Files,"
+        + "Overdue (in first month),Awaiting trigger (in beyond horizon)",
+      "'007,Papers,0,1,2,0,3,0,0",
+      "'=1+1,Papers,1,0,0,4,5,1,3",
+      ",Total,1,1,2,4,8,1,3",
+    ]
+  })
+}
