@@ -15,6 +15,7 @@ import ./database
 import ./files
 import ./forecast
 import ./holds
+import ./imports
 import ./saved_filters
 import ./schedules
 import ./series
@@ -25,6 +26,7 @@ fn add_routes(edit router: http.Router<Text>) {
   schedules.add_routes(edit router)
   files.add_routes(edit router)
   holds.add_routes(edit router)
+  imports.add_routes(edit router)
   forecast.add_routes(edit router)
   saved_filters.add_routes(edit router)
   router.health("/healthz", () => true)

@@ -88,3 +88,7 @@ pub fn reopen_files_unnoticed() {
     _ = db.execute(db.unchecked("update file set dates = '\{}'"))
   }
 }
+
+pub fn import_rows(rows: [Str], triggers: Str = "closure") -> Reply {
+  admin().post("/imports", "reference,series,agency,{triggers}\n{rows.join("\n")}", :text)
+}

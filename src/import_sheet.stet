@@ -1,0 +1,86 @@
+// Reads the CSV of a bulk import. Its columns are reference, series and agency, and then one for
+// each trigger whose dates it gives.
+import csv
+import error
+import time { Date }
+import ./names { Name }
+import ./retention { Dates, EventDate, Trigger, max_triggers }
+
+const max_rows = 100_000
+const first_columns: List<Text> = ["reference", "series", "agency"]
+
+// `dates` has an item for each of the sheet's triggers, which is none if its cell is empty.
+pub data Entry { row: Int, reference: Name, series: Name, agency: Name, dates: List<EventDate?> }
+pub data Sheet { triggers: List<Trigger>, entries: List<Entry> }
+
+// Fails with a 4xx that says which row is at fault.
+pub fn read(body: [u8]) -> Sheet {
+  text = body.utf8() else fail error.bad_request("The sheet isn't in UTF-8.")
+  read_text(text) catch csv.ParseError(e) { fail e.error() }
+}
+
+fn read_text(text: Str) -> Sheet {
+  var reader = csv.named_reader(text, ',', max_cells: first_columns.size + max_triggers)
+  if reader.names.first_items(first_columns.size) != first_columns {
+    fail error.bad_request("The first columns have to be reference, series and agency.")
+  }
+
+  triggers = reader.names[first_columns.size..].map(name => {
+    Trigger.of(name)
+      else fail error.bad_request("Each later column has to be a trigger, such as final_payment.")
+  })
+
+  var entries = List<Entry>(), references = Set<Text>()
+  while reader.next() {
+    if entries.size == max_rows {
+      fail error.new(413, "A sheet can have up to {max_rows} files.")
+    }
+
+    entry = read_entry(reader.row_number, reader.row)
+    if references.has(entry.reference) {
+      fail error.bad_request("Row {entry.row} repeats an earlier row's reference.")
+    }
+
+    references.add(entry.reference)
+    entries.push(entry)
+  }
+
+  Sheet { triggers, entries }
+}
+
+fn read_entry(row: Int, cells: [Text]) -> Entry {
+  Entry {
+    row,
+    reference: read_name(row, "reference", cells[0]),
+    series: read_name(row, "series", cells[1]),
+    agency: read_name(row, "agency", cells[2]),
+    dates: cells[first_columns.size..].map(cell => read_date(row, cell)),
+  }
+}
+
+fn read_name(row: Int, column: Literal, cell: Str) -> Name {
+  Name.of(cell) else fail error.bad_request(
+    "Row {row}: the {column} must have 1 to 200 characters, with no space at either end."
+  )
+}
+
+fn read_date(row: Int, cell: Str) -> EventDate? {
+  if cell.is_empty() { return none }
+  if Date.parse(cell) is some(day) and EventDate.of(day) is some(checked) { return checked }
+  fail error.bad_request("Row {row}: a date must be like 2027-01-31, in the years 1 to 8999.")
+}
+
+// Returns a file's dates after the import. It keeps those that the sheet has no column for.
+pub fn Sheet.merge_dates(self, entry: Entry, before: Dates) -> Dates {
+  var dates = Map<Trigger, EventDate>()
+  for trigger, day in before {
+    if not @triggers.has(trigger) { dates[trigger] = day }
+  }
+
+  for at, trigger in @triggers {
+    if entry.dates[at] is some(day) { dates[trigger] = day }
+  }
+
+  Dates.of(dates)
+    else fail error.bad_request("Row {entry.row} would give its file over {max_triggers} dates.")
+}

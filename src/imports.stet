@@ -1,0 +1,93 @@
+// Bulk imports, which add or update files by their references. Each is one transaction.
+import error
+import json { Json }
+import sql { Row }
+import server/db { Tx }
+import server/http { SignedIn }
+import server/verbs { Verbs }
+import ./access { Change }
+import ./files { Found }
+import ./import_sheet { Entry, Sheet }
+import ./retention { Dates }
+
+pub fn add_routes(edit router: http.Router<Text>) {
+  router.with(http.Options { max_body: 16 << 20, time_limit: 5m, cpu: 10s }, group => {
+    group.change("POST /imports", import_files)
+  })
+}
+
+const batch_size = 2000
+
+data Imported is Json { added: Int, updated: Int }
+
+fn import_files(_: SignedIn<Text>, edit tx: Tx, body: http.Body) -> Imported {
+  sheet = import_sheet.read(body.bytes)
+  series_ids = find_series(edit tx, sheet.entries)
+
+  // A file that moves changes the counts of the series that it leaves too.
+  references = sheet.entries.map(entry => entry.reference)
+  earlier_ids = tx.all<Int>(
+    "select distinct series_id from {access.files()} where reference = any({references})"
+  )
+
+  change = access.change(edit tx, series_ids.values() + earlier_ids)
+  var updated = 0
+  for batch in sheet.entries.chunks(batch_size) {
+    updated += save_batch(edit tx, change, sheet, batch, series_ids)
+  }
+
+  Imported { added: sheet.entries.size - updated, updated }
+}
+
+data Coded is Row { id: Int, code: Text }
+
+// Returns the id of each series that the entries name, by its code.
+fn find_series(edit tx: Tx, entries: [Entry]) -> Map<Text, Int> {
+  codes = Set.of(entries.map(entry => entry.series)).keys()
+  found = tx.all<Coded>("select id, code from {access.series()} where code = any({codes})")
+  ids = Map.of(found, series => (copy series.code, series.id))
+  if entries.first_where(entry => not ids.has(entry.series)) is some(entry) {
+    fail error.bad_request("Row {entry.row}: no series has that code.")
+  }
+
+  ids
+}
+
+data FileRow is Row { reference: Text, series_id: Int, agency: Text, dates: json.AsText<Dates> }
+
+// Returns how many of the batch's files were there already.
+fn save_batch(
+  edit tx: Tx,
+  change: Change,
+  sheet: Sheet,
+  batch: [Entry],
+  series_ids: Map<Text, Int>,
+) -> Int {
+  references = batch.map(entry => entry.reference)
+  found =
+    tx.all<Found>("select * from {files.with_holds()} as found where reference = any({references})")
+
+  existing = Map.of(found, one => (copy one.file.reference, copy one))
+  rows = batch.map(entry => {
+    series_id = series_ids[entry.series]
+    var dates_before: Dates = Map()
+    if existing.get(entry.reference) is some(before) {
+      // The database would refuse too, but wouldn't say which row.
+      if before.is_held and before.file.series_id != series_id {
+        fail error.conflict("Row {entry.row}: a file under a hold can't move to another series.")
+      }
+
+      dates_before = before.file.dates.value
+    }
+
+    dates = json.AsText(sheet.merge_dates(entry, dates_before))
+    FileRow { reference: entry.reference, series_id, agency: entry.agency, dates }
+  })
+
+  _ = tx.insert_all(change.files(), rows, on_conflict: """
+    (reference) do update
+    set series_id = excluded.series_id, agency = excluded.agency, dates = excluded.dates
+    """)
+
+  existing.size
+}
