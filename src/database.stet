@@ -3,6 +3,7 @@ import server/cached
 import server/db
 import server/db_rules
 import server/idempotency_sql
+import server/jobs_sql
 
 pub type Migrations {}
 
@@ -98,6 +99,14 @@ pub Migrations is db.Schema {
           name text not null,
           filter text not null,
           unique (account_id, name))
+        """,
+    ),
+    jobs_sql.create_calls_table,
+    db.step(
+      "add_rebuild_at",
+      """
+        alter table series add rebuild_at timestamptz;
+        create index series_by_rebuild on series (rebuild_at, id) where rebuild_at is not null
         """,
     ),
   ]

@@ -8,6 +8,7 @@ import server/verbs { Verbs }
 import ./access { Change }
 import ./files { Found }
 import ./import_sheet { Entry, Sheet }
+import ./rebuild
 import ./retention { Dates }
 
 pub fn add_routes(edit router: http.Router<Text>) {
@@ -18,7 +19,7 @@ pub fn add_routes(edit router: http.Router<Text>) {
 
 const batch_size = 2000
 
-data Imported is Json { added: Int, updated: Int }
+data Imported is Json { added: Int, updated: Int, rebuild_at: Moment }
 
 fn import_files(_: SignedIn<Text>, edit tx: Tx, body: http.Body) -> Imported {
   sheet = import_sheet.read(body.bytes)
@@ -30,13 +31,15 @@ fn import_files(_: SignedIn<Text>, edit tx: Tx, body: http.Body) -> Imported {
     "select distinct series_id from {access.files()} where reference = any({references})"
   )
 
-  change = access.change(edit tx, series_ids.values() + earlier_ids)
+  changed_ids = series_ids.values() + earlier_ids
+  change = access.change(edit tx, changed_ids)
+  rebuild_at = rebuild.schedule(edit tx, changed_ids)
   var updated = 0
   for batch in sheet.entries.chunks(batch_size) {
     updated += save_batch(edit tx, change, sheet, batch, series_ids)
   }
 
-  Imported { added: sheet.entries.size - updated, updated }
+  Imported { added: sheet.entries.size - updated, updated, rebuild_at }
 }
 
 data Coded is Row { id: Int, code: Text }

@@ -5,18 +5,22 @@ import ./scene { add_series, admin, import_rows, keep, total, test_keys, with_se
 with scenarios
 with Keys, keys.KeyChecks = test_keys()
 
+fn outcome(reply: scenarios.Reply) -> (Int, Int) {
+  (reply.int_at("added"), reply.int_at("updated"))
+}
+
 test "an import adds, updates and moves files, and shows at once" {
   with_server(() => {
     _ = (add_series("A", keep(1)), add_series("B", keep(2)))
     expect total() == "[0,0,0] 0 0 0"
-    expect import_rows(["f,A,Water,2027-02-01", "g,A,Water,"]).body == `{"added":2,"updated":0}`
+    expect outcome(import_rows(["f,A,Water,2027-02-01", "g,A,Water,"])) == (2, 0)
     expect total() == "[1,0,0] 0 1 2"
 
     // This sheet doesn't name A or the closure dates.
     again = import_rows(["f,B,Roads,2020-01-01", "h,B,Roads,"], triggers: "final_payment")
-    expect again.body == `{"added":1,"updated":1}`
+    expect outcome(again) == (1, 1)
     expect total("series=A") == "[0,0,0] 0 1 1" and total("agency=Roads") == "[0,1,0] 0 1 2"
-    expect import_rows([]).body == `{"added":0,"updated":0}`
+    expect outcome(import_rows([])) == (0, 0)
   })
 }
 

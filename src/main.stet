@@ -16,6 +16,7 @@ import ./files
 import ./forecast
 import ./holds
 import ./imports
+import ./rebuild
 import ./saved_filters
 import ./schedules
 import ./series
@@ -29,6 +30,7 @@ fn add_routes(edit router: http.Router<Text>) {
   imports.add_routes(edit router)
   forecast.add_routes(edit router)
   saved_filters.add_routes(edit router)
+  router.background(rebuild.run)
   router.health("/healthz", () => true)
 }
 

@@ -1,0 +1,64 @@
+// Counts each series afresh in the night after an import has changed it, so that the morning's
+// first forecast needn't. However many imports there were that day, a series is rebuilt once.
+import settings { Given }
+import sql { Row }
+import tasks
+import zone { Zone }
+import server/db { Tx }
+import server/jobs
+import server/jobs_sql
+import ./access
+import ./counts
+
+// Returns when the rebuild will begin.
+pub fn schedule(edit tx: Tx, series_ids: [Int]) -> Moment {
+  at = next_night(Given<Zone>.get(), Clock.now())
+  tx.execute("""
+    update {access.series()} set rebuild_at = {at}
+    where id = any({series_ids}) and rebuild_at is distinct from {at}
+    """)
+
+  at
+}
+
+// Returns the next 02:00. If the clocks skip that, it's the moment when they jump.
+fn next_night(local: Zone, now: Moment) -> Moment {
+  nightly = zone.parse_cron("0 2 * * *") catch _ { panic("that's a valid schedule") }
+  nightly.next(local, now) else panic("it's long before the year 9999")
+}
+
+data Due is Row { id: Int, rebuild_at: Moment? }
+
+pub fn run() {
+  jobs_sql.run_due(
+    "rebuild_counts",
+    () => access.series(),
+    "rebuild_at",
+    once_per: "rebuild_at",
+    begin,
+    job => count_again(job.value),
+    finish,
+    jobs.Options { max_concurrent: 2, try_timeout: 30m, limits: tasks.Limits { cpu: :total(10m) } },
+  )
+}
+
+fn begin(edit tx: Tx, series: Due, _was_cut_short: Bool) -> Due? {
+  counts.forget(edit tx, series.id)
+  series
+}
+
+// Counts are only stored by a transaction that can't write, so this is a step of its own.
+fn count_again(series: Due) -> Due {
+  _ = db.snapshot(tx => counts.stored(edit tx, series.id))
+  series
+}
+
+// If another import has come meanwhile, the rebuild that it asked for stands.
+fn finish(edit tx: Tx, _now: Due?, begun: Due) {
+  tx.execute("""
+    update {access.series()} set rebuild_at = null
+    where id = {begun.id} and rebuild_at = {begun.rebuild_at}
+    """)
+
+  tx.log_after_commit("rebuilt the counts of series {begun.id}")
+}
