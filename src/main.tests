@@ -1,5 +1,7 @@
 // Tests of the server as a whole.
+import json
 import tasks
+import server/access_test { Customer }
 import server/scenarios { anonymous, kill, start }
 import ./model { Archive, Code, Paper, Reference, Rule, Target }
 import ./scene {
@@ -18,6 +20,30 @@ test "only an admin hands out tokens, and a new token ends the last one" {
     expect admin().post("/accounts/2/token", "").status() == 201
     expect ann.get("/series").status() == 401
   })
+}
+
+fn set_up_manager(name: Str) -> Customer {
+  manager = add_manager(name)
+  for n in 0..2 {
+    body = json.object().put("name", "{name} {n}").put("filter", "agency = '{name}'").finish()
+    _ = manager.post("/filters", body)
+  }
+
+  _ = manager.get("/filters?after={manager.get("/filters?limit=1").text_at("next")}")
+  Customer { people: [manager], staff: [admin()], staff_only: ["/accounts/*"] }
+}
+
+// This finds each route by itself, including any that's added later.
+test "managers share the archive, and nothing else" {
+  set_time_limit(5m)
+  access_test.run(with_server, set_up_manager, [
+    :shared("/series/*"),
+    :shared("/files/*"),
+    :shared("/holds/*"),
+    :shared("/imports"),
+    :shared("/forecast"),
+    :shared("/forecast.csv"),
+  ])
 }
 
 // ## Against the model
@@ -118,5 +144,73 @@ test "after each change, the stored counts equal a plain recount" (papers: Paper
 
       expect total("agency=water&trigger=closure") == archive.recount(chosen)
     }
+  })
+}
+
+// ## Races and failures
+
+test "forecasts that race with changes leave no stale counts" {
+  set_time_limit(120s)
+  with_server(() => {
+    series_id = add_series("A", keep(1))
+    held = add_file(TestFile { reference: "f", series_id, dates: closed("2027-02-01") })
+    simulate(only: [], () => {
+      _ = tasks.map_index(6, n => match n {
+        0 => { _ = scene.hold_file(held) }
+        1 => expect scene.revise(series_id, keep(2)).status() == 204
+        2 => expect scene.import_rows(["g,A,Water,2027-02-01"]).status() == 200
+        else => { _ = total() }
+      })
+    })
+
+    expect total() == "[0,1,0] 1 0 2"
+  })
+}
+
+test "a file that's deleted or moved as its series is held is either gone first or kept" {
+  set_time_limit(120s)
+  with_server(() => {
+    (series_id, other) = (add_series("A", keep(1)), add_series("B", keep(1)))
+    id = add_file(TestFile { reference: "f", series_id })
+    is_moved = each(true, false)
+    statuses = simulate(only: [], () => tasks.map_index(3, n => match n {
+      0 => admin().post("/holds", `{"series_id":1,"reason":"Suit"}`).status()
+      1 if is_moved => scene.put_file(id, TestFile { reference: "f", series_id: other }).status()
+      1 => admin().delete("/files/{id}").status()
+      else => admin().get("/forecast").int_at("total.held")
+    }))
+
+    was_kept = statuses[1] == 409
+    expect statuses[0] == 201 and (was_kept or statuses[1] == if is_moved { 200 } else { 204 })
+    expect total("series=A") == if was_kept { "[0,0,0] 1 0 1" } else { "[0,0,0] 0 0 0" }
+
+    // A file that any forecast showed as held is still there.
+    expect was_kept or statuses[2] == 0
+  })
+}
+
+test "whatever fails, an import is whole or absent, and the counts agree with the files" {
+  set_time_limit(120s)
+  with_server(() => {
+    _ = (add_series("A", keep(1)), add_series("B", keep(2)))
+    expect total() == "[0,0,0] 0 0 0"
+    reply = simulate(() => scene.import_rows(["f,A,Water,2027-02-01", "g,B,Water,2027-02-01"]))
+    saved = admin().get("/files").int_at("items.size")
+    expect saved == 2 or (saved == 0 and reply.end is not :status(200))
+    expect total() == if saved == 2 { "[1,1,0] 0 0 2" } else { "[0,0,0] 0 0 0" }
+  })
+}
+
+test "a hold whose reply is lost is placed once, so lifting it frees the file" {
+  with_server(() => {
+    _ = add_file(TestFile { reference: "f", series_id: add_series("A", keep(1)) })
+    expect total() == "[0,0,0] 0 1 1"
+    client = admin().with_header("idempotency-key", "k")
+    body = `{"file_id":1,"reason":"Suit"}`
+    _ = simulate(only: [:lost_reply], () => client.post("/holds", body))
+    hold_id = client.post("/holds", body).int_at("id")
+    expect total() == "[0,0,0] 1 0 1"
+    scene.lift(hold_id)
+    expect total() == "[0,0,0] 0 1 1"
   })
 }
