@@ -7,8 +7,10 @@ import sql { Row }
 import server/auth
 import server/db { Tx }
 import server/http { SignedIn, Staff }
+import server/owned
 import server/row_ids
 import server/tables
+import server/verbs
 import ./counts
 
 // ## Callers
@@ -109,15 +111,32 @@ pub Holds is row_ids.Table {
 pub fn holds() -> sql.Rows<Holds> { Holds.rows().read_only() }
 
 // ## Changing what's counted
-// Schedules, files and holds can only be written through a Change. It forgets the stored counts of
-// some series, and reaches only their rows, so no write can leave a count out of date.
+// Schedules, files and holds can only be written through a Change, and only an Editor can make one.
 
+// The archive is the only tenant. It owns no table, and is just something to lock.
+type Archive {}
+Archive is auth.TenantKind { name = "archive" }
+
+// A caller whose transaction has the archive to itself, on every copy of the server. What its
+// handler reads is still true when it commits. Readers don't wait for it.
+pub check Editor {}
+
+pub Editor is verbs.Caller<Text> {
+  checks = []
+  fn admit(take _by: SignedIn<Text>, _given: (), edit tx: Tx) -> Editor { take_turn(edit tx) }
+}
+
+pub fn take_turn(edit tx: Tx) -> Editor {
+  tx.lock(owned.any_tenant<Archive>("1"))
+  Editor {}
+}
+
+// It has forgotten the stored counts of these series, and reaches only their rows. So no write can
+// leave a count out of date.
 pub check Change { series_ids: List<Int> }
 
-pub fn change(edit tx: Tx, series_ids: [Int]) -> Change {
-  // Each series is locked until the commit. Taking them in order avoids a deadlock.
-  var ids = series_ids.sorted()
-  ids.dedup()
+pub fn Editor.change(self, edit tx: Tx, series_ids: [Int]) -> Change {
+  ids = Set.of(series_ids).keys()
   for id in ids { counts.forget(edit tx, id) }
   Change { series_ids: ids }
 }

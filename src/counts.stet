@@ -57,7 +57,7 @@ data SeriesCounts is Json {}
 SeriesCounts is cached.Question<Text> {
   name = "series_counts"
   ttl = 24h
-  ends_at_changes = false  // `access.change` says when they end.
+  ends_at_changes = false  // `Editor.change` says when they end.
 
   fn answer(self, series_id: Text, edit tx: Tx) -> Counts {
     recount(edit tx, series_id.to_int() else panic("the owner is a series' id"))

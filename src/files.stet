@@ -8,7 +8,7 @@ import server/http { Created, SignedIn }
 import server/owned
 import server/row_ids { Id }
 import server/verbs { Verbs }
-import ./access { Files }
+import ./access { Editor, Files }
 import ./names { Name }
 import ./retention { Dates, Schedule }
 import ./schedules
@@ -49,9 +49,9 @@ pub fn find(edit tx: Tx, id: Int) -> Found {
   tx.find<Found>(with_holds(), id) else fail error.not_found("There's no such file.")
 }
 
-fn add_file(_: SignedIn<Text>, edit tx: Tx, new: NewFile) -> Created<File> {
+fn add_file(editor: Editor, edit tx: Tx, new: NewFile) -> Created<File> {
   series.must_exist(edit tx, new.series_id)
-  change = access.change(edit tx, [new.series_id])
+  change = editor.change(edit tx, [new.series_id])
   added = tx.execute_one<File>("""
     insert into {change.files()} (reference, series_id, agency, dates)
     values ({new.reference}, {new.series_id}, {new.agency}, {new.dates})
@@ -83,21 +83,21 @@ fn show_file(_: SignedIn<Text>, edit tx: Tx, id: Int) -> FileStatus {
   }
 }
 
-fn replace_file(_: SignedIn<Text>, edit tx: Tx, id: Int, new: NewFile) -> File {
+fn replace_file(editor: Editor, edit tx: Tx, id: Int, new: NewFile) -> File {
   before = find(edit tx, id).file
   series.must_exist(edit tx, new.series_id)
   NewFile { reference, series_id, agency, dates } = new
   after = File { id: before.id, reference, series_id, agency, dates }
-  change = access.change(edit tx, [before.series_id, after.series_id])
+  change = editor.change(edit tx, [before.series_id, after.series_id])
   tx.save(change.files(), before, after)
   after
 }
 
-fn delete_file(_: SignedIn<Text>, edit tx: Tx, id: Int) {
+fn delete_file(editor: Editor, edit tx: Tx, id: Int) {
   Found { file, is_held } = find(edit tx, id)
 
   // The database would refuse too, but wouldn't say why.
   if is_held { fail error.conflict("A file under a hold can't be deleted.") }
-  change = access.change(edit tx, [file.series_id])
+  change = editor.change(edit tx, [file.series_id])
   tx.delete(change.files(), file)
 }

@@ -9,7 +9,7 @@ import server/owned
 import server/row
 import server/row_ids { Id }
 import server/verbs { Verbs }
-import ./access { Holds }
+import ./access { Editor, Holds }
 import ./files
 import ./names { Description }
 import ./series
@@ -42,9 +42,9 @@ fn affected_series(edit tx: Tx, series_id: Int?, file_id: Int?) -> Int {
   }
 }
 
-fn place(_: SignedIn<Text>, edit tx: Tx, new: NewHold) -> Created<Hold> {
+fn place(editor: Editor, edit tx: Tx, new: NewHold) -> Created<Hold> {
   series_id = affected_series(edit tx, new.series_id, new.file_id)
-  change = access.change(edit tx, [series_id])
+  change = editor.change(edit tx, [series_id])
   Created(row.required(tx.execute_one<Hold>("""
     insert into {change.holds()} (series_id, file_id, reason)
     values ({new.series_id}, {new.file_id}, {new.reason}) returning *
@@ -55,9 +55,9 @@ fn list_holds(_: SignedIn<Text>, paging: owned.Wanted<1000>) -> Page<Hold> {
   db.page<Hold>(access.holds(), "id", paging.page())
 }
 
-fn lift(_: SignedIn<Text>, edit tx: Tx, id: Int) {
+fn lift(editor: Editor, edit tx: Tx, id: Int) {
   hold = tx.find<Hold>(access.holds(), id) else fail error.not_found("There's no such hold.")
   series_id = affected_series(edit tx, hold.series_id, hold.file_id)
-  change = access.change(edit tx, [series_id])
+  change = editor.change(edit tx, [series_id])
   tx.delete(change.holds(), hold)
 }

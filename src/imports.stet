@@ -5,7 +5,7 @@ import sql { Row }
 import server/db { Tx }
 import server/http { SignedIn }
 import server/verbs { Verbs }
-import ./access { Change }
+import ./access { Change, Editor }
 import ./files { Found }
 import ./import_sheet { Entry, Sheet }
 import ./rebuild
@@ -21,7 +21,7 @@ const batch_size = 2000
 
 data Imported is Json { added: Int, updated: Int, rebuild_at: Moment }
 
-fn import_files(_: SignedIn<Text>, edit tx: Tx, body: http.Body) -> Imported {
+fn import_files(editor: Editor, edit tx: Tx, body: http.Body) -> Imported {
   sheet = import_sheet.read(body.bytes)
   series_ids = find_series(edit tx, sheet.entries)
 
@@ -32,8 +32,8 @@ fn import_files(_: SignedIn<Text>, edit tx: Tx, body: http.Body) -> Imported {
   )
 
   changed_ids = series_ids.values() + earlier_ids
-  change = access.change(edit tx, changed_ids)
   rebuild_at = rebuild.schedule(edit tx, changed_ids)
+  change = editor.change(edit tx, changed_ids)
   var updated = 0
   for batch in sheet.entries.chunks(batch_size) {
     updated += save_batch(edit tx, change, sheet, batch, series_ids)

@@ -51,9 +51,9 @@ pub fn main() {
   // Check the settings first, since a migration can't be undone.
   http_config.validate(host)
 
-  // Transactions behave as if they ran one at a time, across all copies of the server. So what a
-  // handler has checked is still true when it commits.
-  var opened = db.open_from_settings(db.all_serializable())
+  // Changes to the archive take turns, by the lock of `access.Editor`. As a serializable
+  // transaction, a large import would keep losing to the small changes beside it.
+  var opened = db.open_from_settings(db.all_read_committed())
   opened.track_changes()  // The cache of counts needs this.
   opened.migrate<database.Migrations>()
 

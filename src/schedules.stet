@@ -4,7 +4,7 @@ import json { Json }
 import server/db { Tx }
 import server/http { SignedIn }
 import server/verbs { Verbs }
-import ./access
+import ./access { Editor }
 import ./retention { EventDate, History, Revision, Schedule }
 import ./series
 
@@ -14,9 +14,9 @@ pub fn add_routes(edit router: http.Router<Text>) {
 }
 
 // The first of a series' rows is its original schedule, and the others are revisions.
-pub fn add(edit tx: Tx, series_id: Int, new: Revision) {
+pub fn add(editor: Editor, edit tx: Tx, series_id: Int, new: Revision) {
   Schedule { trigger, years, months, action } = new.schedule
-  change = access.change(edit tx, [series_id])
+  change = editor.change(edit tx, [series_id])
   tx.execute("""
     insert into {change.schedules()} (series_id, trigger, years, months, action, effective)
     values ({series_id}, {trigger}, {years}, {months}, {action}, {new.effective})
@@ -33,14 +33,14 @@ pub fn history(edit tx: Tx, series_id: Int) -> History {
 
 data NewRevision is Json { schedule: Schedule, effective: EventDate?, retroactive: Bool = false }
 
-fn revise(_: SignedIn<Text>, edit tx: Tx, id: Int, new: NewRevision) {
+fn revise(editor: Editor, edit tx: Tx, id: Int, new: NewRevision) {
   // A date that was forgotten mustn't make a revision retroactive.
   if new.retroactive == (new.effective is not none) {
     fail error.bad_request(`Give either an "effective" date or "retroactive": true.`)
   }
 
   series.must_exist(edit tx, id)
-  add(edit tx, id, Revision { schedule: new.schedule, effective: new.effective })
+  add(editor, edit tx, id, Revision { schedule: new.schedule, effective: new.effective })
 }
 
 fn show_history(_: SignedIn<Text>, edit tx: Tx, id: Int) -> History {

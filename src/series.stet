@@ -7,7 +7,7 @@ import server/http { Created, SignedIn }
 import server/owned
 import server/row_ids { Id }
 import server/verbs { Verbs }
-import ./access { AllSeries }
+import ./access { AllSeries, Editor }
 import ./names { Description, Name }
 import ./retention { Revision, Schedule }
 import ./schedules
@@ -20,14 +20,18 @@ pub fn add_routes(edit router: http.Router<Text>) {
 pub data Series is Json, Row { id: Id<AllSeries>, code: Text, title: Text }
 data NewSeries is Json { code: Name, title: Description, schedule: Schedule }
 
-fn add_series(_: SignedIn<Text>, edit tx: Tx, new: NewSeries) -> Created<Series> {
+fn add_series(editor: Editor, edit tx: Tx, new: NewSeries) -> Created<Series> {
   added = tx.execute_one<Series>("""
     insert into {access.series()} (code, title) values ({new.code}, {new.title})
     on conflict (code) do nothing returning *
     """)
     else fail error.conflict("Another series has that code.", code: "code_taken")
 
-  schedules.add(edit tx, added.id.value, Revision { schedule: new.schedule, effective: none })
+  schedules.add(editor, edit tx, added.id.value, Revision {
+    schedule: new.schedule,
+    effective: none,
+  })
+
   Created(added)
 }
 
