@@ -1,8 +1,10 @@
 // The forecast: how many of each series' files fall due in each of the coming months.
 import csv
+import error
 import format { Flat }
 import json { Json }
 import settings { Given }
+import tasks
 import time { YearMonth }
 import zone { Zone }
 import server/db { Tx }
@@ -19,8 +21,8 @@ import ./tally { Horizon, Line, Window }
 pub fn add_routes(edit router: http.Router<Text>) {
   // A forecast may have to count every file in the archive.
   router.with(http.Options { time_limit: 5m, cpu: 60s }, group => {
-    group.query("GET /forecast", forecast)
-    group.query("GET /forecast.csv", download)
+    group.read("GET /forecast", forecast)
+    group.read("GET /forecast.csv", download)
   })
 }
 
@@ -46,11 +48,18 @@ fn Wanted.selection(self, caller: SignedIn<Text>, edit tx: Tx) -> Selection {
 data SeriesLine is Json { series: Series, line: Flat<Line> }
 data Forecast is Json { months: List<YearMonth>, lines: List<SeriesLine>, total: Line }
 
-fn forecast(caller: SignedIn<Text>, edit tx: Tx, wanted: Wanted) -> Forecast {
-  chosen = wanted.selection(caller, edit tx)
+// An ordinary snapshot is ended if it's idle for a few seconds, which a long filter could cause.
+fn forecast(caller: SignedIn<Text>, wanted: Wanted) -> Forecast {
   this_month = Given<Zone>.get().to_local(Clock.now()).date.year_month()
   window = Window { first: this_month, months: wanted.months }
+  var nothing = ()
+  db.long_snapshot(edit nothing, (tx, _) => {
+    chosen = wanted.selection(caller, edit tx)
+    add_up(edit tx, chosen, window)
+  })
+}
 
+fn add_up(edit tx: Tx, chosen: Selection, window: Window) -> Forecast {
   var lines = List<SeriesLine>(), total = Line.empty(window)
   for series in tx.all<Series>("select * from {access.series()} order by code") {
     covers_all = chosen.covers_series(series.code)
@@ -58,6 +67,7 @@ fn forecast(caller: SignedIn<Text>, edit tx: Tx, wanted: Wanted) -> Forecast {
 
     var line = Line.empty(window)
     for group, part in counts.stored(edit tx, series.id.value) {
+      let_others_run()
       if not chosen.covers(series.code, group) { continue }
       line.add(part, window)
       total.add(part, window)
@@ -68,16 +78,23 @@ fn forecast(caller: SignedIn<Text>, edit tx: Tx, wanted: Wanted) -> Forecast {
     }
   }
 
-  last_month = this_month.plus_months(window.months - 1) else panic("it's long before 9999")
-  Forecast { months: this_month.through(last_month), lines, total }
+  last_month = window.first.plus_months(window.months - 1) else panic("it's long before 9999")
+  Forecast { months: window.first.through(last_month), lines, total }
 }
 
-fn download(caller: SignedIn<Text>, edit tx: Tx, wanted: Wanted) -> http.Response {
-  Forecast { months, lines, total } = forecast(caller, edit tx, wanted)
+fn let_others_run() {
+  if not tasks.yield_now() {
+    fail error.unavailable("The forecast was canceled or took too long.")
+  }
+}
+
+fn download(caller: SignedIn<Text>, wanted: Wanted) -> http.Response {
+  Forecast { months, lines, total } = forecast(caller, wanted)
   var sheet = csv.Writer.for_people(',', [:words, :words])
   sheet.write_row(["Series", "Title"] + months.map(month => "{month}") + total_headings)
   for row in lines {
     write_line(edit sheet, row.series.code, row.series.title, row.line.value)
+    let_others_run()
   }
 
   write_line(edit sheet, "", "Total", total)

@@ -17,8 +17,8 @@ pub fn everything() -> Selection { Selection {} }
 pub fn Selection.narrow(edit self, text: FilterText) {
   filter = filters.parse(text)
 
-  // There are no paths if it's too deep to evaluate, once it's inside the `all_of` in `decide`.
-  if Filter.all_of([filter]).paths() is none or not is_about_fields(filter) {
+  // It has no paths if it's too deep to evaluate, or names something outside the file.
+  if filter.paths() is none or not is_about_fields(filter) {
     fail error.bad_request(
       "A filter can only compare agency, series and trigger with quoted texts."
     )
@@ -52,7 +52,16 @@ fn is_text(operand: Operand) -> Bool {
 
 fn Selection.decide(self, known: [(Field, Str)]) -> Bool? {
   record: Record = Map.of(known, ((field, value)) => (copy field.name, Value.text(value)))
-  Filter.all_of(copy @conditions).matches(record)
+  var is_decided = true
+  for condition in @conditions {
+    match condition.matches(record) {
+      some(true) => {}
+      some(false) => return false
+      none => is_decided = false
+    }
+  }
+
+  if is_decided { true } else { none }
 }
 
 // Whether it covers all of a series' files or none of them. It's none if that depends on the file.
