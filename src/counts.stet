@@ -20,6 +20,20 @@ spec fn due_in(counts: Counts, group: Group, month: YearMonth) -> Int {
 fn count_file(edit counts: Counts, history: History, agency: Str, dates: Dates, is_held: Bool) {
   claim counts.values().sum(part => part.files) == (old counts).values().sum(part => part.files) + 1
 
+  claim counts.values().sum(part => part.held)
+    == (old counts).values().sum(part => part.held) + if is_held { 1 } else { 0 }
+
+  // It's due in one month of one group, if at all, and no other month's count changes.
+  spec governing = history.schedule_for(dates)
+  claim every group: Group, month: YearMonth {
+    is_here = group.agency == agency
+      and group.trigger == governing.trigger
+      and governing.standing(dates, is_held) is :due(day)
+      and day.year_month() == month
+
+    due_in(counts, group, month) == due_in(old counts, group, month) + if is_here { 1 } else { 0 }
+  }
+
   // A held file is never counted as due.
   claim every group: Group, month: YearMonth {
     if is_held {
