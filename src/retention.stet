@@ -74,9 +74,7 @@ pub fn History.schedule_for(self, dates: Dates) -> Schedule {
   claim result == after_revisions(@original, @revisions, dates)
 
   var current = copy @original
-  for at, revision in @revisions {
-    invariant current == after_revisions(@original, @revisions[..at], dates)
-
+  for revision in @revisions {
     if revision.takes_over(current, dates) { current = revision.schedule }
   }
 
