@@ -61,6 +61,7 @@ test "filters pick files by agency, series and the trigger that governs them" {
     _ = add_file(TestFile { reference: "4", series_id: b })
     _ = scene.revise(b, keep(2, "final_payment"), "2027-03-01")
 
+    expect total("agency=&series=&trigger=&filter=") == total()
     expect total("agency=Water") == "[1,1,0] 0 1 3"
     expect total("agency=Water&agency=Roads&series=A") == "[2,0,0] 0 0 2"
     expect total("trigger=final_payment") == "[0,0,0] 0 1 1"

@@ -27,11 +27,13 @@ pub fn Selection.narrow(edit self, text: FilterText) {
   @conditions.push(filter)
 }
 
-// Narrows it to the files whose `field` has one of the `values`, if there are any.
+// Narrows it to the files whose `field` has one of the `values`. Empty ones, as from a form's blank
+// input, narrow nothing.
 pub fn Selection.narrow_to(edit self, field: Field, values: [Text]) {
-  if values.is_empty() { return }
+  given = values.filter(value => not value.is_empty())
+  if given.is_empty() { return }
   name = filters.Name { text: field.name }
-  @conditions.push(:one_of(:field(name), values.map(value => Value.text(value))))
+  @conditions.push(:one_of(:field(name), given.map(value => Value.text(value))))
 }
 
 fn is_about_fields(filter: Filter) -> Bool {
