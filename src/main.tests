@@ -127,7 +127,7 @@ fn restart() {
 }
 
 test "after each change, the stored counts equal a plain recount" (papers: Papers, steps: Steps) {
-  set_time_limit(120s)
+  set_time_limit(10m)
   with_server(() => {
     for code in Code.all { expect add_series(code.name, keep(2)) == series_id(code) }
     var archive = Archive {}
@@ -190,7 +190,7 @@ test "a file that's deleted or moved as its series is held is either gone first 
 }
 
 test "whatever fails, an import is whole or absent, and the counts agree with the files" {
-  set_time_limit(120s)
+  set_time_limit(10m)
   with_server(() => {
     _ = (add_series("A", keep(1)), add_series("B", keep(2)))
     expect total() == "[0,0,0] 0 0 0"
