@@ -4,6 +4,34 @@ import json { Json }
 import time { YearMonth }
 import ./retention { Standing }
 
+pub type Horizon = Int where 1 <= it <= 600
+
+// The months that a forecast covers.
+pub data Window { first: YearMonth, months: Horizon }
+
+// Names one of the numbers on a forecast's line. The window's first month is `month(0)`.
+pub spec type Figure = month(Int) | held | beyond_horizon | files | overdue | awaiting_trigger
+
+// Whether a file with this standing counts in a figure. The claims hold every count to this rule.
+pub spec fn Window.counts(self, standing: Standing, figure: Figure) -> Bool {
+  match standing {
+    :held => figure is :held | :files
+    :awaiting_trigger => figure is :awaiting_trigger | :beyond_horizon | :files
+    :due(day) => @counts_due(day.year, day.month, figure)
+  }
+}
+
+spec fn Window.counts_due(self, year: Int, month: Int, figure: Figure) -> Bool {
+  offset = (year - @first.year) * 12 + month - @first.month
+  match figure {
+    :month(at) => at == max(offset, 0) and offset < @months
+    :overdue => offset < 0
+    :beyond_horizon => offset >= @months
+    :files => true
+    :held | :awaiting_trigger => false
+  }
+}
+
 // A tally has every month, and not just one forecast's. So it's right for any horizon, and stays
 // right as the months go by.
 pub type Tally {
@@ -13,16 +41,30 @@ pub type Tally {
   pub readonly due: Map<YearMonth, Int> = Map(),
 }
   claim @files == @held + @awaiting_trigger + @due.values().sum()
+  claim @held >= 0 and @awaiting_trigger >= 0 and every _, count in @due { count >= 0 }
 
 pub Tally is Json
 
 pub fn Tally.new() -> Tally { Tally {} }
 
-spec fn one_if(condition: Bool) -> Int {
+pub spec fn one_if(condition: Bool) -> Int {
   if condition { 1 } else { 0 }
 }
 
 pub spec fn Tally.due_in(self, month: YearMonth) -> Int { @due.get(month) else 0 }
+
+spec fn due_for(entries: [MapEntry<YearMonth, Int>], window: Window, figure: Figure) -> Int {
+  entries.sum(entry => {
+    if window.counts_due(entry.key.year, entry.key.month, figure) { entry.value } else { 0 }
+  })
+}
+
+// How many of the tally's files count in a figure.
+pub spec fn Tally.figure(self, window: Window, figure: Figure) -> Int {
+  held = if window.counts(:held, figure) { @held } else { 0 }
+  awaiting = if window.counts(:awaiting_trigger, figure) { @awaiting_trigger } else { 0 }
+  held + awaiting + due_for(@due.entry_list(), window, figure)
+}
 
 pub fn Tally.add(edit self, standing: Standing) {
   claim @files == old @files + 1
@@ -34,6 +76,12 @@ pub fn Tally.add(edit self, standing: Standing) {
         + one_if(standing is :due(day) and day.year == month.year and day.month == month.month)
   }
 
+  // Whichever forecast it's later used for, the file counts just where it should.
+  claim every window: Window, figure: Figure {
+    @figure(window, figure)
+      == (old self).figure(window, figure) + one_if(window.counts(standing, figure))
+  }
+
   @files += 1
   match standing {
     :held => @held += 1
@@ -42,13 +90,7 @@ pub fn Tally.add(edit self, standing: Standing) {
   }
 }
 
-pub type Horizon = Int where 1 <= it <= 600
-
-// The months that a forecast covers.
-pub data Window { first: YearMonth, months: Horizon }
-
-// One line of a forecast. `overdue` is part of the first month's count, and `awaiting_trigger` is
-// part of `beyond_horizon`.
+// One line of a forecast.
 pub type Line {
   pub readonly due: List<Int>,
   pub readonly held: Int = 0,
@@ -57,34 +99,41 @@ pub type Line {
   pub readonly overdue: Int = 0,
   pub readonly awaiting_trigger: Int = 0,
 }
-  // No file is lost or counted twice.
+  // No file is lost or counted twice, and no negative count could hide that.
   claim @due.sum() + @held + @beyond_horizon == @files
+  claim @held >= 0 and every count in @due { count >= 0 }
+
+  // `overdue` is part of the first month's count, and `awaiting_trigger` of `beyond_horizon`.
+  claim @due.size > 0 and 0 <= @overdue <= @due[0]
+  claim 0 <= @awaiting_trigger <= @beyond_horizon
 
 pub Line is Json
+
+pub spec fn Line.figure(self, figure: Figure) -> Int {
+  match figure {
+    :month(at) => @due.get(at) else 0
+    :held => @held
+    :beyond_horizon => @beyond_horizon
+    :files => @files
+    :overdue => @overdue
+    :awaiting_trigger => @awaiting_trigger
+  }
+}
 
 pub fn Line.empty(window: Window) -> Line {
   claim result.due.size == window.months and result.due.all(count => count == 0)
   claim result.files == 0 and result.held == 0 and result.beyond_horizon == 0
+  claim every figure: Figure { result.figure(figure) == 0 }
 
   Line { due: List.filled(window.months, 0) }
-}
-
-// Whether the files that fall due in `month` belong in the window's month number `at`.
-spec fn Window.counts_at(self, at: Int, month: YearMonth) -> Bool {
-  offset = (month.year - @first.year) * 12 + month.month - @first.month
-  offset == at or (at == 0 and offset < 0)
-}
-
-spec fn due_at(entries: [MapEntry<YearMonth, Int>], window: Window, at: Int) -> Int {
-  entries.sum(entry => if window.counts_at(at, entry.key) { entry.value } else { 0 })
 }
 
 pub fn Line.add(edit self, tally: Tally, window: Window) {
   require @due.size == window.months
   claim @due.size == window.months
   claim @files == old @files + tally.files and @held == old @held + tally.held
-  claim every at in 0..window.months {
-    @due[at] == (old @due)[at] + due_at(tally.due.entry_list(), window, at)
+  claim every figure: Figure {
+    @figure(figure) == (old self).figure(figure) + tally.figure(window, figure)
   }
 
   @files += tally.files
@@ -100,8 +149,16 @@ pub fn Line.add(edit self, tally: Tally, window: Window) {
         + tally.awaiting_trigger
         + entries[..done].sum(each_entry => each_entry.value)
     invariant every at in 0..window.months {
-      @due[at] == (old @due)[at] + due_at(entries[..done], window, at)
+      @due[at] == (old @due)[at] + due_for(entries[..done], window, :month(at))
     }
+
+    invariant @overdue == old @overdue + due_for(entries[..done], window, :overdue)
+    invariant @beyond_horizon
+      == old @beyond_horizon
+        + tally.awaiting_trigger
+        + due_for(entries[..done], window, :beyond_horizon)
+    invariant 0 <= @overdue <= @due[0] and @awaiting_trigger <= @beyond_horizon
+    invariant every count in @due { count >= 0 }
 
     (offset, count) = (window.first.months_until(entry.key), entry.value)
     if offset < 0 {
