@@ -4,9 +4,9 @@ import time { YearMonth }
 import server/cached
 import server/db { Tx }
 import ./files { Found }
-import ./retention { Dates, History }
+import ./retention { Dates, History, Standing }
 import ./schedules
-import ./tally { Tally }
+import ./tally { Figure, Tally, Window, one_if }
 
 // The files of a series that no filter can tell apart.
 pub data Group is Json { agency: Text, trigger: Text }
@@ -15,6 +15,28 @@ pub type Counts = Map<Group, Tally>
 
 spec fn due_in(counts: Counts, group: Group, month: YearMonth) -> Int {
   if counts.get(group) is some(found) { found.due_in(month) } else { 0 }
+}
+
+spec fn figure_in(counts: Counts, group: Group, window: Window, figure: Figure) -> Int {
+  if counts.get(group) is some(found) { found.figure(window, figure) } else { 0 }
+}
+
+pub spec fn group_of(history: History, found: Found) -> Group {
+  Group { agency: found.file.agency, trigger: history.schedule_for(found.file.dates.value).trigger }
+}
+
+pub spec fn standing_of(history: History, found: Found) -> Standing {
+  dates = found.file.dates.value
+  history.schedule_for(dates).standing(dates, found.is_held)
+}
+
+// Whether `counts` has just these files, each once, for any forecast that may be asked of it.
+pub spec fn are_counts_of(counts: Counts, history: History, all: [Found]) -> Bool {
+  every group: Group, window: Window, figure: Figure {
+    figure_in(counts, group, window, figure) == all.count(found => {
+      group_of(history, found) == group and window.counts(standing_of(history, found), figure)
+    })
+  }
 }
 
 fn count_file(edit counts: Counts, history: History, agency: Str, dates: Dates, is_held: Bool) {
@@ -34,6 +56,15 @@ fn count_file(edit counts: Counts, history: History, agency: Str, dates: Dates, 
     due_in(counts, group, month) == due_in(old counts, group, month) + if is_here { 1 } else { 0 }
   }
 
+  claim every group: Group, window: Window, figure: Figure {
+    is_here = group.agency == agency
+      and group.trigger == governing.trigger
+      and window.counts(governing.standing(dates, is_held), figure)
+
+    figure_in(counts, group, window, figure)
+      == figure_in(old counts, group, window, figure) + one_if(is_here)
+  }
+
   // A held file is never counted as due.
   claim every group: Group, month: YearMonth {
     if is_held {
@@ -46,19 +77,97 @@ fn count_file(edit counts: Counts, history: History, agency: Str, dates: Dates, 
   counts.get_or_insert(group, Tally.new()).add(schedule.standing(dates, is_held))
 }
 
+fn read_batch(edit tx: Tx, series_id: Int, after_id: Int, size: Size) -> List<Found> {
+  tx.all<Found>("""
+    select * from {files.with_holds()} as found
+    where series_id = {series_id} and id > {after_id} order by id limit {size}
+    """)
+}
+
+spec fn files_after(all: [Found], id: Int) -> [Found] {
+  all.filter(found => found.file.id.value > id)
+}
+
+spec fn is_in_order(all: [Found]) -> Bool {
+  every j in 0..all.size {
+    all[j].file.id.value > 0 and every i in 0..j { all[i].file.id.value < all[j].file.id.value }
+  }
+}
+
+// What the proof takes `read_batch`'s statement to mean, if `all` is the series' files.
+spec fn series_has(all: [Found]) -> Bool {
+  is_in_order(all) and every read_batch(_, _, after_id, size) returned batch {
+    identical(batch, files_after(all, after_id).first_items(size))
+  }
+}
+
+spec fn last_id_of(all: [Found]) -> Int {
+  if all.size == 0 { 0 } else { all[all.size - 1].file.id.value }
+}
+
+proof fn next_batch_follows(all: [Found], done: Int) {
+  require is_in_order(all) and 0 <= done <= all.size
+  claim identical(files_after(all, last_id_of(all[..done])), all[done..])
+}
+
+proof fn one_more_file(before: Counts, after: Counts, history: History, all: [Found], new: Found) {
+  require are_counts_of(before, history, all)
+  require every group: Group, window: Window, figure: Figure {
+    figure_in(after, group, window, figure)
+      == figure_in(before, group, window, figure) + one_if(
+        group_of(history, new) == group and window.counts(standing_of(history, new), figure)
+      )
+  }
+
+  claim are_counts_of(after, history, all + [new])
+}
+
 // Reads the files in batches, so that a series needn't fit in memory.
-fn recount(edit tx: Tx, series_id: Int, batch_size: Int = 2000) -> Counts {
+fn recount(edit tx: Tx, series_id: Int, batch_size: Size = 2000) -> Counts {
+  require batch_size > 0
+  claim before read_batch(_, asked_id, _, size) { asked_id == series_id and size == batch_size }
+
+  // Each of the series' files is counted once, wherever the batches end.
+  claim if succeeds {
+    any schedules.history(_, asked_id) returned history {
+      asked_id == series_id and every all: List<Found> {
+        if series_has(all) { are_counts_of(result, history, all) }
+      }
+    }
+  }
+
   history = schedules.history(edit tx, series_id)
   var counts = Counts(), last_id = 0
+  spec var counted: [Found] = []
   loop {
-    batch = tx.all<Found>("""
-      select * from {files.with_holds()} as found
-      where series_id = {series_id} and id > {last_id} order by id limit {batch_size}
-      """)
+    invariant are_counts_of(counts, history, counted)
+    invariant last_id == last_id_of(counted)
+    invariant every all: List<Found> {
+      if series_has(all) {
+        counted.size <= all.size and identical(counted, all[..counted.size])
+      }
+    }
 
-    for found in batch {
+    spec earlier = counted
+    batch = read_batch(edit tx, series_id, last_id, batch_size)
+    prove every all: List<Found> {
+      if series_has(all) {
+        earlier.size <= all.size and identical(batch, all[earlier.size..].first_items(batch_size))
+      }
+    } by {
+      next_batch_follows(all, earlier.size)
+    }
+
+    for done, found in batch {
+      invariant identical(counted, earlier + batch[..done])
+      invariant are_counts_of(counts, history, counted)
+      invariant last_id == last_id_of(counted)
+
+      spec before = counts
       count_file(edit counts, history, found.file.agency, found.file.dates.value, found.is_held)
+      proof one_more_file(before, counts, history, counted, found)
       last_id = found.file.id.value
+      spec counted = counted + [found]
     }
 
     if batch.size < batch_size { return counts }

@@ -25,6 +25,33 @@ test "a recount sees each file once, wherever its batches end" {
   })
 }
 
+// The proof of `recount` assumes this.
+test "a batch has the series' next files in order of id, even if they joined it in another" {
+  with_server(() => {
+    (ours, other) = (add_series("A", keep(1)), add_series("B", keep(1)))
+    for id in 1..=7 {
+      expect add_file(TestFile { reference: "{9 - id}", series_id: other }) == id
+    }
+
+    for id in [6, 1, 7, 4, 3] {
+      moved = TestFile { reference: "{9 - id}", series_id: ours }
+      expect scene.put_file(id, moved).status() == 200
+    }
+
+    with db.Pool = db.new_pool(), db.Db = test_db.of_scene() {
+      // With statistics, Postgres reads so small a table as it's stored, and not by its index.
+      _ = db.execute(db.unchecked("analyze file"))
+      for after_id in 0..=7 {
+        for size in 1..=6 {
+          batch = db.snapshot(tx => read_batch(edit tx, ours, after_id, size))
+          expect batch.map(found => found.file.id.value)
+            == [1, 3, 4, 6, 7].filter(id => id > after_id).first_items(size)
+        }
+      }
+    }
+  })
+}
+
 test "counts are stored, and a change forgets only its own series'" {
   with_server(() => {
     ids = [add_series("A", keep(1)), add_series("B", keep(2))]
