@@ -12,11 +12,11 @@ import server/http { SignedIn }
 import server/sheets
 import server/verbs { Verbs }
 import ./access
-import ./counts
+import ./counts { Counts }
 import ./saved_filters
 import ./selection { FilterText, Selection }
 import ./series { Series }
-import ./tally { Horizon, Line, Window }
+import ./tally { Figure, Horizon, Line, Window }
 
 pub fn add_routes(edit router: http.Router<Text>) {
   // A forecast may have to count every file in the archive.
@@ -59,21 +59,46 @@ fn forecast(caller: SignedIn<Text>, wanted: Wanted) -> Forecast {
   })
 }
 
+fn line_of(stored: Counts, code: Str, chosen: Selection, window: Window) -> Line {
+  claim if succeeds { result.due.size == window.months }
+  claim if succeeds {
+    every figure: Figure {
+      result.figure(figure) == stored.entry_list().sum(entry => {
+        if chosen.covers(code, entry.key) { entry.value.figure(window, figure) } else { 0 }
+      })
+    }
+  }
+
+  var line = Line.empty(window)
+  for group, part in stored {
+    let_others_run()
+    if chosen.covers(code, group) { line.add(part, window) }
+  }
+
+  line
+}
+
 fn add_up(edit tx: Tx, chosen: Selection, window: Window) -> Forecast {
+  // The total is the sum of the lines.
+  claim if succeeds {
+    every figure: Figure {
+      result.total.figure(figure) == result.lines.sum(row => row.line.value.figure(figure))
+    }
+  }
+
   var lines = List<SeriesLine>(), total = Line.empty(window)
   for series in tx.all<Series>("select * from {access.series()} order by code") {
+    invariant total.due.size == window.months
+    invariant every figure: Figure {
+      total.figure(figure) == lines.sum(row => row.line.value.figure(figure))
+    }
+
     covers_all = chosen.covers_series(series.code)
     if covers_all == some(false) { continue }
 
-    var line = Line.empty(window)
-    for group, part in counts.stored(edit tx, series.id.value) {
-      let_others_run()
-      if not chosen.covers(series.code, group) { continue }
-      line.add(part, window)
-      total.add(part, window)
-    }
-
+    line = line_of(counts.stored(edit tx, series.id.value), series.code, chosen, window)
     if line.files > 0 or covers_all == some(true) {
+      total.add_line(line)
       lines.push(SeriesLine { series, line: Flat(line) })
     }
   }

@@ -171,3 +171,27 @@ pub fn Line.add(edit self, tally: Tally, window: Window) {
     }
   }
 }
+
+pub fn Line.add_line(edit self, other: Line) {
+  require @due.size == other.due.size
+  claim @due.size == other.due.size
+  claim every figure: Figure {
+    @figure(figure) == (old self).figure(figure) + other.figure(figure)
+  }
+
+  for done, count in other.due {
+    invariant @due.size == other.due.size
+    invariant @due.sum() == (old @due).sum() + other.due[..done].sum()
+    invariant every at in 0..@due.size {
+      @due[at] == (old @due)[at] + if at < done { other.due[at] } else { 0 }
+    }
+
+    @due[done] += count
+  }
+
+  @held += other.held
+  @beyond_horizon += other.beyond_horizon
+  @files += other.files
+  @overdue += other.overdue
+  @awaiting_trigger += other.awaiting_trigger
+}
