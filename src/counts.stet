@@ -1,4 +1,6 @@
 // The counts of one series' files, which are stored until something changes them.
+part counts_lemmas
+
 import json { Json }
 import time { YearMonth }
 import server/cached
@@ -99,27 +101,6 @@ spec fn series_has(all: [Found]) -> Bool {
   is_in_order(all) and every read_batch(_, _, after_id, size) returned batch {
     identical(batch, files_after(all, after_id).first_items(size))
   }
-}
-
-spec fn last_id_of(all: [Found]) -> Int {
-  if all.size == 0 { 0 } else { all[all.size - 1].file.id.value }
-}
-
-proof fn next_batch_follows(all: [Found], done: Int) {
-  require is_in_order(all) and 0 <= done <= all.size
-  claim identical(files_after(all, last_id_of(all[..done])), all[done..])
-}
-
-proof fn one_more_file(before: Counts, after: Counts, history: History, all: [Found], new: Found) {
-  require are_counts_of(before, history, all)
-  require every group: Group, window: Window, figure: Figure {
-    figure_in(after, group, window, figure)
-      == figure_in(before, group, window, figure) + one_if(
-        group_of(history, new) == group and window.counts(standing_of(history, new), figure)
-      )
-  }
-
-  claim are_counts_of(after, history, all + [new])
 }
 
 // Reads the files in batches, so that a series needn't fit in memory.

@@ -12,7 +12,9 @@ import server/http { SignedIn }
 import server/sheets
 import server/verbs { Verbs }
 import ./access
-import ./counts { Counts }
+import ./counts { Counts, are_counts_of, group_of, standing_of }
+import ./files { Found }
+import ./retention { History }
 import ./saved_filters
 import ./selection { FilterText, Selection }
 import ./series { Series }
@@ -59,13 +61,28 @@ fn forecast(caller: SignedIn<Text>, wanted: Wanted) -> Forecast {
   })
 }
 
+// What a figure should be, from going through a series' files one by one.
+spec fn by_hand(
+  history: History,
+  all: [Found],
+  code: Str,
+  chosen: Selection,
+  window: Window,
+  figure: Figure,
+) -> Int {
+  all.count(found => {
+    chosen.passes(code, group_of(history, found))
+      and window.counts(standing_of(history, found), figure)
+  })
+}
+
 fn line_of(stored: Counts, code: Str, chosen: Selection, window: Window) -> Line {
   claim if succeeds { result.due.size == window.months }
-  claim if succeeds {
-    every figure: Figure {
-      result.figure(figure) == stored.entry_list().sum(entry => {
-        if chosen.covers(code, entry.key) { entry.value.figure(window, figure) } else { 0 }
-      })
+
+  // Whichever files the counts were made from, the line is a full recount of those that match.
+  claim every history: History, all: List<Found>, figure: Figure {
+    if succeeds and are_counts_of(stored, history, all) {
+      result.figure(figure) == by_hand(history, all, code, chosen, window, figure)
     }
   }
 
@@ -75,10 +92,70 @@ fn line_of(stored: Counts, code: Str, chosen: Selection, window: Window) -> Line
     if chosen.covers(code, group) { line.add(part, window) }
   }
 
+  prove every figure: Figure {
+    line.figure(figure) == stored.entry_list().sum(entry => {
+      if chosen.passes(code, entry.key) { entry.value.figure(window, figure) } else { 0 }
+    })
+  }
+
+  prove every history: History, all: List<Found>, figure: Figure {
+    if are_counts_of(stored, history, all) {
+      line.figure(figure) == by_hand(history, all, code, chosen, window, figure)
+    }
+  } by {
+    counts.groups_add_up(stored, history, all, window, figure, group => chosen.passes(code, group))
+  }
+
   line
 }
 
+fn all_series(edit tx: Tx) -> List<Series> {
+  tx.all<Series>("select * from {access.series()} order by code")
+}
+
+// Whether the line is a full recount of the files that its series' stored counts were made from.
+spec fn is_recount(row: SeriesLine, chosen: Selection, window: Window) -> Bool {
+  any counts.stored(_, id) returned stored {
+    id == row.series.id.value and every history: History, all: List<Found>, figure: Figure {
+      if are_counts_of(stored, history, all) {
+        row.line.value.figure(figure)
+          == by_hand(history, all, row.series.code, chosen, window, figure)
+      }
+    }
+  }
+}
+
+// Whether the filter rules out the series by its code, or else each of its files.
+spec fn is_filtered_out(series: Series, chosen: Selection, window: Window) -> Bool {
+  covers_all = chosen.covers_series(series.code)
+  covers_all == some(false)
+    or (covers_all is none and any counts.stored(_, id) returned stored {
+      id == series.id.value and every history: History, all: List<Found> {
+        if are_counts_of(stored, history, all) {
+          by_hand(history, all, series.code, chosen, window, :files) == 0
+        }
+      }
+    })
+}
+
 fn add_up(edit tx: Tx, chosen: Selection, window: Window) -> Forecast {
+  claim if succeeds {
+    every row in result.lines { is_recount(row, chosen, window) }
+  }
+
+  // Each series has one line, unless it's filtered out.
+  claim if succeeds {
+    last all_series returned listed and every series in listed {
+      result.lines.any(row => row.series == series) or is_filtered_out(series, chosen, window)
+    }
+  }
+
+  claim if succeeds {
+    last all_series returned listed and every series: Series {
+      result.lines.count(row => row.series == series) <= listed.count_of(series)
+    }
+  }
+
   // The total is the sum of the lines.
   claim if succeeds {
     every figure: Figure {
@@ -87,10 +164,20 @@ fn add_up(edit tx: Tx, chosen: Selection, window: Window) -> Forecast {
   }
 
   var lines = List<SeriesLine>(), total = Line.empty(window)
-  for series in tx.all<Series>("select * from {access.series()} order by code") {
+  listed = all_series(edit tx)
+  for done, series in listed {
     invariant total.due.size == window.months
     invariant every figure: Figure {
       total.figure(figure) == lines.sum(row => row.line.value.figure(figure))
+    }
+
+    invariant every row in lines { is_recount(row, chosen, window) }
+    invariant every one: Series {
+      lines.count(row => row.series == one) <= listed[..done].count_of(one)
+    }
+
+    invariant every one in listed[..done] {
+      lines.any(row => row.series == one) or is_filtered_out(one, chosen, window)
     }
 
     covers_all = chosen.covers_series(series.code)

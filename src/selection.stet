@@ -69,7 +69,17 @@ fn Selection.decide(self, known: [(Field, Str)]) -> Bool? {
 // Whether it covers all of a series' files or none of them. It's none if that depends on the file.
 pub fn Selection.covers_series(self, code: Str) -> Bool? { @decide([(:series, code)]) }
 
-pub fn Selection.covers(self, code: Str, group: Group) -> Bool {
+fn Selection.decide_group(self, code: Str, group: Group) -> Bool? {
   @decide([(:series, code), (:agency, group.agency), (:trigger, group.trigger)])
-    else panic("`narrow` only accepts filters that these fields decide")
+}
+
+// `covers`, for claims, which can't call what may panic.
+pub spec fn Selection.passes(self, code: Str, group: Group) -> Bool {
+  @decide_group(code, group) == some(true)
+}
+
+pub fn Selection.covers(self, code: Str, group: Group) -> Bool {
+  claim result == @passes(code, group)
+
+  @decide_group(code, group) else panic("`narrow` only accepts filters that these fields decide")
 }
