@@ -133,9 +133,12 @@ pub fn take_turn(edit tx: Tx) -> Editor {
 
 // It has forgotten the stored counts of these series, and reaches only their rows. So no write can
 // leave a count out of date.
-pub check Change { series_ids: List<Int> }
+pub check Change { pub readonly series_ids: List<Int> }
 
 pub fn Editor.change(self, edit tx: Tx, series_ids: [Int]) -> Change {
+  claim every id: Int { result.series_ids.has(id) == series_ids.has(id) }
+  claim every id in result.series_ids { counts.forget(series_id: id) returned _ }
+
   ids = Set.of(series_ids).keys()
   for id in ids { counts.forget(edit tx, id) }
   Change { series_ids: ids }

@@ -164,16 +164,33 @@ SeriesCounts is cached.Question<Text> {
   ends_at_changes = false  // `Editor.change` says when they end.
 
   fn answer(self, series_id: Text, edit tx: Tx) -> Counts {
+    // What's stored for a series is a recount of that series.
+    claim every id: Int {
+      if succeeds and series_id == "{id}" {
+        last recount(_, id, _) returned counted and identical(result, counted)
+      }
+    }
+
     recount(edit tx, series_id.to_int() else panic("the owner is a series' id"))
   }
 }
 
+// The cache keeps counts as JSON, which loses nothing.
+pub proof fn counts_read_back(counts: Counts) {
+  claim json.try_decode<Counts>(json.encode(counts)) == counts
+}
+
 // Returns the counts as of `tx`'s snapshot, and recounts only if they aren't stored.
 pub fn stored(edit tx: Tx, series_id: Int) -> Counts {
+  claim before cached.get<SeriesCounts, Text>(_, owner, _) { owner == "{series_id}" }
+  claim if succeeds { cached.get returned _ }
+
   cached.get(edit tx, "{series_id}", SeriesCounts {})
 }
 
 // Takes effect on every copy of the server, when `tx` commits.
 pub fn forget(edit tx: Tx, series_id: Int) {
+  claim any cached.forget<SeriesCounts, Text>(_, owner) returned _ { owner == "{series_id}" }
+
   cached.forget<SeriesCounts, Text>(edit tx, "{series_id}")
 }

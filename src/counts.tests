@@ -104,14 +104,30 @@ test "a change can't write to a series whose counts it didn't forget" {
     (ours, other) = (add_series("A", keep(1)), add_series("B", keep(1)))
     _ = add_file(TestFile { reference: "f", series_id: ours })
     file_id = add_file(TestFile { reference: "g", series_id: other })
-    attempt = each(0..3)
+    hold_id = scene.hold_file(add_file(TestFile { reference: "h", series_id: other }))
+    attempt = each(0..8)
     with db.Pool = db.new_pool(), db.Db = test_db.of_scene() {
       expect db.transaction(tx => {
         change = access.take_turn(edit tx).change(edit tx, [ours])
         tx.must_change(match attempt {
           0 => "delete from {change.files()} where id = {file_id}"
           1 => "update {change.files()} set series_id = {other}"
-          else => "insert into {change.holds()} (file_id, reason) values ({file_id}, 'Suit')"
+          2 => """
+            insert into {change.files()} (reference, series_id, agency, dates)
+            values ('new', {other}, 'Water', '\{}')
+            """
+          3 => """
+            insert into {change.files()} (reference, series_id, agency, dates)
+            values ('g', {ours}, 'Water', '\{}')
+            on conflict (reference) do update set series_id = excluded.series_id
+            """
+          4 => "insert into {change.holds()} (file_id, reason) values ({file_id}, 'Suit')"
+          5 => "insert into {change.holds()} (series_id, reason) values ({other}, 'Suit')"
+          6 => "delete from {change.holds()} where id = {hold_id}"
+          else => """
+            insert into {change.schedules()} (series_id, trigger, years, months, action)
+            values ({other}, 'closure', 1, 0, 'review')
+            """
         })
       }) fails error.Error { status: 403 | 404, .. }
     }

@@ -52,6 +52,12 @@ data Forecast is Json { months: List<YearMonth>, lines: List<SeriesLine>, total:
 
 // An ordinary snapshot is ended if it's idle for a few seconds, which a long filter could cause.
 fn forecast(caller: SignedIn<Text>, wanted: Wanted) -> Forecast {
+  claim if succeeds {
+    any add_up(_, _, window) returned made {
+      window.months == wanted.months and identical(result, made)
+    }
+  }
+
   this_month = Given<Zone>.get().to_local(Clock.now()).date.year_month()
   window = Window { first: this_month, months: wanted.months }
   var nothing = ()

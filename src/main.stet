@@ -11,6 +11,7 @@ import server/db { Db, Tx }
 import server/http
 import ./access { Role }
 import ./accounts
+import ./counts
 import ./database
 import ./files
 import ./forecast
@@ -20,6 +21,19 @@ import ./rebuild
 import ./saved_filters
 import ./schedules
 import ./series
+
+spec fn are_forgotten(change: access.Change) -> Bool {
+  every id in change.series_ids { counts.forget(series_id: id) returned _ }
+}
+
+// Whichever route or job reaches for a table that's counted, its transaction has already forgotten
+// the stored counts of every series that it can write to.
+claim before access.Change.files(change) inside db.change { are_forgotten(change) }
+claim before access.Change.holds(change) inside db.change { are_forgotten(change) }
+claim before access.Change.schedules(change) inside db.change { are_forgotten(change) }
+
+// And it has the archive to itself, so no file can have moved to another series meanwhile.
+claim before access.Editor.change(_, _, _) inside db.change { access.take_turn returned _ }
 
 fn add_routes(edit router: http.Router<Text>) {
   accounts.add_routes(edit router)
