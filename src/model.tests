@@ -1,18 +1,37 @@
 // A slow, plain archive, written from the spec and NOTES.md. It calls none of the server's code.
+import json { Json }
 
-pub type Code = a | b
-pub type Reference = f | g | h
-pub type Agency = water | roads
+pub type Code = a | b | c
+pub type Reference = Int where 0 <= it <= 11
+pub type Agency = parks | roads | water
 pub type Event = closure | final_payment
-pub type Period = Int where 0 <= it <= 14
+pub type Period = Int where 0 <= it <= 700
+pub type Horizon = Int where 1 <= it <= 600
 
-// `month` counts from March 2027, where each forecast begins.
-pub table Day | text: Str    | month: Int {
-  last_year   | "2026-02-28" | -13
-  january     | "2027-01-31" | -2
-  february    | "2027-02-01" | -1
-  march       | "2027-03-31" | 0
+// Months are counted from March 2027, when each test begins.
+fn year_and_month(month: Int) -> (Int, Int) {
+  (2027 + (month + 2).floor_div(12), (month + 2).floor_mod(12) + 1)
 }
+
+fn month_text(month: Int) -> Text {
+  (year, number) = year_and_month(month)
+  "{year}-{number.zero_pad(2)}"
+}
+
+pub type MonthNumber = Int where -100 <= it <= 100
+pub type DayNumber = Int where 1 <= it <= 31
+
+// A day that its month doesn't have stands for the month's last.
+pub data Day { month: MonthNumber, day: DayNumber }
+
+fn date_text(month: Int, day: Int) -> Text {
+  (year, number) = year_and_month(month)
+  february = if year % 4 == 0 and year != 2100 { 29 } else { 28 }
+  last = [31, february, 31, 30, 31, 30, 31, 31, 30, 31, 30, 31][number - 1]
+  "{month_text(month)}-{min(day, last).zero_pad(2)}"
+}
+
+pub fn Day.text(self) -> Text { date_text(@month, @day) }
 
 pub data Paper { reference: Reference, series: Code, agency: Agency, closed: Day?, paid: Day? }
 pub data Rule { series: Code, event: Event, period: Period, effective: Day? }
@@ -37,7 +56,9 @@ pub fn Archive.is_held(self, paper: Paper) -> Bool {
   @holds.has(:series(paper.series)) or @holds.has(:file(paper.reference))
 }
 
+// ## Changes
 // Each of these returns whether the change is allowed.
+
 pub fn Archive.put(edit self, paper: Paper) -> Bool {
   if @find(paper.reference) is some(before) and @is_held(before) and before.series != paper.series {
     return false
@@ -54,32 +75,73 @@ pub fn Archive.delete(edit self, paper: Paper) -> Bool {
   true
 }
 
+// ## Due dates
+
 pub fn Archive.rule_for(self, paper: Paper) -> Rule {
   rules = @rules.filter(rule => rule.series == paper.series)
   var current = copy rules[0]
   for rule in rules[1..] {
     is_spared = rule.effective is some(from)
       and paper.date_of(current.event) is some(began)
-      and began.text < from.text
+      and began.text() < from.text()
     if not is_spared { current = rule }
   }
 
   current
 }
 
-// A forecast of three months for these papers, as "[due] held beyond_horizon files".
-pub fn Archive.recount(self, papers: [Paper]) -> Text {
-  var due = [0; 3], held = 0, beyond = 0
-  for paper in papers {
-    rule = @rule_for(paper)
-    if @is_held(paper) {
-      held += 1
-    } else if paper.date_of(rule.event) is some(day) and day.month + rule.period < 3 {
-      due[max(day.month + rule.period, 0)] += 1
-    } else {
-      beyond += 1
+// Returns the paper's due date, or else the reason why it has none.
+pub fn Archive.status(self, paper: Paper) -> Text {
+  if @is_held(paper) { return "held" }
+  rule = @rule_for(paper)
+  began = paper.date_of(rule.event) else return "awaiting_trigger"
+  date_text(began.month + rule.period, began.text()[8..].to_int() else panic("that's a day"))
+}
+
+// ## Forecasts
+
+pub data Line is Json {
+  due: List<Int>,
+  held: Int,
+  beyond_horizon: Int,
+  files: Int,
+  overdue: Int,
+  awaiting_trigger: Int,
+}
+
+pub data Forecast { months: List<Text>, lines: List<(Text, Line)>, total: Line }
+
+fn Archive.recount(self, papers: [Paper], months: [Text]) -> Line {
+  statuses = papers.map(paper => @status(paper))
+  due_months = statuses.filter(status => status[0].is_digit()).map(day => copy day[..7])
+  overdue = due_months.count(month => month < months[0])
+  awaiting_trigger = statuses.count(status => status == "awaiting_trigger")
+  var due = months.map(month => due_months.count(due_month => due_month == month))
+  due[0] += overdue
+  Line {
+    due,
+    held: statuses.count(status => status == "held"),
+    beyond_horizon: awaiting_trigger + due_months.count(month => month > months[months.size - 1]),
+    files: papers.size,
+    overdue,
+    awaiting_trigger,
+  }
+}
+
+// With `is_filtered`, it covers only the water agency's papers whose trigger is closure.
+pub fn Archive.forecast(self, horizon: Horizon, is_filtered: Bool) -> Forecast {
+  months = List.filled_by(horizon, at => month_text(at))
+  chosen = @papers.filter(paper => {
+    not is_filtered or (paper.agency is :water and @rule_for(paper).event is :closure)
+  })
+
+  var lines = List<(Text, Line)>()
+  for code in Code.all {
+    in_series = chosen.filter(paper => paper.series == code)
+    if not is_filtered or not in_series.is_empty() {
+      lines.push((code.name, @recount(in_series, months)))
     }
   }
 
-  "[{due[0]},{due[1]},{due[2]}] {held} {beyond} {papers.size}"
+  Forecast { months, lines, total: @recount(chosen, months) }
 }
