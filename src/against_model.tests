@@ -2,8 +2,11 @@
 import csv
 import json
 import keys
-import server/scenarios { kill, start }
-import ./model { Archive, Code, Forecast, Horizon, Line, Paper, Reference, Rule, Target }
+import time { Date }
+import server/scenarios { kill, move_clock, start, wait }
+import ./model {
+  Archive, Code, Forecast, Horizon, Line, Paper, Papers, Reference, Rule, Sheet, Target,
+}
 import ./scene { TestFile, add_series, admin, keep, test_keys, with_server }
 
 with scenarios
@@ -11,15 +14,17 @@ with Keys, keys.KeyChecks = test_keys()
 
 type Step =
   | put(Paper)
-  | import_one(Paper)
+  | import_sheet(Sheet)
+  | rename(from: Reference, to: Reference)
   | delete(Reference)
   | revise(Rule)
   | hold(Target)
-  | lift_oldest
+  | lift(nth: Size)
+  | next_night
+  | next_month
   | restart
 
 type Steps = List<(Step, Horizon)> where it.size <= 20
-type Papers = List<Paper> where it.size <= 12
 
 fn series_id(code: Code) -> Int { Int(code) + 1 }
 
@@ -41,6 +46,51 @@ fn as_file(paper: Paper) -> TestFile {
   }
 }
 
+fn as_csv(sheet: Sheet) -> Text {
+  events = model.Event.all.filter(event => if event is :closure {
+    sheet.has_closed
+  } else {
+    sheet.has_paid
+  })
+
+  var text = "reference,series,agency"
+  for event in events { text.add(",{event.name}") }
+  for paper in sheet.papers {
+    text.add("\n{paper.reference},{paper.series.name},{paper.agency.name}")
+    for event in events { text.add(",{paper.date_of(event)?.text() else ""}") }
+  }
+
+  text
+}
+
+fn import_sheet(edit archive: Archive, sheet: Sheet) {
+  rows = Map.of(sheet.papers, paper => (paper.reference, paper)).values()
+  if rows.size < sheet.papers.size {
+    expect admin().post("/imports", as_csv(sheet), :text).status() == 400
+  }
+
+  // A generated sheet often repeats a reference, so it's also sent without the repeats.
+  mended = Sheet { ..sheet, papers: rows }
+  known = rows.count(row => archive.find(row.reference) is not none)
+  reply = admin().post("/imports", as_csv(mended), :text)
+  if archive.import_sheet(mended) {
+    expect reply.int_at("added") == rows.size - known and reply.int_at("updated") == known
+  } else {
+    expect reply.status() == 409
+  }
+}
+
+fn server_time() -> Moment { Moment.from_ms(scenarios.checkpoint().at) }
+fn today() -> Date { Date.from_day_number(server_time().seconds() / 86_400) }
+
+// Goes on to 02:00 on that day, and leaves time for any rebuild that's due.
+fn move_to(edit archive: Archive, day: Date?) {
+  night = (day else panic("it's long before 9999")).start_of_day() + 2h
+  move_clock(night - server_time())
+  wait(3s)
+  archive.this_month = (today().year - 2027) * 12 + today().month - 3
+}
+
 // Takes the step on the server and in the model, and expects both to allow it or both to refuse.
 fn take_step(edit archive: Archive, step: Step) {
   match step {
@@ -50,11 +100,10 @@ fn take_step(edit archive: Archive, step: Step) {
       reply = scene.put_file(file_id(paper.reference), as_file(paper))
       expect reply.status() == if archive.put(paper) { 200 } else { 409 }
     }
-    :import_one(paper) => {
-      dates = "{paper.closed?.text() else ""},{paper.paid?.text() else ""}"
-      row = "{paper.reference},{paper.series.name},{paper.agency.name},{dates}"
-      reply = scene.import_rows([row], triggers: "closure,final_payment")
-      expect reply.status() == if archive.put(paper) { 200 } else { 409 }
+    :import_sheet(sheet) => import_sheet(edit archive, sheet)
+    :rename(from, to) => if archive.find(from) is some(paper) {
+      reply = scene.put_file(file_id(from), as_file(Paper { ..paper, reference: to }))
+      expect reply.status() == if archive.rename(from, to) { 200 } else { 409 }
     }
     :delete(reference) => if archive.find(reference) is some(paper) {
       reply = admin().delete("/files/{file_id(reference)}")
@@ -74,10 +123,13 @@ fn take_step(edit archive: Archive, step: Step) {
 
       archive.holds.push(target)
     }
-    :lift_oldest => if not archive.holds.is_empty() {
-      scene.lift(admin().get("/holds").int_at("items.0.id"))
-      _ = archive.holds.remove(0)
+    :lift(nth) => if not archive.holds.is_empty() {
+      at = nth % archive.holds.size
+      scene.lift(admin().get("/holds?limit=1000").int_at("items.{at}.id"))
+      _ = archive.holds.remove(at)
     }
+    :next_night => move_to(edit archive, today().plus_days(1))
+    :next_month => move_to(edit archive, today().with_day(1).plus_months(1))
     :restart => restart()
   }
 }

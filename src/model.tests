@@ -34,6 +34,7 @@ fn date_text(month: Int, day: Int) -> Text {
 pub fn Day.text(self) -> Text { date_text(@month, @day) }
 
 pub data Paper { reference: Reference, series: Code, agency: Agency, closed: Day?, paid: Day? }
+pub type Papers = List<Paper> where it.size <= 12
 pub data Rule { series: Code, event: Event, period: Period, effective: Day? }
 pub type Target = series(Code) | file(Reference)
 
@@ -42,7 +43,11 @@ pub data Archive {
   rules: List<Rule> =
     Code.all.map(series => Rule { series, event: :closure, period: 2, effective: none }),
   holds: List<Target> = [],
+  this_month: Int = 0,
 }
+
+// An import's sheet, which may have no column for either date.
+pub data Sheet { papers: Papers, has_closed: Bool, has_paid: Bool }
 
 pub fn Paper.date_of(self, event: Event) -> Day? {
   if event is :closure { @closed } else { @paid }
@@ -72,6 +77,30 @@ pub fn Archive.put(edit self, paper: Paper) -> Bool {
 pub fn Archive.delete(edit self, paper: Paper) -> Bool {
   if @is_held(paper) { return false }
   @papers.retain(other => other.reference != paper.reference)
+  true
+}
+
+// A paper's holds follow it to its new reference.
+pub fn Archive.rename(edit self, from: Reference, to: Reference) -> Bool {
+  if to != from and @find(to) is not none { return false }
+  for edit paper in @papers {
+    if paper.reference == from { paper.reference = to }
+  }
+
+  @holds = @holds.map(target => if target == :file(from) { Target.file(to) } else { target })
+  true
+}
+
+pub fn Archive.import_sheet(edit self, sheet: Sheet) -> Bool {
+  var after = copy self
+  for row in sheet.papers {
+    before = @find(row.reference)
+    closed = if sheet.has_closed { row.closed } else { before?.closed }
+    paid = if sheet.has_paid { row.paid } else { before?.paid }
+    if not after.put(Paper { ..row, closed, paid }) { return false }
+  }
+
+  self = after
   true
 }
 
@@ -130,7 +159,7 @@ fn Archive.recount(self, papers: [Paper], months: [Text]) -> Line {
 
 // With `is_filtered`, it covers only the water agency's papers whose trigger is closure.
 pub fn Archive.forecast(self, horizon: Horizon, is_filtered: Bool) -> Forecast {
-  months = List.filled_by(horizon, at => month_text(at))
+  months = List.filled_by(horizon, at => month_text(@this_month + at))
   chosen = @papers.filter(paper => {
     not is_filtered or (paper.agency is :water and @rule_for(paper).event is :closure)
   })
