@@ -5,7 +5,8 @@ import keys
 import time { Date }
 import server/scenarios { kill, move_clock, start, wait }
 import ./model {
-  Archive, Code, Forecast, Horizon, Line, Paper, Papers, Reference, Rule, Sheet, Target,
+  Archive, Code, Condition, Fact, Forecast, Line, Paper, Papers, Query, Reference, Rule, Sheet,
+  Target,
 }
 import ./scene { TestFile, add_series, admin, keep, test_keys, with_server }
 
@@ -24,7 +25,7 @@ type Step =
   | next_month
   | restart
 
-type Steps = List<(Step, Horizon)> where it.size <= 20
+type Steps = List<(Step, Query)> where it.size <= 20
 
 fn series_id(code: Code) -> Int { Int(code) + 1 }
 
@@ -166,16 +167,40 @@ fn downloaded_forecast(query: Str) -> Forecast {
   Forecast { months: copy rows[0][2..end], lines, total }
 }
 
-fn compare_forecasts(archive: Archive, horizon: Horizon) {
-  whole = archive.forecast(horizon, false)
-  expect served_forecast("months={horizon}") == whole
-  for (code, line) in whole.lines {
-    expect served_forecast("months={horizon}&series={code}").total == line
+fn comparison(fact: Fact, operator: Str) -> Text {
+  (field, value) = fact.field_and_value()
+  "{field} {operator} '{value}'"
+}
+
+fn as_filter(condition: Condition) -> Text {
+  match condition {
+    :has(fact) => comparison(fact, "=")
+    :lacks(fact) => comparison(fact, "!=")
+    :opposite(inner) => "not {as_filter(inner)}"
+    :both(left, right) => "({as_filter(left)} and {as_filter(right)})"
+    :either(left, right) => "({as_filter(left)} or {as_filter(right)})"
+  }
+}
+
+fn as_text(query: Query) -> Text {
+  var text = "months={query.horizon}"
+  for fact in query.facts {
+    (field, value) = fact.field_and_value()
+    text.add("&{field}={value}")
   }
 
-  query = "months={horizon}&agency=water&trigger=closure"
-  expect served_forecast(query) == archive.forecast(horizon, true)
-  expect downloaded_forecast(query) == archive.forecast(horizon, true)
+  if query.condition is some(condition) {
+    text.add("&filter={as_filter(condition).percent_encode()}")
+  }
+
+  text
+}
+
+fn compare_forecasts(archive: Archive, query: Query) {
+  whole = Query { horizon: query.horizon }
+  expect served_forecast(as_text(whole)) == archive.forecast(whole)
+  expect served_forecast(as_text(query)) == archive.forecast(query)
+  expect downloaded_forecast(as_text(query)) == archive.forecast(query)
 }
 
 fn compare_files(archive: Archive) {
@@ -194,9 +219,10 @@ test "after each change, the stored counts equal a plain recount" (papers: Paper
   with_server(() => {
     for code in Code.all { expect add_series(code.name, keep(2)) == series_id(code) }
     var archive = Archive {}
-    for (step, horizon) in papers.map(paper => (Step.put(paper), Horizon(3))) + steps {
+    usual = Query { horizon: 3, facts: [:agency(:water), :trigger(:closure)] }
+    for (step, query) in papers.map(paper => (Step.put(paper), copy usual)) + steps {
       take_step(edit archive, step)
-      compare_forecasts(archive, horizon)
+      compare_forecasts(archive, query)
     }
 
     compare_files(archive)

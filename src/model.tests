@@ -157,17 +157,80 @@ fn Archive.recount(self, papers: [Paper], months: [Text]) -> Line {
   }
 }
 
-// With `is_filtered`, it covers only the water agency's papers whose trigger is closure.
-pub fn Archive.forecast(self, horizon: Horizon, is_filtered: Bool) -> Forecast {
-  months = List.filled_by(horizon, at => month_text(@this_month + at))
+pub type Fact = series(Code) | agency(Agency) | trigger(Event)
+
+pub type Condition =
+  | has(Fact)
+  | lacks(Fact)
+  | opposite(Condition)
+  | both(Condition, Condition)
+  | either(Condition, Condition)
+
+fn Condition.size(self) -> Int {
+  match self {
+    :has(_) | :lacks(_) => 1
+    :opposite(inner) => 1 + inner.size()
+    :both(left, right) | :either(left, right) => 1 + left.size() + right.size()
+  }
+}
+
+// These keep a query within the server's limits on a request and on a filter.
+pub type Facts = List<Fact> where it.size <= 8
+pub type ShortCondition = Condition where it.size() <= 20
+
+// A paper has to have one of the `facts` of each kind that's there, and meet the `condition`.
+pub data Query { horizon: Horizon, facts: Facts = [], condition: ShortCondition? = none }
+
+pub fn Fact.field_and_value(self) -> (Text, Text) {
+  match self {
+    :series(code) => ("series", code.name)
+    :agency(agency) => ("agency", agency.name)
+    :trigger(event) => ("trigger", event.name)
+  }
+}
+
+fn Fact.field(self) -> Text { @field_and_value().0 }
+
+// In this order, "and" is the least of two answers, and "or" is the greatest.
+const no = -1
+const unknown = 0
+const yes = 1
+
+fn Fact.answer(self, known: [Fact]) -> Int {
+  if known.has(self) { return yes }
+  if known.any(fact => fact.field() == @field()) { no } else { unknown }
+}
+
+fn Condition.answer(self, known: [Fact]) -> Int {
+  match self {
+    :has(fact) => fact.answer(known)
+    :lacks(fact) => -fact.answer(known)
+    :opposite(inner) => -inner.answer(known)
+    :both(left, right) => min(left.answer(known), right.answer(known))
+    :either(left, right) => max(left.answer(known), right.answer(known))
+  }
+}
+
+fn Query.is_satisfied_by(self, known: [Fact]) -> Bool {
+  (@condition?.answer(known) else yes) == yes and @facts.all(given => {
+    @facts.any(fact => fact.field() == given.field() and known.has(fact))
+  })
+}
+
+pub fn Archive.forecast(self, query: Query) -> Forecast {
+  months = List.filled_by(query.horizon, at => month_text(@this_month + at))
   chosen = @papers.filter(paper => {
-    not is_filtered or (paper.agency is :water and @rule_for(paper).event is :closure)
+    query.is_satisfied_by([
+      :series(paper.series),
+      :agency(paper.agency),
+      :trigger(@rule_for(paper).event),
+    ])
   })
 
   var lines = List<(Text, Line)>()
   for code in Code.all {
     in_series = chosen.filter(paper => paper.series == code)
-    if not is_filtered or not in_series.is_empty() {
+    if not in_series.is_empty() or query.is_satisfied_by([:series(code)]) {
       lines.push((code.name, @recount(in_series, months)))
     }
   }
