@@ -2,10 +2,11 @@
 import csv
 import json
 import keys
+import random { Rng }
 import time { Date }
 import server/scenarios { kill, move_clock, start, wait }
 import ./model {
-  Archive, Code, Condition, Fact, Forecast, Line, Paper, Papers, Query, Reference, Rule, Sheet,
+  Archive, Code, Condition, Day, Fact, Forecast, Line, Paper, Papers, Query, Reference, Rule, Sheet,
   Target,
 }
 import ./scene { TestFile, add_series, admin, keep, test_keys, with_server }
@@ -214,17 +215,93 @@ fn compare_files(archive: Archive) {
   }
 }
 
-test "after each change, the stored counts equal a plain recount" (papers: Papers, steps: Steps) {
-  set_time_limit(10m)
+fn take_steps(steps: [(Step, Query)]) {
   with_server(() => {
     for code in Code.all { expect add_series(code.name, keep(2)) == series_id(code) }
     var archive = Archive {}
-    usual = Query { horizon: 3, facts: [:agency(:water), :trigger(:closure)] }
-    for (step, query) in papers.map(paper => (Step.put(paper), copy usual)) + steps {
+    for (step, query) in steps {
       take_step(edit archive, step)
       compare_forecasts(archive, query)
     }
 
     compare_files(archive)
   })
+}
+
+test "after each change, the stored counts equal a plain recount" (papers: Papers, steps: Steps) {
+  set_time_limit(10m)
+  usual = Query { horizon: 3, facts: [:agency(:water), :trigger(:closure)] }
+  take_steps(papers.map(paper => (Step.put(paper), copy usual)) + steps)
+}
+
+// ## Long runs
+// Generated runs are short, and their dates are far apart. In these, revisions and holds pile up on
+// files whose dates often tie, and most counts stay stored from one step to the next.
+
+fn pick<T: Copy>(edit rng: Rng, items: [T]) -> T { items[rng.below(items.size)] }
+
+fn random_day(edit rng: Rng) -> Day? {
+  if rng.chance(0.25) { return none }
+  Day { month: rng.below(12) - 6, day: pick(edit rng, [1, 28, 29, 30, 31]) }
+}
+
+fn random_paper(edit rng: Rng, reference: Reference) -> Paper {
+  Paper {
+    reference,
+    // Most rows keep a file in its series, or a hold would have nearly every sheet refused.
+    series: if rng.chance(0.2) { pick(edit rng, Code.all) } else { Code.all[reference % 3] },
+    agency: pick(edit rng, model.Agency.all),
+    closed: random_day(edit rng),
+    paid: random_day(edit rng),
+  }
+}
+
+fn random_step(edit rng: Rng) -> Step {
+  (reference, series) = (rng.below(12), pick(edit rng, Code.all))
+  match rng.below(40) {
+    0..=7 => :put(random_paper(edit rng, reference))
+    8..=13 => {
+      papers = List.filled_by(rng.below(9), _ => random_paper(edit rng, rng.below(12)))
+      :import_sheet(Sheet { papers, has_closed: rng.chance(0.7), has_paid: rng.chance(0.7) })
+    }
+    14..=15 => :rename(from: reference, to: rng.below(12))
+    16..=18 => :delete(reference)
+    19..=24 => {
+      event = pick(edit rng, model.Event.all)
+      :revise(Rule { series, event, period: rng.below(18), effective: random_day(edit rng) })
+    }
+    25..=29 => :hold(:file(reference))
+    30 => :hold(:series(series))
+    31..=36 => :lift(nth: rng.below(100))
+    37 => :next_night
+    38 => :next_month
+    else => :restart
+  }
+}
+
+fn random_fact(edit rng: Rng) -> Fact {
+  match rng.below(3) {
+    0 => :series(pick(edit rng, Code.all))
+    1 => :agency(pick(edit rng, model.Agency.all))
+    else => :trigger(pick(edit rng, model.Event.all))
+  }
+}
+
+fn random_query(edit rng: Rng) -> Query {
+  (first, second) = (Condition.has(random_fact(edit rng)), Condition.lacks(random_fact(edit rng)))
+  condition: Condition? = match rng.below(4) {
+    0 => :either(first, second)
+    1 => :opposite(:either(second, first))
+    2 => :opposite(:both(first, second))
+    else => none
+  }
+
+  facts = List.filled_by(rng.below(3), _ => random_fact(edit rng))
+  Query { horizon: 1 + rng.below(18), facts, condition }
+}
+
+test "through a long run of changes, the stored counts equal a plain recount" {
+  set_time_limit(10m)
+  var rng = random.new(each(0..4))
+  take_steps(List.filled_by(200, _ => (random_step(edit rng), random_query(edit rng))))
 }
