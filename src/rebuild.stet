@@ -12,6 +12,11 @@ import ./counts
 
 // Returns when the rebuild will begin.
 pub fn schedule(edit tx: Tx, series_ids: [Int]) -> Moment {
+  // The rows are locked before the clock is read. So a rebuild that has already begun is for an
+  // earlier night than `at`, and one that hasn't waits for this transaction and counts its files.
+  _ = tx.all<Int>(
+    "select id from {access.series()} where id = any({series_ids}) order by id for update"
+  )
   at = next_night(Given<Zone>.get(), Clock.now())
   tx.execute("""
     update {access.series()} set rebuild_at = {at}

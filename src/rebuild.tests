@@ -1,11 +1,14 @@
 import keys
+import tasks
 import time
-import server/scenarios { becomes_true, kill, start, wait }
+import server/db
+import server/scenarios { becomes_true, checkpoint, kill, move_clock, start, wait }
 import server/test_db
 import ./scene { add_series, import_rows, keep, total, test_keys, with_server }
 
 with scenarios
 with Keys, keys.KeyChecks = test_keys()
+with db.Pool = db.new_pool()
 
 fn night_after(now: Str) -> Text {
   berlin = zone.parse_posix("CET-1CEST,M3.5.0,M10.5.0/3") else panic("that's a zone")
@@ -28,6 +31,12 @@ fn skip(time: Duration) {
   kill()
   wait(time)
   start([])
+}
+
+// Expects that the counts are what's given, and that asking for them needs no recount.
+fn expect_stored(counts: Str) {
+  scene.reopen_files_unnoticed()
+  expect total() == counts
 }
 
 test "the night after an import, only its series are counted afresh" {
@@ -57,7 +66,94 @@ test "a rebuild that was missed is made up, and leaves its counts stored" {
     _ = import_rows(["f,A,Water,2027-02-01"])
     skip(48h)
     expect becomes_true(1m, () => waiting_series() == 0)
-    scene.reopen_files_unnoticed()
-    expect total() == "[1,0,0] 0 0 1"
+    expect_stored("[1,0,0] 0 0 1")
+  })
+}
+
+// ## An import beside a rebuild
+
+// Runs `during` while another program has a lock, which keeps the server at one of its statements.
+fn while_locked(lock: Str, during: concurrent fn()) {
+  with db.Db = test_db.of_scene() {
+    _ = db.execute(db.unchecked("""
+      create function take_lock(what text) returns bigint language plpgsql
+      as $$ begin execute 'lock table ' || what; return 0; end $$
+      """))
+
+    var nothing = ()
+    db.long_snapshot(edit nothing, (tx, _) => {
+      _ = tx.all<Int>(db.unchecked("select take_lock({lock})"))
+      during()
+    })
+  }
+}
+
+fn waiting_for_locks() -> Int {
+  test_db.rows("""
+    select 1 from pg_stat_activity where datname = current_database() and wait_event_type = 'Lock'
+    """).size
+}
+
+test "an import in the middle of a rebuild shows at once, and gets a rebuild of its own" {
+  with_server(() => {
+    _ = add_series("A", keep(1))
+    _ = import_rows(["f,A,Water,2027-02-01"])
+    since = checkpoint()
+
+    // A recount reads the schedules once it has its snapshot, and an import doesn't read them.
+    while_locked("schedule", () => {
+      move_clock(17h)
+      expect becomes_true(5s, () => waiting_for_locks() == 1)
+      second = import_rows(["g,A,Water,2027-03-01"])
+      expect second.text_at("rebuild_at") == "2027-03-03T02:00:00.000Z"
+    })
+
+    expect becomes_true(5s, () => since.was_logged("rebuilt the counts of series 1"))
+    expect total() == "[1,1,0] 0 0 2" and waiting_series() == 1
+
+    skip(24h)
+    expect becomes_true(1m, () => waiting_series() == 0)
+    expect_stored("[1,1,0] 0 0 2")
+  })
+}
+
+test "an import that's under way at 02:00 is followed by a rebuild" {
+  with_server(() => {
+    _ = add_series("A", keep(1))
+    if each(true, false) { _ = import_rows(["f,A,Water,2027-01-01"]) }
+    move_clock(17h - 30s)
+
+    // The import is held up as it asks for its rebuild, or as it saves its files.
+    lock = each("file in share mode", "series in share mode")
+    _ = tasks.map_index(2, n => if n == 0 {
+      while_locked(lock, () => {
+        expect becomes_true(5s, () => waiting_for_locks() == 1)
+        move_clock(30s)
+        wait(3s)
+      })
+    } else {
+      wait(1s)
+      reply = import_rows(["f,A,Water,2027-02-01", "g,A,Water,2027-03-01"])
+      expect reply.text_at("rebuild_at") == "2027-03-02T02:00:00.000Z"
+    })
+
+    expect becomes_true(1m, () => waiting_series() == 0)
+    expect_stored("[1,1,0] 0 0 2")
+  })
+}
+
+test "a rebuild that's cut off by a crash is made again" {
+  with_server(() => {
+    _ = add_series("A", keep(1))
+    _ = import_rows(["f,A,Water,2027-02-01"])
+    while_locked("schedule", () => {
+      move_clock(17h)
+      expect becomes_true(5s, () => waiting_for_locks() == 1)
+      kill()
+    })
+
+    start([])
+    expect waiting_series() == 1 and becomes_true(2m, () => waiting_series() == 0)
+    expect_stored("[1,0,0] 0 0 1")
   })
 }
