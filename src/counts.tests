@@ -1,12 +1,14 @@
 import error
 import keys
-import server/scenarios
+import tasks
+import server/scenarios { becomes_true, wait }
 import server/test_db
 import ./scene { TestFile, add_file, add_series, closed, keep, total, test_keys, with_server }
 import ./access
 
 with scenarios
 with Keys, keys.KeyChecks = test_keys()
+with db.Pool = db.new_pool()
 
 test "a recount sees each file once, wherever its batches end" {
   with_server(() => {
@@ -16,7 +18,7 @@ test "a recount sees each file once, wherever its batches end" {
       _ = add_file(TestFile { reference: "{n}", series_id, dates: closed("2027-01-31") })
     }
 
-    with db.Pool = db.new_pool(), db.Db = test_db.of_scene() {
+    with db.Db = test_db.of_scene() {
       for batch_size in 1..=5 {
         counts = db.snapshot(tx => recount(edit tx, ours, batch_size))
         expect counts.values().map(part => part.files) == [4]
@@ -38,7 +40,7 @@ test "a batch has the series' next files in order of id, even if they joined it 
       expect scene.put_file(id, moved).status() == 200
     }
 
-    with db.Pool = db.new_pool(), db.Db = test_db.of_scene() {
+    with db.Db = test_db.of_scene() {
       // With statistics, Postgres reads so small a table as it's stored, and not by its index.
       _ = db.execute(db.unchecked("analyze file"))
       for after_id in 0..=7 {
@@ -106,7 +108,7 @@ test "a change can't write to a series whose counts it didn't forget" {
     file_id = add_file(TestFile { reference: "g", series_id: other })
     hold_id = scene.hold_file(add_file(TestFile { reference: "h", series_id: other }))
     attempt = each(0..8)
-    with db.Pool = db.new_pool(), db.Db = test_db.of_scene() {
+    with db.Db = test_db.of_scene() {
       expect db.transaction(tx => {
         change = access.take_turn(edit tx).change(edit tx, [ours])
         tx.must_change(match attempt {
@@ -131,5 +133,44 @@ test "a change can't write to a series whose counts it didn't forget" {
         })
       }) fails error.Error { status: 403 | 404, .. }
     }
+  })
+}
+
+test "a change in the middle of a forecast shows in each later one, and not at all in that one" {
+  with_server(() => {
+    (first, second) = (add_series("A", keep(1)), add_series("B", keep(2)))
+    file = TestFile { reference: "f", series_id: first, dates: closed("2027-02-01") }
+    id = add_file(file)
+    other = add_file(TestFile { ..file, reference: "g", series_id: second })
+
+    // Only the first series is recounted, so the second's counts are read after the change.
+    _ = total("series=B")
+    swapped: List<Str> = ["f,B,Water,2027-02-01", "g,A,Water,2027-04-01"]
+    change = each(0..4)
+    after = ["[0,1,0] 1 0 2", "[1,0,0] 1 0 2", "[0,2,0] 0 0 2", "[0,1,1] 0 0 2"][change]
+    _ = tasks.map_index(3, n => match n {
+      0 => scene.while_locked("schedule", () => {
+        expect becomes_true(2s, () => scene.waiting_for_locks() == 1)
+        match change {
+          0 => { _ = scene.hold_series(first) }
+          1 => { _ = scene.hold_file(other) }
+          2 => expect scene.put_file(id, TestFile { ..file, series_id: second }).status() == 200
+          else => expect scene.import_rows(swapped).status() == 200
+        }
+
+        wait(4s)
+      })
+      1 => {
+        wait(500ms)
+        expect total() == "[1,1,0] 0 0 2"
+      }
+      else => {
+        // This one begins after the change, while the first forecast is still counting.
+        wait(3s)
+        expect scene.waiting_for_locks() == 1 and total() == after
+      }
+    })
+
+    expect total() == after
   })
 }

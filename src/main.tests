@@ -52,12 +52,22 @@ test "forecasts that race with changes leave no stale counts" {
   with_server(() => {
     series_id = add_series("A", keep(1))
     held = add_file(TestFile { reference: "f", series_id, dates: closed("2027-02-01") })
+
+    // A forecast may see any of the three changes, but sees each for every file or for none.
+    possible: List<Text> = [
+      "[1,0,0] 0 0 1", "[0,1,0] 0 0 1", "[0,0,0] 1 0 1",
+      "[2,0,0] 0 0 2", "[0,2,0] 0 0 2", "[1,0,0] 1 0 2", "[0,1,0] 1 0 2",
+    ]
+
     simulate(only: [], () => {
       _ = tasks.map_index(6, n => match n {
-        0 => { _ = scene.hold_file(held) }
+        0 => {
+          _ = scene.hold_file(held)
+          expect admin().get("/forecast").int_at("total.held") == 1
+        }
         1 => expect scene.revise(series_id, keep(2)).status() == 204
         2 => expect scene.import_rows(["g,A,Water,2027-02-01"]).status() == 200
-        else => { _ = total() }
+        else => expect possible.has(total())
       })
     })
 

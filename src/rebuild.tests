@@ -1,10 +1,11 @@
 import keys
 import tasks
 import time
-import server/db
 import server/scenarios { becomes_true, checkpoint, kill, move_clock, start, wait }
 import server/test_db
-import ./scene { add_series, import_rows, keep, total, test_keys, with_server }
+import ./scene {
+  add_series, import_rows, keep, total, test_keys, waiting_for_locks, while_locked, with_server,
+}
 
 with scenarios
 with Keys, keys.KeyChecks = test_keys()
@@ -71,28 +72,6 @@ test "a rebuild that was missed is made up, and leaves its counts stored" {
 }
 
 // ## An import beside a rebuild
-
-// Runs `during` while another program has a lock, which keeps the server at one of its statements.
-fn while_locked(lock: Str, during: concurrent fn()) {
-  with db.Db = test_db.of_scene() {
-    _ = db.execute(db.unchecked("""
-      create function take_lock(what text) returns bigint language plpgsql
-      as $$ begin execute 'lock table ' || what; return 0; end $$
-      """))
-
-    var nothing = ()
-    db.long_snapshot(edit nothing, (tx, _) => {
-      _ = tx.all<Int>(db.unchecked("select take_lock({lock})"))
-      during()
-    })
-  }
-}
-
-fn waiting_for_locks() -> Int {
-  test_db.rows("""
-    select 1 from pg_stat_activity where datname = current_database() and wait_event_type = 'Lock'
-    """).size
-}
 
 test "an import in the middle of a rebuild shows at once, and gets a rebuild of its own" {
   with_server(() => {

@@ -92,3 +92,25 @@ pub fn reopen_files_unnoticed() {
 pub fn import_rows(rows: [Str], triggers: Str = "closure") -> Reply {
   admin().post("/imports", "reference,series,agency,{triggers}\n{rows.join("\n")}", :text)
 }
+
+// Runs `during` while another program has a lock, which keeps the server at one of its statements.
+pub fn while_locked(lock: Str, during: concurrent fn()) {
+  with db.Db = test_db.of_scene() {
+    _ = db.execute(db.unchecked("""
+      create function take_lock(what text) returns bigint language plpgsql
+      as $$ begin execute 'lock table ' || what; return 0; end $$
+      """))
+
+    var nothing = ()
+    db.long_snapshot(edit nothing, (tx, _) => {
+      _ = tx.all<Int>(db.unchecked("select take_lock({lock})"))
+      during()
+    })
+  }
+}
+
+pub fn waiting_for_locks() -> Int {
+  test_db.rows("""
+    select 1 from pg_stat_activity where datname = current_database() and wait_event_type = 'Lock'
+    """).size
+}
