@@ -1,5 +1,6 @@
 import keys
 import server/scenarios
+import server/two_worlds
 import ./scene {
   TestFile, add_file, add_manager, add_series, closed, keep, total, test_keys, with_server,
 }
@@ -44,5 +45,26 @@ test "a filter is saved only if it's valid, and its name is new to that manager"
     expect save(ann, "Mine", `agency = "Roads"`).status() == 201
     expect save(ann, "Mine", `agency = "Water"`).status() == 409
     expect save(bo, "Mine", `agency = "Water"`).status() == 201
+  })
+}
+
+test "no reply tells another manager or an admin what a saved filter says" {
+  set_time_limit(5m)
+  two_worlds.run(with_server, worlds => {
+    (ann, bo) = (add_manager("ann"), add_manager("bo"))
+    _ = add_file(TestFile { reference: "f", series_id: add_series("A", keep(1)) })
+    saved = worlds.secretly_either(
+      owner: ann,
+      outsiders: [bo, scene.admin()],
+      () => save(ann, "Inquiry", `agency = "Water"`),
+      () => save(ann, "Audit", `agency = "Roads"`),
+    )
+
+    id = saved.int_at("id")
+    worlds.also_get(["/forecast?saved_filter={id}", "/forecast.csv?saved_filter={id}"])
+    _ = save(bo, "Inquiry", `agency = "Water"`)
+    for outsider in [bo, scene.admin()] {
+      _ = outsider.post("/imports", "reference,series,agency\nInquiry,A,Water", :text)
+    }
   })
 }
