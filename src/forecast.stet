@@ -82,6 +82,32 @@ spec fn by_hand(
   })
 }
 
+// Such a line has as many files as match, and a held one is in no month, nor beyond the horizon.
+pub proof fn no_file_is_lost(
+  line: Line,
+  history: History,
+  all: [Found],
+  code: Str,
+  chosen: Selection,
+  window: Window,
+) {
+  require every figure: Figure {
+    line.figure(figure) == by_hand(history, all, code, chosen, window, figure)
+  }
+
+  spec matching = all.filter(found => chosen.passes(code, group_of(history, found)))
+  claim line.files == matching.size
+  claim line.held == matching.count(found => found.is_held)
+  claim line.due.sum() + line.beyond_horizon == matching.count(found => not found.is_held)
+
+  prove line.files == by_hand(history, all, code, chosen, window, :files)
+  prove line.held == by_hand(history, all, code, chosen, window, :held)
+  prove every found in all { window.counts(standing_of(history, found), :files) }
+  prove every found in all {
+    window.counts(standing_of(history, found), :held) == found.is_held
+  }
+}
+
 fn line_of(stored: Counts, code: Str, chosen: Selection, window: Window) -> Line {
   claim if succeeds { result.due.size == window.months }
 

@@ -72,12 +72,39 @@ fn read_date(row: Int, cell: Str) -> EventDate? {
 
 // Returns a file's dates after the import. It keeps those that the sheet has no column for.
 pub fn Sheet.merge_dates(self, entry: Entry, before: Dates) -> Dates {
+  claim every trigger: Trigger {
+    if succeeds and not @triggers.has(trigger) { result.get(trigger) == before.get(trigger) }
+  }
+
+  // Each cell sets or clears its date. A sheet that has a column twice is refused as it's read.
+  spec are_distinct = every j in 0..@triggers.size {
+    every i in 0..j { @triggers[i] != @triggers[j] }
+  }
+
+  claim every at, trigger in @triggers {
+    if succeeds and are_distinct { result.get(trigger) == entry.dates[at] }
+  }
+
   var dates = Map<Trigger, EventDate>()
   for trigger, day in before {
     if not @triggers.has(trigger) { dates[trigger] = day }
   }
 
   for at, trigger in @triggers {
+    invariant every other: Trigger {
+      if not @triggers.has(other) { dates.get(other) == before.get(other) }
+    }
+
+    invariant every i in 0..@triggers.size {
+      if are_distinct {
+        if i < at {
+          i < entry.dates.size and dates.get(@triggers[i]) == entry.dates[i]
+        } else {
+          not dates.has(@triggers[i])
+        }
+      }
+    }
+
     if entry.dates[at] is some(day) { dates[trigger] = day }
   }
 

@@ -83,3 +83,7 @@ pub fn Selection.covers(self, code: Str, group: Group) -> Bool {
 
   @decide_group(code, group) else panic("`narrow` only accepts filters that these fields decide")
 }
+
+pub proof fn no_filter_leaves_nothing_out(code: Str, group: Group) {
+  claim everything().covers_series(code) == some(true) and everything().passes(code, group)
+}
