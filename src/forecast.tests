@@ -102,3 +102,49 @@ test "the spreadsheet has the filtered forecast, and no cell that could run as a
     ]
   })
 }
+
+test "the earliest and the latest dates are counted, and come back from stored counts" {
+  with_server(() => {
+    (short, long) = (add_series("A", keep(0)), add_series("B", keep(500 * 12 + 11)))
+    for series_id in [short, long] {
+      for day in ["0001-01-01", "0999-12-31", "8999-12-31"] {
+        _ = add_file(TestFile { reference: "{series_id} {day}", series_id, dates: closed(day) })
+      }
+    }
+
+    longest = `{"trigger":"closure","years":500,"months":6000,"action":"destroy"}`
+    expect scene.revise(long, longest, "8999-12-31").status() == 204
+    expect admin().get("/files/6").text_at("due_on") == "9999-12-31"
+    expect total() == "[4,0,0] 0 2 6"
+    scene.reopen_files_unnoticed()
+    expect total() == "[4,0,0] 0 2 6"
+  })
+}
+
+test "an agency is told from others by its exact name, whatever characters that has" {
+  with_server(() => {
+    series_id = add_series("A", keep(1))
+    agencies = [
+      "Water",
+      "water",
+      "Wäter",
+      `W"a,ter\`,
+      "Wa\nter",
+      "W%ter",
+      "{"\u{1f4a7}".repeat(200)}",
+    ]
+    for n, agency in agencies {
+      _ = add_file(TestFile { reference: "{n}", series_id, agency })
+    }
+
+    for agency in agencies {
+      expect total("agency={agency.percent_encode()}") == "[0,0,0] 0 1 1"
+    }
+
+    // Postgres can't store a NUL.
+    expect scene.post_file(TestFile { reference: "f", series_id, agency: "W\u{0}r" }).status()
+      == 400
+    expect scene.import_rows(["f,A,W\u{0}r,"]).status() == 400
+    expect total() == "[0,0,0] 0 7 7"
+  })
+}

@@ -15,6 +15,7 @@ import subprocess
 import time
 import urllib.error
 import urllib.request
+from collections import Counter
 from concurrent.futures import ThreadPoolExecutor
 
 TOKEN = "the-admin-token-of-this-script"
@@ -23,6 +24,7 @@ SHEETS = int(os.environ.get("SHEETS", 1))
 SERIES = int(os.environ.get("SERIES", 50))
 MAX_ROWS = 100_000
 MAX_MONTHS = 600
+FIGURES = ["held", "beyond_horizon", "files", "overdue", "awaiting_trigger"]
 
 
 def call(copy, method, path, body=None):
@@ -71,31 +73,41 @@ def due_date(closed, months):
     return datetime.date(year, month + 1, min(closed.day, calendar.monthrange(year, month + 1)[1]))
 
 
-def recount(files, periods, held, months):
-    """Returns each series' counts: one for each month, then held, beyond the horizon and all."""
-    places = {month: at for at, month in enumerate(months)}
-    lines = {f"S{series}": [0] * (len(months) + 3) for series in periods}
-    for _, series, _, closed in files:
-        month = closed and due_date(closed, periods[series]).isoformat()[:7]
-        place = places.get(max(month, months[0]), -2) if month else -2
-        lines[f"S{series}"][-3 if series in held else place] += 1
-        lines[f"S{series}"][-1] += 1
-    return lines
+def recount(files, periods, held_series, held_files, months):
+    """Returns each series' counts: one for each month, and then one for each of FIGURES."""
+    lines = {f"S{series}": Counter() for series in periods}
+    for reference, series, _, closed in files:
+        line = lines[f"S{series}"]
+        line["files"] += 1
+        if series in held_series or reference in held_files:
+            line["held"] += 1
+        elif not closed:
+            line.update(["awaiting_trigger", "beyond_horizon"])
+        elif (month := due_date(closed, periods[series]).isoformat()[:7]) < months[0]:
+            line.update(["overdue", months[0]])
+        else:
+            line[month if month <= months[-1] else "beyond_horizon"] += 1
+    return {code: [line[column] for column in months + FIGURES] for code, line in lines.items()}
 
 
-def forecast(copy, months=36):
-    reply = call(copy, "GET", f"/forecast?months={months}")
-    lines = {
-        line["series"]["code"]: line["due"] + [line["held"], line["beyond_horizon"], line["files"]]
-        for line in reply["lines"]
-    }
-    assert all(sum(line[:-1]) == line[-1] for line in lines.values())
-    return reply["months"], lines
+def figures_of(line):
+    return line["due"] + [line[figure] for figure in FIGURES]
+
+
+def forecast(copy, months=36, query=""):
+    """Returns the forecast's months, and each series' line."""
+    reply = call(copy, "GET", f"/forecast?months={months}&{query}")
+    lines = reply["lines"]
+    for line in lines:
+        assert sum(line["due"]) + line["held"] + line["beyond_horizon"] == line["files"]
+    assert figures_of(reply["total"]) == [sum(column) for column in zip(*map(figures_of, lines))]
+    assert reply["total"]["files"] % MAX_ROWS == 0 or query, "a forecast saw part of an import"
+    return reply["months"], {line["series"]["code"]: line for line in lines}
 
 
 def check():
     rng = random.Random(1)
-    periods, held = {}, set()
+    periods = {}
     for series in range(1, SERIES + 1):
         periods[series] = rng.randrange(480)
         body = {"code": f"S{series}", "title": "Papers", "schedule": schedule(periods[series])}
@@ -125,7 +137,7 @@ def check():
             turn += 1
             hold = call(turn % 2, "POST", "/holds", {"series_id": series, "reason": "Suit"})
             line = forecast(1 - turn % 2)[1][f"S{series}"]
-            assert line[-3] == line[-1], "the other copy counted a held file as due"
+            assert line["held"] == line["files"], "the other copy counted a held file as due"
             periods[series] = turn % 480
             body = {"schedule": schedule(periods[series]), "retroactive": True}
             call(turn % 2, "POST", f"/series/{series}/revisions", body)
@@ -138,16 +150,24 @@ def check():
 
     assert timed("import again", lambda: call(1, "POST", "/imports", sheets[0]))["added"] == 0
     call(0, "POST", "/holds", {"series_id": 2, "reason": "Suit"})
-    held.add(2)
+    held_files = {f"F{n}" for n in rng.sample(range(len(files)), 20)}
+    for reference in held_files:
+        file_id = call(0, "GET", f"/files?reference={reference}")["items"][0]["id"]
+        call(1, "POST", "/holds", {"file_id": file_id, "reason": "Suit"})
+
+    of_one_agency = [file for file in files if file[2] == "Agency 7"]
     for copy in (0, 1):
         timed("forecast, recounted", lambda: forecast(copy))
         timed("forecast, stored", lambda: forecast(copy))
-        months, lines = forecast(copy, MAX_MONTHS)
-        assert lines == recount(files, periods, held, months)
+        for query, chosen in (("agency=Agency+7", of_one_agency), ("", files)):
+            months, lines = forecast(copy, MAX_MONTHS, query)
+            expected = recount(chosen, periods, {2}, held_files, months)
+            expected = {code: line for code, line in expected.items() if any(line) or not query}
+            assert {code: figures_of(line) for code, line in lines.items()} == expected
 
     text = timed("spreadsheet", lambda: call(0, "GET", f"/forecast.csv?months={MAX_MONTHS}"))
     rows = list(csv.reader(io.StringIO(text)))[1:-1]
-    assert {row[0]: [int(cell) for cell in row[2:-2]] for row in rows} == lines
+    assert {row[0]: [int(cell) for cell in row[2:]] for row in rows} == expected
 
 
 def main():
