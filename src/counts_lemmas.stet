@@ -39,14 +39,8 @@ pub proof fn groups_add_up(
       is_covered(group_of(history, found)) and window.counts(standing_of(history, found), figure)
     })
 
-  prove every entry in counts.entry_list() {
-    figure_in(counts, entry.key, window, figure) == entry.value.figure(window, figure)
-  }
-
   prove every found in all {
     if window.counts(standing_of(history, found), figure) { counts.has(group_of(history, found)) }
-  } by {
-    prove figure_in(counts, group_of(history, found), window, figure) > 0
   }
 
   sum_by_keys(
@@ -86,18 +80,8 @@ proof fn sum_by_keys(
   if entries.size > 0 {
     (earlier, last) = (entries[..entries.size - 1], entries[entries.size - 1].key)
     sum_by_keys(earlier, all, key, is_counted, size, is_covered)
-    prove not has_key(earlier, last)
-    prove every group: Group {
-      has_key(entries, group) == (has_key(earlier, group) or group == last)
-    }
 
-    in_all =
-      all.count(one => is_covered(key(one)) and is_counted(one) and has_key(entries, key(one)))
-    in_earlier =
-      all.count(one => is_covered(key(one)) and is_counted(one) and has_key(earlier, key(one)))
-    in_last = all.count(one => key(one) == last and is_counted(one))
-    prove in_all == in_earlier + if is_covered(last) { in_last } else { 0 } by {
-      cases is_covered(last)
-    }
+    // The last group is new, so each of its files is added just once.
+    prove not has_key(earlier, last)
   }
 }

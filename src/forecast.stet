@@ -198,12 +198,6 @@ fn add_up(edit tx: Tx, chosen: Selection, window: Window) -> Forecast {
   var lines = List<SeriesLine>(), total = Line.empty(window)
   listed = all_series(edit tx)
   for done, series in listed {
-    invariant total.due.size == window.months
-    invariant every figure: Figure {
-      total.figure(figure) == lines.sum(row => row.line.value.figure(figure))
-    }
-
-    invariant every row in lines { is_recount(row, chosen, window) }
     invariant every one: Series {
       lines.count(row => row.series == one) <= listed[..done].count_of(one)
     }

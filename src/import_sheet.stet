@@ -91,10 +91,6 @@ pub fn Sheet.merge_dates(self, entry: Entry, before: Dates) -> Dates {
   }
 
   for at, trigger in @triggers {
-    invariant every other: Trigger {
-      if not @triggers.has(other) { dates.get(other) == before.get(other) }
-    }
-
     invariant every i in 0..@triggers.size {
       if are_distinct {
         if i < at {

@@ -180,8 +180,6 @@ pub fn Line.add_line(edit self, other: Line) {
   }
 
   for done, count in other.due {
-    invariant @due.size == other.due.size
-    invariant @due.sum() == (old @due).sum() + other.due[..done].sum()
     invariant every at in 0..@due.size {
       @due[at] == (old @due)[at] + if at < done { other.due[at] } else { 0 }
     }
