@@ -127,6 +127,8 @@ pub Editor is verbs.Caller<Text> {
 }
 
 pub fn take_turn(edit tx: Tx) -> Editor {
+  claim if succeeds { Tx.lock returned _ }
+
   tx.lock(owned.any_tenant<Archive>("1"))
   Editor {}
 }

@@ -34,6 +34,9 @@ claim before access.Change.schedules(change) inside db.change { are_forgotten(ch
 
 // And it has the archive to itself, so no file can have moved to another series meanwhile.
 claim before access.Editor.change(_, _, _) inside db.change { access.take_turn returned _ }
+claim before access.Change.files(_) inside db.change { access.take_turn returned _ }
+claim before access.Change.holds(_) inside db.change { access.take_turn returned _ }
+claim before access.Change.schedules(_) inside db.change { access.take_turn returned _ }
 
 fn add_routes(edit router: http.Router<Text>) {
   accounts.add_routes(edit router)
