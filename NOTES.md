@@ -17,7 +17,7 @@
 6. An import is saved whole or not at all.
 
 ## Other rules
-- Any manager may change any series, file or hold. An admin may do all that a manager may, and each sees only their own saved filters.
+- Any manager may change any series, file or hold. An admin may do all that a manager may, and each sees only their own saved filters. Their ids count up across all accounts, so they show how many others have been saved.
 - Where several revisions cover a file, the one made last wins, whatever their effective dates. A revision can't be removed, so correct it with another.
 - A period's years and months are added in one go, so 29 February 2024 plus a year and a month is 29 March 2025.
 - A trigger is any name of lower-case letters, digits and underscores. A date counts only while the file's schedule names its trigger, and it may be in the future.
@@ -27,5 +27,6 @@
 - A hold on a series covers files that join it later. Lifting a hold deletes it.
 - An import matches files by reference. An empty cell clears that date, and a date that has no column is kept. A reference may appear only once in a sheet, and its series has to exist.
 - Changes to the archive take turns, so they wait for an import that's under way. Forecasts don't wait.
+- An import that's under way at 02:00 has its series rebuilt as soon as it's saved. One that begins during a rebuild gets another the next night.
 - Stored counts are kept in each copy's memory for up to a day. The overnight rebuild leaves them ready in the copy that ran it, and any other recounts when it's first asked. A change made directly in the database isn't noticed until they're recounted, so restart the server after one.
 - Limits: a sheet has up to 100,000 files and 16 MiB, a file 32 dates in the years 1 to 8999, a period 500 years plus 6,000 months, a forecast 600 months, and a filter 10,000 bytes. Codes, references, agencies and names have up to 200 characters, with no space at either end, and titles and reasons 2,000.

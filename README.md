@@ -45,18 +45,31 @@ Each takes a bearer token, apart from `GET /healthz`. A list is paged by `limit`
 The forecast takes `months` (36 unless given), and is narrowed by all of these that are given: `agency`, `series` and `trigger`, each of which may be repeated, a `filter`, and the id of a `saved_filter`. A filter compares those three fields with quoted texts by `=`, `!=`, `<`, `>`, `in (…)`, `contains`, `starts_with` or `like`, and joins comparisons with `and`, `or` and `not`.
 
 ## What's proved, and what's tested
+A proof can't see what a SQL statement does, or inside the cache. So each stops there, and says what's only tested beyond it.
+
 Proved, for all inputs:
-- A due date is the same day of the target month, or that month's last day, and is never before the trigger.
-- A retroactive revision governs every file of its series. Any other leaves a file's schedule alone if its period had already begun.
-- Counting a file adds exactly one to its series. A held file counts as held and in no month, and any other whose trigger has a date counts in its due month alone. Finding its holds and revisions in the database is only tested.
-- In every line of a forecast, the months plus held plus beyond the horizon equal its files. Adding a series' counts to a line puts each in its own month, or in the first if it's overdue.
+- **Due dates.** A due date is the same day of the target month, or that month's last day, and is never before the trigger.
+- **Revisions.** A retroactive revision governs every file of its series. Any other leaves a file's schedule alone if its period had already begun. Saving revisions, and reading them back in order, is only tested.
+- **A recount** counts each of its series' files once, wherever its batches end. That assumes that each batch has the series' next files in order of id, which is tested on Postgres. So is finding a file's holds.
+- **A series' line** equals a count, one by one, of the matching files that its stored counts were made from. That holds for any filter and horizon, and for every figure, including `overdue` and `awaiting_trigger`. So it has as many files as match, and with no filter all of them do. A held file counts as held, and in no month. Which files a given filter matches is only tested.
+- **The sums.** In every line, the months plus held plus beyond the horizon equal its files, and no figure is negative. The total is the sum of the lines.
+- **The list of lines.** Each series that the database lists has one line, unless the filter rules out its code or each of its files. That no file matches once its series' code is ruled out is only tested.
+- **Stored counts.** What's given to the cache for a series is a recount of that series. It's looked up and forgotten under that series' key, and comes back from the cache's JSON unchanged.
+- **Changes.** A route or job that writes to schedules, files or holds through a `Change` has taken the archive's lock in the same transaction, and forgotten there the stored counts of each series that the `Change` names. Only src/access.stet can hand out those tables, and today it has no other way to write them.
+- **An import's dates.** Merging a row into a file's dates sets or clears each that has a column, and keeps the others. Reading the sheet and saving the result are only tested.
 
 Checked at run time:
-- A write to schedules, files or holds can only reach the series whose stored counts it forgets in the same transaction.
+- A write through a `Change` can only reach the series that it names.
 - The database refuses to delete a held file, or to move it to another series.
 
 Only tested:
-- That stored counts equal a full recount. Generated changes are compared with a plain model, changes race with forecasts, and test/two_copies.py recounts 100,000 files behind two copies of the server.
-- Reading each file once, the `overdue` and `awaiting_trigger` figures, filters, the JSON and the spreadsheet, the overnight rebuild, who may reach what, and that an import is whole or absent through crashes.
+- The last link in "stored counts equal a full recount": that the cache never gives out counts from before a change that forgot them, on any copy, and that a forecast reads one moment of the archive.
+  - Generated changes, and four runs of 200, are compared with a plain model after each step, figure by figure. They cover imports, revisions, holds, moves, restarts, nights and new months, with generated filters and horizons.
+  - Changes race with forecasts, and land in the middle of one.
+  - test/two_copies.py recounts 100,000 files behind two copies of the server.
+- The overnight rebuild, including an import or a crash in the middle of one, and an import that's under way at 02:00.
+- That an import is whole or absent through crashes.
+- Which month a forecast begins with, reading its parameters, and writing its JSON and its spreadsheet.
+- Who may reach what, and that no reply tells anyone else what a manager's saved filter says.
 
 With a million files in 2,000 series on four cores, an import of 100,000 took 4 s, and a forecast took 4 s to recount and 0.3 s from stored counts.
