@@ -2,8 +2,9 @@
 // clock starts on 2027-03-01, just after 09:00 UTC.
 import json
 import keys { FakeKeys }
+import tasks
 import server/db { Schema }
-import server/scenarios { Reply, TestClient, as_user }
+import server/scenarios { Reply, TestClient, as_user, becomes_true, wait }
 import server/test_db
 import ./database
 import ./main
@@ -115,4 +116,58 @@ pub fn waiting_for_locks() -> Int {
   test_db.rows("""
     select 1 from pg_stat_activity where datname = current_database() and wait_event_type = 'Lock'
     """).size
+}
+
+// Takes a second to begin an import, which then has the archive to itself for `how_long`.
+pub fn slow_import(how_long: Duration) {
+  _ = tasks.all(
+    () => while_locked("file in share mode", () => {
+      expect becomes_true(2s, () => waiting_for_locks() > 0)
+      wait(how_long)
+    }),
+    () => {
+      wait(500ms)
+      sheet = "reference,series,agency"
+      expect admin().with_timeout(1h).post("/imports", "{sheet}\nslow,A,Water", :text).status()
+        == 200
+    },
+  )
+}
+
+// ## Every kind of change
+
+pub data Write { method: Text, path: Text, body: Text = "    " }
+
+pub fn send(client: TestClient, write: Write) -> Reply {
+  client.call(write.method, write.path, write.body, :text)
+}
+
+// Adds what `archive_changes` need: the series A, with one free file and one held.
+pub fn fill_archive() {
+  series_id = add_series("A", keep(1))
+  _ = add_file(TestFile { reference: "free", series_id })
+  _ = hold_file(add_file(TestFile { reference: "held", series_id }))
+}
+
+// A valid request for each route that changes the archive.
+pub fn archive_changes() -> List<Write> {
+  file = json.encode(TestFile { reference: "new", series_id: 1 })
+  [
+    Write {
+      method: "POST",
+      path: "/series",
+      body: `{"code":"B","title":"B","schedule":` + keep(1) + "}",
+    },
+    Write {
+      method: "POST",
+      path: "/series/1/revisions",
+      body: `{"retroactive":true,"schedule":` + keep(2) + "}",
+    },
+    Write { method: "POST", path: "/files", body: file },
+    Write { method: "PUT", path: "/files/1", body: file },
+    Write { method: "DELETE", path: "/files/1" },
+    Write { method: "POST", path: "/holds", body: `{"series_id":1,"reason":"Suit"}` },
+    Write { method: "DELETE", path: "/holds/1" },
+    Write { method: "POST", path: "/imports", body: "reference,series,agency\nnew,A,Water" },
+  ]
 }
