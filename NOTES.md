@@ -15,6 +15,7 @@
 4. Stored counts always equal a full recount, including after a retroactive revision, or a hold that is placed or lifted.
 5. A retroactive revision reaches every file of its series. Any other never moves the due date of a file whose retention period had already begun.
 6. An import is saved whole or not at all.
+7. Once a token is replaced, no change that was sent with it begins, even if its request had already arrived.
 
 ## Other rules
 - Any manager may change any series, file or hold. An admin may do all that a manager may, and each sees only their own saved filters. Their ids count up across all accounts, so they show how many others have been saved.

@@ -1,6 +1,7 @@
 // Who is calling, and which rows they may reach. A statement takes each table from one of these
 // functions, and the library adds the owner's condition, so a handler can't forget it.
 
+import error
 import json { Json }
 import keys
 import sql { Row }
@@ -25,22 +26,41 @@ pub Role is Row
 // The first migration adds this account, which is an admin.
 const admin_id: Str = "1"
 
+// An account, and the stored token that it signed in with. ADMIN_TOKEN isn't one of those.
+pub type User { account_id: Text, token_hash: [u8; 32]? }
+
 data TokenOwner is Row { id: Int, role: Role }
 
 // The admin's token is a setting. Every other is stored, as its hash.
-pub fn sign_in(request: http.SignInRequest, admin_token: keys.Key) -> auth.SignIn<Text> {
+pub fn sign_in(request: http.SignInRequest, admin_token: keys.Key) -> auth.SignIn<User> {
   proof = auth.verify_key("ADMIN_TOKEN", request.bearer(), admin_token) catch e {
     return auth.key_unavailable(e)
   }
 
   if proof is not none {
-    return auth.by_proof_lookup(proof, _ => :found(copy admin_id, Int(Role.admin)))
+    return auth.by_proof_lookup_with_id(
+      proof,
+      _ => :found(User { account_id: admin_id, token_hash: none }, Int(Role.admin)),
+      user => copy user.account_id,
+    )
   }
 
-  auth.by_hash(request.bearer(), hash => {
-    owner = Accounts.whole().find_by_token<TokenOwner>("token_hash", hash) else return :unknown
-    :found("{owner.id}", Int(owner.role))
-  })
+  auth.by_hash_with_id(request.bearer(), find_user, user => copy user.account_id)
+}
+
+fn find_user(hash: [u8; 32]) -> auth.LookupResult<User> {
+  owner = Accounts.whole().find_by_token<TokenOwner>("token_hash", hash) else return :unknown
+  :found(User { account_id: "{owner.id}", token_hash: hash }, Int(owner.role))
+}
+
+// A token may be replaced while its request waits. So each kind of caller who may write is checked
+// again in their own transaction, once they have any lock that they need.
+fn confirm_token(caller: SignedIn<User>, edit tx: Tx) {
+  hash = caller.id.token_hash else return
+  account = Accounts.readable(caller.owner())
+  if tx.one<Int>("select id from {account} where token_hash = {hash}") is none {
+    fail error.new(401, "That token has been replaced.")
+  }
 }
 
 // ## Accounts
@@ -52,8 +72,24 @@ Accounts is tables.OfMember {
   member_column = "id"
 }
 
-pub fn accounts_for_staff(staff: Staff<Text>) -> sql.Writable<Accounts, sql.Everyone> {
-  Accounts.whole().for_staff(staff)
+// Admins take turns by locking this, so none can renew a token as another is replacing it.
+type Administration {}
+Administration is auth.TenantKind { name = "administration" }
+
+// A caller who may change accounts.
+pub check Admin { staff: Staff<User> }
+
+pub Admin is verbs.Caller<User> {
+  checks = []
+  fn admit(take by: Staff<User>, _given: (), edit tx: Tx) -> Admin {
+    tx.lock(owned.any_tenant<Administration>("1"))
+    confirm_token(http.caller_of_staff(by), edit tx)
+    Admin { staff: by }
+  }
+}
+
+pub fn Admin.accounts(self) -> sql.Writable<Accounts, sql.Everyone> {
+  Accounts.whole().for_staff(@staff)
 }
 
 pub type SavedFilters {}
@@ -68,9 +104,22 @@ pub SavedFilters is row_ids.Table {
   fn column() -> row_ids.Column { SavedFilters.whole().ids_in("id") }
 }
 
-pub fn own_filters(caller: SignedIn<Text>) -> sql.Writable<SavedFilters> {
-  SavedFilters.writable(caller.owner())
+pub fn own_filters(caller: SignedIn<User>) -> sql.Rows<SavedFilters> {
+  SavedFilters.readable(caller.owner())
 }
+
+// A caller who may change their own filters.
+pub check Manager { owner: auth.Owner }
+
+pub Manager is verbs.Caller<User> {
+  checks = []
+  fn admit(take by: SignedIn<User>, _given: (), edit tx: Tx) -> Manager {
+    confirm_token(by, edit tx)
+    Manager { owner: by.owner() }
+  }
+}
+
+pub fn Manager.filters(self) -> sql.Writable<SavedFilters> { SavedFilters.writable(@owner) }
 
 // ## The archive
 // All managers share these tables.
@@ -121,9 +170,13 @@ Archive is auth.TenantKind { name = "archive" }
 // handler reads is still true when it commits. Readers don't wait for it.
 pub check Editor {}
 
-pub Editor is verbs.Caller<Text> {
+pub Editor is verbs.Caller<User> {
   checks = []
-  fn admit(take _by: SignedIn<Text>, _given: (), edit tx: Tx) -> Editor { take_turn(edit tx) }
+  fn admit(take by: SignedIn<User>, _given: (), edit tx: Tx) -> Editor {
+    editor = take_turn(edit tx)
+    confirm_token(by, edit tx)
+    editor
+  }
 }
 
 pub fn take_turn(edit tx: Tx) -> Editor {

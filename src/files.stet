@@ -8,13 +8,13 @@ import server/http { Created, SignedIn }
 import server/owned
 import server/row_ids { Id }
 import server/verbs { Verbs }
-import ./access { Editor, Files }
+import ./access { Editor, Files, User }
 import ./names { Name }
 import ./retention { Dates, Schedule }
 import ./schedules
 import ./series
 
-pub fn add_routes(edit router: http.Router<Text>) {
+pub fn add_routes(edit router: http.Router<User>) {
   router.change("POST /files", add_file)
   router.read("GET /files", list_files)
   router.query("GET /files/:id", show_file)
@@ -64,7 +64,7 @@ fn add_file(editor: Editor, edit tx: Tx, new: NewFile) -> Created<File> {
 
 data Search is http.Query { series_id: Int?, reference: Text? }
 
-fn list_files(_: SignedIn<Text>, search: Search, paging: owned.Wanted<1000>) -> Page<File> {
+fn list_files(_: SignedIn<User>, search: Search, paging: owned.Wanted<1000>) -> Page<File> {
   var rows = access.files()
   if search.series_id is some(id) { rows = rows.where("series_id = {id}") }
   if search.reference is some(reference) { rows = rows.where("reference = {reference}") }
@@ -73,7 +73,7 @@ fn list_files(_: SignedIn<Text>, search: Search, paging: owned.Wanted<1000>) -> 
 
 data FileStatus is Json { file: File, schedule: Schedule, status: Literal, due_on: Date? = none }
 
-fn show_file(_: SignedIn<Text>, edit tx: Tx, id: Int) -> FileStatus {
+fn show_file(_: SignedIn<User>, edit tx: Tx, id: Int) -> FileStatus {
   Found { file, is_held } = find(edit tx, id)
   schedule = schedules.history(edit tx, file.series_id).schedule_for(file.dates.value)
   match schedule.standing(file.dates.value, is_held) {

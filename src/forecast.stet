@@ -11,7 +11,7 @@ import server/db { Tx }
 import server/http { SignedIn }
 import server/sheets
 import server/verbs { Verbs }
-import ./access
+import ./access { User }
 import ./counts { Counts, are_counts_of, group_of, standing_of }
 import ./files { Found }
 import ./retention { History }
@@ -20,7 +20,7 @@ import ./selection { FilterText, Selection }
 import ./series { Series }
 import ./tally { Figure, Horizon, Line, Window }
 
-pub fn add_routes(edit router: http.Router<Text>) {
+pub fn add_routes(edit router: http.Router<User>) {
   // A forecast may have to count every file in the archive.
   router.with(http.Options { time_limit: 5m, cpu: 60s }, group => {
     group.read("GET /forecast", forecast)
@@ -37,7 +37,7 @@ data Wanted is http.Query {
   saved_filter: Int?,
 }
 
-fn Wanted.selection(self, caller: SignedIn<Text>, edit tx: Tx) -> Selection {
+fn Wanted.selection(self, caller: SignedIn<User>, edit tx: Tx) -> Selection {
   var chosen = selection.everything()
   chosen.narrow_to(:series, @series)
   chosen.narrow_to(:agency, @agency)
@@ -51,7 +51,7 @@ data SeriesLine is Json { series: Series, line: Flat<Line> }
 data Forecast is Json { months: List<YearMonth>, lines: List<SeriesLine>, total: Line }
 
 // An ordinary snapshot is ended if it's idle for a few seconds, which a long filter could cause.
-fn forecast(caller: SignedIn<Text>, wanted: Wanted) -> Forecast {
+fn forecast(caller: SignedIn<User>, wanted: Wanted) -> Forecast {
   claim if succeeds {
     any add_up(_, _, window) returned made {
       window.months == wanted.months and identical(result, made)
@@ -226,7 +226,7 @@ fn let_others_run() {
   }
 }
 
-fn download(caller: SignedIn<Text>, wanted: Wanted) -> http.Response {
+fn download(caller: SignedIn<User>, wanted: Wanted) -> http.Response {
   Forecast { months, lines, total } = forecast(caller, wanted)
   var sheet = csv.Writer.for_people(',', [:words, :words])
   sheet.write_row(["Series", "Title"] + months.map(month => "{month}") + total_headings)

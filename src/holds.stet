@@ -9,12 +9,12 @@ import server/owned
 import server/row
 import server/row_ids { Id }
 import server/verbs { Verbs }
-import ./access { Editor, Holds }
+import ./access { Editor, Holds, User }
 import ./files
 import ./names { Description }
 import ./series
 
-pub fn add_routes(edit router: http.Router<Text>) {
+pub fn add_routes(edit router: http.Router<User>) {
   router.change("POST /holds", place)
   router.read("GET /holds", list_holds)
   router.change("DELETE /holds/:id", lift)
@@ -51,7 +51,7 @@ fn place(editor: Editor, edit tx: Tx, new: NewHold) -> Created<Hold> {
     """)))
 }
 
-fn list_holds(_: SignedIn<Text>, paging: owned.Wanted<1000>) -> Page<Hold> {
+fn list_holds(_: SignedIn<User>, paging: owned.Wanted<1000>) -> Page<Hold> {
   db.page<Hold>(access.holds(), "id", paging.page())
 }
 

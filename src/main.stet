@@ -9,7 +9,7 @@ import zone { Zone }
 import server/config
 import server/db { Db, Tx }
 import server/http
-import ./access { Role }
+import ./access { Role, User }
 import ./accounts
 import ./counts
 import ./database
@@ -38,7 +38,7 @@ claim before access.Change.files(_) inside db.change { access.take_turn returned
 claim before access.Change.holds(_) inside db.change { access.take_turn returned _ }
 claim before access.Change.schedules(_) inside db.change { access.take_turn returned _ }
 
-fn add_routes(edit router: http.Router<Text>) {
+fn add_routes(edit router: http.Router<User>) {
   accounts.add_routes(edit router)
   series.add_routes(edit router)
   schedules.add_routes(edit router)

@@ -7,11 +7,11 @@ import server/http { Created, SignedIn }
 import server/owned
 import server/row_ids { Id }
 import server/verbs { Verbs }
-import ./access { SavedFilters }
+import ./access { Manager, SavedFilters, User }
 import ./names { Name }
 import ./selection { FilterText }
 
-pub fn add_routes(edit router: http.Router<Text>) {
+pub fn add_routes(edit router: http.Router<User>) {
   router.change("POST /filters", save_filter)
   router.read("GET /filters", list_filters)
   router.change("DELETE /filters/:id", delete_filter)
@@ -20,13 +20,13 @@ pub fn add_routes(edit router: http.Router<Text>) {
 data SavedFilter is Json, Row { id: Id<SavedFilters>, name: Text, filter: FilterText }
 data NewFilter is Json { name: Name, filter: FilterText }
 
-fn save_filter(caller: SignedIn<Text>, edit tx: Tx, new: NewFilter) -> Created<SavedFilter> {
+fn save_filter(manager: Manager, edit tx: Tx, new: NewFilter) -> Created<SavedFilter> {
   // A mistake is reported now, and not when the filter is first used.
   var tried = selection.everything()
   tried.narrow(new.filter)
 
   saved = tx.execute_one<SavedFilter>("""
-    insert into {access.own_filters(caller)} (name, filter) values ({new.name}, {new.filter})
+    insert into {manager.filters()} (name, filter) values ({new.name}, {new.filter})
     on conflict (account_id, name) do nothing returning *
     """)
     else fail error.conflict("You have another filter with that name.", code: "name_taken")
@@ -34,15 +34,15 @@ fn save_filter(caller: SignedIn<Text>, edit tx: Tx, new: NewFilter) -> Created<S
   Created(saved)
 }
 
-fn list_filters(caller: SignedIn<Text>, paging: owned.Wanted<100>) -> Page<SavedFilter> {
+fn list_filters(caller: SignedIn<User>, paging: owned.Wanted<100>) -> Page<SavedFilter> {
   db.page<SavedFilter>(access.own_filters(caller), "name", paging.page())
 }
 
-fn delete_filter(caller: SignedIn<Text>, edit tx: Tx, id: Int) {
-  tx.must_change("delete from {access.own_filters(caller)} where id = {id}")
+fn delete_filter(manager: Manager, edit tx: Tx, id: Int) {
+  tx.must_change("delete from {manager.filters()} where id = {id}")
 }
 
-pub fn text_of(caller: SignedIn<Text>, edit tx: Tx, id: Int) -> FilterText {
+pub fn text_of(caller: SignedIn<User>, edit tx: Tx, id: Int) -> FilterText {
   saved = tx.find<SavedFilter>(access.own_filters(caller), id)
     else fail error.not_found("You have no such filter.")
 

@@ -4,11 +4,11 @@ import json { Json }
 import server/db { Tx }
 import server/http { SignedIn }
 import server/verbs { Verbs }
-import ./access { Editor }
+import ./access { Editor, User }
 import ./retention { EventDate, History, Revision, Schedule }
 import ./series
 
-pub fn add_routes(edit router: http.Router<Text>) {
+pub fn add_routes(edit router: http.Router<User>) {
   router.change("POST /series/:id/revisions", revise)
   router.query("GET /series/:id/schedule", show_history)
 }
@@ -43,7 +43,7 @@ fn revise(editor: Editor, edit tx: Tx, id: Int, new: NewRevision) {
   add(editor, edit tx, id, Revision { schedule: new.schedule, effective: new.effective })
 }
 
-fn show_history(_: SignedIn<Text>, edit tx: Tx, id: Int) -> History {
+fn show_history(_: SignedIn<User>, edit tx: Tx, id: Int) -> History {
   series.must_exist(edit tx, id)
   history(edit tx, id)
 }

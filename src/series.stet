@@ -7,12 +7,12 @@ import server/http { Created, SignedIn }
 import server/owned
 import server/row_ids { Id }
 import server/verbs { Verbs }
-import ./access { AllSeries, Editor }
+import ./access { AllSeries, Editor, User }
 import ./names { Description, Name }
 import ./retention { Revision, Schedule }
 import ./schedules
 
-pub fn add_routes(edit router: http.Router<Text>) {
+pub fn add_routes(edit router: http.Router<User>) {
   router.change("POST /series", add_series)
   router.read("GET /series", list_series)
 }
@@ -35,7 +35,7 @@ fn add_series(editor: Editor, edit tx: Tx, new: NewSeries) -> Created<Series> {
   Created(added)
 }
 
-fn list_series(_: SignedIn<Text>, paging: owned.Wanted<1000>) -> Page<Series> {
+fn list_series(_: SignedIn<User>, paging: owned.Wanted<1000>) -> Page<Series> {
   db.page<Series>(access.series(), "code", paging.page())
 }
 
