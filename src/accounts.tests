@@ -2,7 +2,7 @@ import keys
 import tasks
 import server/scenarios { wait }
 import server/test_db
-import ./scene { Write, admin, archive_changes, send, test_keys, with_server }
+import ./scene { admin, archive_changes, other_changes, send, test_keys, with_server }
 
 with scenarios
 with Keys, keys.KeyChecks = test_keys()
@@ -18,15 +18,6 @@ test "a replaced token can't get another by a request that it had already begun"
       expect admin().post("/accounts/2/token", "").status() == 201
     })
   })
-}
-
-fn other_changes() -> List<Write> {
-  [
-    Write { method: "POST", path: "/accounts", body: `{"name":"bo","role":"admin"}` },
-    Write { method: "POST", path: "/accounts/2/token" },
-    Write { method: "POST", path: "/filters", body: `{"name":"New","filter":"true"}` },
-    Write { method: "DELETE", path: "/filters/1" },
-  ]
 }
 
 // Leaves out what `slow_import` changes.
@@ -46,8 +37,7 @@ test "whatever a change was waiting for, it isn't made once its token has been r
   set_time_limit(5m)
   with_server(() => {
     scene.fill_archive()
-    eve = scene.add_account("eve", "admin")
-    expect eve.post("/filters", `{"name":"Mine","filter":"true"}`).status() == 201
+    eve = scene.admin_with_filter()
 
     is_behind_import = each(false, true)
     write =

@@ -171,3 +171,20 @@ pub fn archive_changes() -> List<Write> {
     Write { method: "POST", path: "/imports", body: "reference,series,agency\nnew,A,Water" },
   ]
 }
+
+// Adds what `other_changes` need: the second account, with one saved filter.
+pub fn admin_with_filter() -> TestClient {
+  eve = add_account("eve", "admin")
+  expect eve.post("/filters", `{"name":"Mine","filter":"true"}`).status() == 201
+  eve
+}
+
+// A valid request for each other route that writes.
+pub fn other_changes() -> List<Write> {
+  [
+    Write { method: "POST", path: "/filters", body: `{"name":"New","filter":"true"}` },
+    Write { method: "DELETE", path: "/filters/1" },
+    Write { method: "POST", path: "/accounts", body: `{"name":"bo","role":"admin"}` },
+    Write { method: "POST", path: "/accounts/2/token" },
+  ]
+}

@@ -3,7 +3,10 @@ import keys
 import tasks
 import server/db
 import server/scenarios { wait }
-import ./scene { admin, fill_archive, slow_import, test_keys, total, with_server }
+import ./scene {
+  admin, archive_changes, fill_archive, other_changes, send, slow_import, test_keys, total,
+  with_server,
+}
 
 with scenarios
 with Keys, keys.KeyChecks = test_keys()
@@ -23,5 +26,35 @@ test "a forecast doesn't wait for an import, even if many holds do" {
         expect total(client: admin().with_timeout(1s)) == "[0,0,0] 1 1 2"
       },
     )
+  })
+}
+
+const reads: List<Str> = [
+  "/forecast", "/forecast.csv", "/series", "/series/1/schedule", "/files", "/files/1", "/holds",
+  "/filters", "/healthz",
+]
+
+test "however many changes wait for an import, nothing else does" {
+  set_time_limit(5m)
+  with_server(() => {
+    fill_archive()
+    eve = scene.admin_with_filter().with_timeout(1s)
+    write = each(archive_changes())
+    (_, statuses, _) = tasks.all(
+      () => slow_import(10s),
+      () => {
+        wait(2s)
+        tasks.map_index(40, _ => send(admin(), write).status())
+      },
+      () => {
+        wait(4s)
+        for path in reads { expect eve.get(path).end is :status(200) }
+        for other in other_changes() { expect send(eve, other).end is :status(200..=204) }
+      },
+    )
+
+    // A repeat may find that its file or hold has gone, or that its name is taken.
+    expect statuses.any(status => status is 200..=204)
+    expect statuses.all(status => status is 200..=204 | 404 | 409)
   })
 }
