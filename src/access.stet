@@ -170,13 +170,11 @@ Archive is auth.TenantKind { name = "archive" }
 // handler reads is still true when it commits. Readers don't wait for it.
 pub check Editor {}
 
-pub Editor is verbs.Caller<User> {
-  checks = []
-  fn admit(take by: SignedIn<User>, _given: (), edit tx: Tx) -> Editor {
-    editor = take_turn(edit tx)
-    confirm_token(by, edit tx)
-    editor
-  }
+// An Editor isn't a `verbs.Caller`, so a route that takes one has to be added by `turns.change`.
+pub fn admit_editor(caller: SignedIn<User>, edit tx: Tx) -> Editor {
+  editor = take_turn(edit tx)
+  confirm_token(caller, edit tx)
+  editor
 }
 
 pub fn take_turn(edit tx: Tx) -> Editor {

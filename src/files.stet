@@ -13,13 +13,14 @@ import ./names { Name }
 import ./retention { Dates, Schedule }
 import ./schedules
 import ./series
+import ./turns
 
 pub fn add_routes(edit router: http.Router<User>) {
-  router.change("POST /files", add_file)
+  turns.change(edit router, "POST /files", add_file)
   router.read("GET /files", list_files)
   router.query("GET /files/:id", show_file)
-  router.change("PUT /files/:id", replace_file)
-  router.change("DELETE /files/:id", delete_file)
+  turns.change(edit router, "PUT /files/:id", replace_file)
+  turns.change(edit router, "DELETE /files/:id", delete_file)
 }
 
 pub data File is Json, Row {

@@ -13,11 +13,12 @@ import ./access { Editor, Holds, User }
 import ./files
 import ./names { Description }
 import ./series
+import ./turns
 
 pub fn add_routes(edit router: http.Router<User>) {
-  router.change("POST /holds", place)
+  turns.change(edit router, "POST /holds", place)
   router.read("GET /holds", list_holds)
-  router.change("DELETE /holds/:id", lift)
+  turns.change(edit router, "DELETE /holds/:id", lift)
 }
 
 data Hold is Json, Row {

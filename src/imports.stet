@@ -3,17 +3,17 @@ import error
 import json { Json }
 import sql { Row }
 import server/db { Tx }
-import server/http { SignedIn }
-import server/verbs { Verbs }
+import server/http
 import ./access { Change, Editor, User }
 import ./files { Found }
 import ./import_sheet { Entry, Sheet }
 import ./rebuild
 import ./retention { Dates }
+import ./turns
 
 pub fn add_routes(edit router: http.Router<User>) {
   router.with(http.Options { max_body: 16 << 20, time_limit: 5m, cpu: 10s }, group => {
-    group.change("POST /imports", import_files)
+    turns.change(edit group, "POST /imports", import_files)
   })
 }
 

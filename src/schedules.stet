@@ -7,9 +7,10 @@ import server/verbs { Verbs }
 import ./access { Editor, User }
 import ./retention { EventDate, History, Revision, Schedule }
 import ./series
+import ./turns
 
 pub fn add_routes(edit router: http.Router<User>) {
-  router.change("POST /series/:id/revisions", revise)
+  turns.change(edit router, "POST /series/:id/revisions", revise)
   router.query("GET /series/:id/schedule", show_history)
 }
 

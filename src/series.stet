@@ -11,9 +11,10 @@ import ./access { AllSeries, Editor, User }
 import ./names { Description, Name }
 import ./retention { Revision, Schedule }
 import ./schedules
+import ./turns
 
 pub fn add_routes(edit router: http.Router<User>) {
-  router.change("POST /series", add_series)
+  turns.change(edit router, "POST /series", add_series)
   router.read("GET /series", list_series)
 }
 

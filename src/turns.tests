@@ -48,6 +48,7 @@ test "however many changes wait for an import, nothing else does" {
       },
       () => {
         wait(4s)
+        expect scene.waiting_for_locks() == 2
         for path in reads { expect eve.get(path).end is :status(200) }
         for other in other_changes() { expect send(eve, other).end is :status(200..=204) }
       },
