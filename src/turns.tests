@@ -59,3 +59,16 @@ test "however many changes wait for an import, nothing else does" {
     expect statuses.all(status => status is 200..=204 | 404 | 409)
   })
 }
+
+test "a hold waits for an import that takes a minute" {
+  with_server(() => {
+    fill_archive()
+    _ = tasks.all(
+      () => slow_import(1m),
+      () => {
+        wait(2s)
+        expect admin().post("/holds", `{"file_id":1,"reason":"Suit"}`).status() == 201
+      },
+    )
+  })
+}
