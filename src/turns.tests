@@ -72,3 +72,37 @@ test "a hold waits for an import that takes a minute" {
     )
   })
 }
+
+test "each change waits for as long as an import may take" {
+  set_time_limit(5m)
+  with_server(() => {
+    fill_archive()
+    write = each(archive_changes())
+    _ = tasks.all(
+      () => slow_import(4m + 55s),
+      () => {
+        wait(2s)
+        expect send(admin().with_timeout(1h), write).end is :status(200..=204)
+      },
+    )
+  })
+}
+
+test "a change that doesn't get its turn in five minutes is refused, and isn't made later" {
+  set_time_limit(5m)
+  with_server(() => {
+    fill_archive()
+    client = admin().with_timeout(1h)
+    (_, statuses) = tasks.all(
+      () => scene.while_locked("hold in share mode", () => wait(5m + 10s)),
+      () => {
+        wait(2s)
+        tasks.map_index(4, _ => client.post("/holds", `{"file_id":1,"reason":"Suit"}`).status())
+      },
+    )
+
+    expect statuses == [503, 503, 503, 503] and total() == "[0,0,0] 1 1 2"
+    _ = scene.hold_file(1)
+    expect total() == "[0,0,0] 2 0 2"
+  })
+}
