@@ -12,7 +12,7 @@ import ./retention { Dates }
 import ./turns
 
 pub fn add_routes(edit router: http.Router<User>) {
-  router.with(http.Options { max_body: 16 << 20, time_limit: 5m, cpu: 10s }, group => {
+  router.with(http.Options { max_body: 16 << 20, cpu: 10s }, group => {
     turns.change(edit group, "POST /imports", import_files)
   })
 }

@@ -18,6 +18,10 @@ type Caller = http.SignedIn<User>
 // One of a copy's changes can have the archive's lock, and one more wait for it.
 const max_in_database = 2
 
+// This includes the wait. It's the same for all changes, so none gives up before an import that's
+// ahead of it.
+const time_limit = 5m
+
 // Like `router.change`, for a handler that takes an Editor.
 pub inline fn change<A: record of Input, R: row_ids.Searchable + verbs.Outcome of db.Recorded>(
   edit router: Router,
@@ -27,12 +31,12 @@ pub inline fn change<A: record of Input, R: row_ids.Searchable + verbs.Outcome o
   from handler
 
   use = router.use_of_keys<R>(:optional)
-  router.writes(route.planned, call => {
+  router.with(http.Options { time_limit }, group => group.writes(route.planned, call => {
     key = repeats.key_sent(call, use)
     in_turn(() => verbs.change_once<Router, Caller, A, R, json.Error>(call, key, use, (by, tx) => {
       handler(access.admit_editor(by, edit tx), edit tx, ..call.inputs<A>())
     }))
-  })
+  }))
 }
 
 inline fn in_turn<E>(run: fn() -> http.Response fails E | error.Error) -> http.Response {
