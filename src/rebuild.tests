@@ -121,6 +121,24 @@ test "an import that's under way at 02:00 is followed by a rebuild" {
   })
 }
 
+test "an import in the middle of a rebuild gets its own, even if its clock says that it's earlier" {
+  with_server(() => {
+    _ = add_series("A", keep(1))
+    _ = import_rows(["f,A,Water,2027-02-01"])
+    while_locked("schedule", () => {
+      move_clock(17h)
+      expect becomes_true(5s, () => waiting_for_locks() == 1)
+      move_clock(-1m)
+      second = import_rows(["g,A,Water,2027-03-01"])
+      expect second.text_at("rebuild_at") == "2027-03-02T02:00:00.000Z"
+      move_clock(1m)
+    })
+
+    expect becomes_true(1m, () => waiting_series() == 0)
+    expect_stored("[1,1,0] 0 0 2")
+  })
+}
+
 test "a rebuild that's cut off by a crash is made again" {
   with_server(() => {
     _ = add_series("A", keep(1))
