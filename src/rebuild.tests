@@ -139,6 +139,50 @@ test "an import in the middle of a rebuild gets its own, even if its clock says 
   })
 }
 
+// Imports a second file by a clock that's wrong, and returns when it says that the rebuild will be.
+fn import_by_clock(off_by: Duration) -> Moment {
+  move_clock(off_by)
+  promised = import_rows(["g,A,Water,2027-03-01"]).text_at("rebuild_at")
+  move_clock(-off_by)
+  time.parse(promised) else panic("that's a time")
+}
+
+type Stage = before_rebuild | during_rebuild | after_rebuild
+
+test "whenever an import comes, and whatever its clock says, it gets the rebuild that it's promised" {
+  set_time_limit(5m)
+  with_server(() => {
+    _ = add_series("A", keep(1))
+    _ = import_rows(["f,A,Water,2027-02-01"])
+    off_by = each(-25h, -1m, 0s, 1m, 25h)
+    promised = match each(Stage.all) {
+      :before_rebuild => {
+        move_clock(17h - 30s)
+        import_by_clock(off_by)
+      }
+      :during_rebuild => tasks.all(
+        () => while_locked("schedule", () => {
+          move_clock(17h)
+          wait(8s)
+        }),
+        () => {
+          expect becomes_true(5s, () => waiting_for_locks() == 1)
+          import_by_clock(off_by)
+        },
+      ).1
+      :after_rebuild => {
+        move_clock(17h)
+        expect becomes_true(5s, () => waiting_series() == 0)
+        import_by_clock(off_by)
+      }
+    }
+
+    move_clock(max(promised - Moment.from_ms(checkpoint().at), 0s))
+    expect becomes_true(1m, () => waiting_series() == 0)
+    expect_stored("[1,1,0] 0 0 2")
+  })
+}
+
 test "a rebuild that's cut off by a crash is made again" {
   with_server(() => {
     _ = add_series("A", keep(1))
