@@ -28,6 +28,6 @@
 - A hold on a series covers files that join it later. Lifting a hold deletes it.
 - An import matches files by reference. An empty cell clears that date, and a date that has no column is kept. A reference may appear only once in a sheet, and its series has to exist.
 - Changes to the archive take turns, so they wait for an import that's under way. One that isn't done in five minutes gets 503, and one whose client has hung up may still be made. Forecasts, other reads, and changes to accounts and filters don't wait.
-- An import that's under way at 02:00 has its series rebuilt as soon as it's saved. One that begins during a rebuild gets another the next night.
+- An import that's under way at 02:00 has its series rebuilt as soon as it's saved. One that begins during a rebuild gets another the next night, or at once if its copy's clock hasn't reached 02:00.
 - Stored counts are kept in each copy's memory for up to a day. The overnight rebuild leaves them ready in the copy that ran it, and any other recounts when it's first asked. A change made directly in the database isn't noticed until they're recounted, so restart the server after one.
 - Limits: a sheet has up to 100,000 files and 16 MiB, a file 32 dates in the years 1 to 8999, a period 500 years plus 6,000 months, a forecast 600 months, and a filter 10,000 bytes. Codes, references, agencies and names have up to 200 characters, with no space at either end, and titles and reasons 2,000.

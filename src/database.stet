@@ -109,5 +109,9 @@ pub Migrations is db.Schema {
         create index series_by_rebuild on series (rebuild_at, id) where rebuild_at is not null
         """,
     ),
+    db.step(
+      "add_rebuild_number",
+      "alter table series add rebuild_number bigint not null default 0",
+    ),
   ]
 }

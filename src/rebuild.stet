@@ -12,15 +12,10 @@ import ./counts
 
 // Returns when the rebuild will begin.
 pub fn schedule(edit tx: Tx, series_ids: [Int]) -> Moment {
-  // The rows are locked before the clock is read. So a rebuild that has already begun is for an
-  // earlier night than `at`, and one that hasn't waits for this transaction and counts its files.
-  _ = tx.all<Int>(
-    "select id from {access.series()} where id = any({series_ids}) order by id for update"
-  )
   at = next_night(Given<Zone>.get(), Clock.now())
   tx.execute("""
-    update {access.series()} set rebuild_at = {at}
-    where id = any({series_ids}) and rebuild_at is distinct from {at}
+    update {access.series()} set rebuild_at = {at}, rebuild_number = rebuild_number + 1
+    where id = any({series_ids})
     """)
 
   at
@@ -32,14 +27,16 @@ fn next_night(local: Zone, now: Moment) -> Moment {
   nightly.next(local, now) else panic("it's long before the year 9999")
 }
 
-data Due is Row { id: Int, rebuild_at: Moment? }
+// Each import asks for a rebuild with a new number. The time can't tell them apart, since a copy
+// whose clock is behind may name one that has passed.
+data Due is Row { id: Int, rebuild_number: Int }
 
 pub fn run() {
   jobs_sql.run_due(
     "rebuild_counts",
     () => access.series(),
     "rebuild_at",
-    once_per: "rebuild_at",
+    once_per: "rebuild_number",
     begin,
     job => count_again(job.value),
     finish,
@@ -62,7 +59,7 @@ fn count_again(series: Due) -> Due {
 fn finish(edit tx: Tx, _now: Due?, begun: Due) {
   tx.execute("""
     update {access.series()} set rebuild_at = null
-    where id = {begun.id} and rebuild_at = {begun.rebuild_at}
+    where id = {begun.id} and rebuild_number = {begun.rebuild_number}
     """)
 
   tx.log_after_commit("rebuilt the counts of series {begun.id}")
