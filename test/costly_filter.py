@@ -1,0 +1,80 @@
+#!/usr/bin/env python3
+"""Checks that the built server goes on answering others while it works through a costly filter."""
+import json
+import os
+import subprocess
+import time
+import urllib.parse
+import urllib.request
+from concurrent.futures import ThreadPoolExecutor
+
+TOKEN = "the-admin-token-of-this-script"
+SERIES = 100
+
+# This is false, and takes about 15 ms each time that it's tried.
+COSTLY = f"'{'a' * 6000}' like '%{'a' * 3000}b'"
+
+
+def call(path, body=None):
+    request = urllib.request.Request(
+        os.environ["URL"] + path,
+        data=body and body.encode(),
+        headers={"Authorization": f"Bearer {TOKEN}"},
+    )
+    with urllib.request.urlopen(request, timeout=300) as reply:
+        return reply.read()
+
+
+def seconds_for(path):
+    began = time.monotonic()
+    call(path)
+    return time.monotonic() - began
+
+
+def expect_others_answered(condition):
+    path = f"/forecast?filter={urllib.parse.quote(condition)}"
+    with ThreadPoolExecutor(1) as pool:
+        forecast = pool.submit(seconds_for, path)
+        longest = 0
+        while not forecast.done():
+            longest = max(longest, seconds_for("/healthz"))
+            time.sleep(0.01)
+
+    # The limit is a share of the forecast's own time, so that it suits a machine of any speed.
+    took = forecast.result()
+    assert longest < took / 2, f"a request waited for {longest:.2f} s of a forecast's {took:.2f} s"
+
+
+def check():
+    schedule = {"trigger": "closure", "years": 1, "months": 0, "action": "review"}
+    for series in range(SERIES):
+        call("/series", json.dumps({"code": f"S{series}", "title": "Papers", "schedule": schedule}))
+
+    expect_others_answered(COSTLY)
+
+
+def wait_until_up():
+    for _ in range(600):
+        try:
+            return call("/healthz")
+        except OSError:
+            time.sleep(0.1)
+    raise SystemExit("the server didn't start")
+
+
+def use_one_core():
+    os.sched_setaffinity(0, [min(os.sched_getaffinity(0))])
+
+
+def main():
+    settings = {**os.environ, "ADMIN_TOKEN": TOKEN}
+    server = subprocess.Popen([os.environ["PROGRAM"]], env=settings, preexec_fn=use_one_core)
+    try:
+        wait_until_up()
+        check()
+    finally:
+        server.terminate()
+        server.wait()
+
+
+main()
