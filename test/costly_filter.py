@@ -10,6 +10,7 @@ from concurrent.futures import ThreadPoolExecutor
 
 TOKEN = "the-admin-token-of-this-script"
 SERIES = 100
+AGENCIES = 100
 
 # This is false, and takes about 15 ms each time that it's tried.
 COSTLY = f"'{'a' * 6000}' like '%{'a' * 3000}b'"
@@ -31,8 +32,7 @@ def seconds_for(path):
     return time.monotonic() - began
 
 
-def expect_others_answered(condition):
-    path = f"/forecast?filter={urllib.parse.quote(condition)}"
+def expect_others_answered(path):
     with ThreadPoolExecutor(1) as pool:
         forecast = pool.submit(seconds_for, path)
         longest = 0
@@ -42,7 +42,7 @@ def expect_others_answered(condition):
 
     # The limit is a share of the forecast's own time, so that it suits a machine of any speed.
     took = forecast.result()
-    assert longest < took / 2, f"a request waited for {longest:.2f} s of a forecast's {took:.2f} s"
+    assert longest < took / 3, f"a request waited for {longest:.2f} s of a forecast's {took:.2f} s"
 
 
 def check():
@@ -50,7 +50,13 @@ def check():
     for series in range(SERIES):
         call("/series", json.dumps({"code": f"S{series}", "title": "Papers", "schedule": schedule}))
 
-    expect_others_answered(COSTLY)
+    rows = "".join(f"F{n},S0,Agency {n}\n" for n in range(AGENCIES))
+    call("/imports", f"reference,series,agency\n{rows}")
+
+    # Each series is ruled out, is ruled in, or depends on its files.
+    for name in ("forecast", "forecast.csv"):
+        for condition in (COSTLY, f"not {COSTLY}", f"{COSTLY} or agency = 'Agency 1'"):
+            expect_others_answered(f"/{name}?filter={urllib.parse.quote(condition)}")
 
 
 def wait_until_up():
