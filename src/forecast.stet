@@ -206,6 +206,7 @@ fn add_up(edit tx: Tx, chosen: Selection, window: Window) -> Forecast {
       lines.any(row => row.series == one) or is_filtered_out(one, chosen, window)
     }
 
+    let_others_run()
     covers_all = chosen.covers_series(series.code)
     if covers_all == some(false) { continue }
 
