@@ -35,6 +35,7 @@ test "each series has a line, in which every file has one place" {
 test "the horizon is three years, unless another is asked for" {
   with_server(() => {
     expect admin().get("/forecast").int_at("months.size") == 36
+    expect admin().get("/forecast?months=").status() == 200
     expect admin().get("/forecast?months=600").text_at("months.599") == "2077-02"
     for months in [0, 601] {
       expect admin().get("/forecast?months={months}").status() == 400
