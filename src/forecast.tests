@@ -43,6 +43,20 @@ test "the horizon is three years, unless another is asked for" {
   })
 }
 
+test "any parameters that are left blank are as good as left out" {
+  with_server(() => {
+    scene.fill_archive()
+    var query = ""
+    for name in ["months", "series", "agency", "trigger", "filter", "saved_filter"] {
+      if each(false, true) { query.add("{name}=&") }
+    }
+
+    for path in ["/forecast", "/forecast.csv"] {
+      expect admin().get("{path}?{query}").body == admin().get(path).body
+    }
+  })
+}
+
 test "the forecast begins with this month in the archive's time zone" {
   scene.with_settings(["TZ=HST10"], () => {
     expect admin().get("/forecast").text_at("months.0") == "2027-02"
