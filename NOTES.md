@@ -23,7 +23,7 @@
 - A period's years and months are added in one go, so 29 February 2024 plus a year and a month is 29 March 2025.
 - A trigger is any name of lower-case letters, digits and underscores. A date counts only while the file's schedule names its trigger, and it may be in the future.
 - A filter's `trigger` is that of the schedule that governs each file. `=` and `in` match case, and `contains`, `starts_with` and `like` ignore it in ASCII.
-- A forecast's parameter that's left blank filters nothing.
+- A forecast's parameter that's left blank is as good as left out.
 - In a filtered forecast, each line counts only the matching files. A series with none is left out, unless its code alone satisfies the filter.
 - A hold on a series covers files that join it later. Lifting a hold deletes it.
 - An import matches files by reference. An empty cell clears that date, and a date that has no column is kept. A reference may appear only once in a sheet, and its series has to exist.

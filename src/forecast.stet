@@ -28,8 +28,10 @@ pub fn add_routes(edit router: http.Router<User>) {
   })
 }
 
+const usual_months = 36
+
 data Wanted is http.Query {
-  months: Horizon = 36,
+  months: Horizon?,
   series: List<Text> = [],
   agency: List<Text> = [],
   trigger: List<Text> = [],
@@ -54,12 +56,12 @@ data Forecast is Json { months: List<YearMonth>, lines: List<SeriesLine>, total:
 fn forecast(caller: SignedIn<User>, wanted: Wanted) -> Forecast {
   claim if succeeds {
     any add_up(_, _, window) returned made {
-      window.months == wanted.months and identical(result, made)
+      window.months == (wanted.months else usual_months) and identical(result, made)
     }
   }
 
   this_month = Given<Zone>.get().to_local(Clock.now()).date.year_month()
-  window = Window { first: this_month, months: wanted.months }
+  window = Window { first: this_month, months: wanted.months else usual_months }
   var nothing = ()
   db.long_snapshot(edit nothing, (tx, _) => {
     chosen = wanted.selection(caller, edit tx)
