@@ -178,7 +178,11 @@ pub fn admit_editor(caller: SignedIn<User>, edit tx: Tx) -> Editor {
 }
 
 pub fn take_turn(edit tx: Tx) -> Editor {
-  claim if succeeds { Tx.lock returned _ }
+  claim if succeeds {
+    any owned.any_tenant<Archive>(id) returned archive {
+      id == "1" and Tx.lock<Archive>(_, archive) returned _
+    }
+  }
 
   tx.lock(owned.any_tenant<Archive>("1"))
   Editor {}
