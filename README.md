@@ -49,12 +49,12 @@ A proof can't see what a SQL statement does, or inside the cache. So each stops 
 
 Proved, for all inputs:
 - **Due dates.** A due date is the same day of the target month, or that month's last day, and is never before the trigger.
-- **Revisions.** A retroactive revision governs every file of its series. Any other leaves a file's schedule alone if its period had already begun. Saving revisions, and reading them back in order, is only tested.
+- **Revisions.** A retroactive revision governs every file of its series. Any other leaves a file's schedule alone if its period began before the effective date. Saving revisions, and reading them back in order, is only tested.
 - **A recount** counts each of its series' files once, wherever its batches end. That assumes that each batch has the series' next files in order of id, which is tested on Postgres. So is finding a file's holds.
 - **A series' line** equals a count, one by one, of the matching files that its stored counts were made from. That holds for any filter and horizon, and for every figure, including `overdue` and `awaiting_trigger`. So it has as many files as match, and with no filter all of them do. A held file counts as held, and in no month. Which files a given filter matches is only tested.
 - **The sums.** In every line, the months plus held plus beyond the horizon equal its files, and no figure is negative. The total is the sum of the lines.
 - **The list of lines.** Each series that the database lists has one line, unless the filter rules out its code or each of its files. That no file matches once its series' code is ruled out is only tested.
-- **Stored counts.** What's given to the cache for a series is a recount of that series. It's looked up and forgotten under that series' key, and comes back from the cache's JSON unchanged.
+- **Stored counts.** What's given to the cache for a series is a recount of that series. It's looked up and forgotten under that series' key, and comes back from the cache's JSON unchanged. That a forecast is then given what the cache returned is only tested.
 - **Changes.** A route or job that writes to schedules, files or holds through a `Change` has taken the archive's lock in the same transaction, and forgotten there the stored counts of each series that the `Change` names. Only src/access.stet can hand out those tables, and today it has no other way to write them.
 - **An import's dates.** Merging a row into a file's dates sets or clears each that has a column, and keeps the others. Reading the sheet and saving the result are only tested.
 
@@ -67,9 +67,10 @@ Only tested:
   - Generated changes, and four runs of 200, are compared with a plain model after each step, figure by figure. They cover imports, revisions, holds, moves, restarts, nights and new months, with generated filters and horizons.
   - Changes race with forecasts, and land in the middle of one.
   - test/two_copies.py recounts 100,000 files behind two copies of the server.
-- The overnight rebuild, including an import or a crash in the middle of one, and an import that's under way at 02:00.
+- The overnight rebuild, including an import or a crash in the middle of one, an import that's under way at 02:00, and one whose clock is wrong.
 - That an import is whole or absent through crashes.
-- Which month a forecast begins with, reading its parameters, and writing its JSON and its spreadsheet.
-- Who may reach what, and that no reply tells anyone else what a manager's saved filter says.
+- That each change waits for an import, while reads and changes to accounts and filters don't. test/costly_filter.py checks that a slow filter doesn't hold up other requests on its core.
+- Which months a forecast lists, reading its parameters, and writing its JSON and its spreadsheet.
+- Who may reach what, that a waiting change isn't made once its token has been replaced, and that no reply tells anyone else what a manager's saved filter says.
 
 With a million files in 2,000 series on four cores, an import of 100,000 took 4 s, and a forecast took 4 s to recount and 0.3 s from stored counts.
