@@ -36,12 +36,12 @@ pub fn add_account(name: Str, role: Str) -> TestClient {
   with_token(name, admin().post("/accounts/{id}/token", "").text_at("token"))
 }
 
-pub fn keep(months: Int, after: Str = "closure") -> Text {
+pub fn keep(months: Int, after: Str = "closure", action: Str = "review") -> Text {
   json.object()
     .put("trigger", after)
     .put("years", months / 12)
     .put("months", months % 12)
-    .put("action", "review")
+    .put("action", action)
     .finish()
 }
 

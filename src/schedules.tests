@@ -1,6 +1,9 @@
+import csv
+import json
 import keys
 import server/scenarios
-import ./scene { add_series, admin, keep, test_keys, with_server }
+import ./model { Line }
+import ./scene { add_series, admin, import_rows, keep, test_keys, with_server }
 
 with scenarios
 with Keys, keys.KeyChecks = test_keys()
@@ -35,5 +38,95 @@ test "a revision that's unclear or out of range is refused" {
     expect scene.revise(id + 1, keep(6)).status() == 404
     expect admin().get("/series/{id + 1}/schedule").status() == 404
     expect admin().get("/series/{id}/schedule").int_at("revisions.size") == 0
+  })
+}
+
+// ## A revision that changes the trigger
+
+fn after_closure() -> Text { keep(5 * 12, "closure", "review") }
+fn after_payment() -> Text { keep(2 * 12, "final_payment", "destroy") }
+
+// Each row has a reference, and the dates of closure and final payment.
+fn import_files(rows: [(Str, Str, Str)]) {
+  lines = rows.map(((reference, closed, paid)) => "{reference},PAY,Water,{closed},{paid}")
+  expect import_rows([lines.join("\n")], "closure,final_payment").status() == 200
+}
+
+// The schedule on a file's own page, and its due date or else its status.
+fn page_of(reference: Str) -> (Text, Text) {
+  id = admin().get("/files?reference={reference}").int_at("items.0.id")
+  shown = admin().get("/files/{id}")
+  status = shown.text_at("status")
+  (shown.json_at("schedule"), if status == "scheduled" { shown.text_at("due_on") } else { status })
+}
+
+// The first series' line in the forecast, which its spreadsheet has to match.
+fn first_line() -> Line {
+  line = json.decode<Line>(admin().get("/forecast").json_at("lines.0"))
+  figures = [line.held, line.beyond_horizon, line.files, line.overdue, line.awaiting_trigger]
+  expect csv.rows(admin().get("/forecast.csv").body, ',')[1][2..]
+    == (line.due + figures).map(count => "{count}")
+
+  line
+}
+
+test "a revision that isn't retroactive doesn't reach into the past" {
+  with_server(() => {
+    awaiting_closure = (after_closure(), copy "awaiting_trigger")
+    id = add_series("PAY", after_closure())
+    import_files([("A", "", "2020-03-01")])
+    before = first_line()
+    expect scene.revise(id, after_payment(), "2030-01-01").status() == 204
+
+    expect page_of("A") == awaiting_closure
+    expect first_line() == before
+      and before == Line {
+        due: List.filled(36, 0),
+        held: 0,
+        beyond_horizon: 1,
+        files: 1,
+        overdue: 0,
+        awaiting_trigger: 1,
+      }
+
+    expect scene.total("trigger=closure") == "[0,0,0] 0 1 1"
+    expect scene.total("trigger=final_payment") == "[0,0,0] 0 0 0"
+
+    import_files([
+      ("A", "2031-06-30", "2020-03-01"),
+      ("B", "", "2029-12-31"),
+      ("C", "", "2030-01-01"),
+      ("D", "2029-12-31", "2030-06-01"),
+      ("E", "", ""),
+    ])
+
+    expect page_of("A") == (after_closure(), "2036-06-30")
+    expect page_of("B") == awaiting_closure
+    expect page_of("C") == (after_payment(), "2032-01-01")
+    expect page_of("D") == (after_closure(), "2034-12-31")
+    expect page_of("E") == (after_payment(), "awaiting_trigger")
+    expect scene.total("trigger=final_payment") == "[0,0,0] 0 2 2"
+
+    // A date that's added later can put a file back on its old schedule.
+    import_files([("E", "", "2020-03-01")])
+    expect page_of("E") == awaiting_closure and first_line().overdue == 0
+    expect scene.total("trigger=final_payment") == "[0,0,0] 0 1 1"
+
+    others = ["A", "B", "D", "E"].map(reference => page_of(reference))
+    expect scene.revise(id, after_closure(), "2030-01-01").status() == 204
+    expect page_of("C") == awaiting_closure
+    expect ["A", "B", "D", "E"].map(reference => page_of(reference)) == others
+  })
+}
+
+test "a retroactive revision does reach into the past" {
+  with_server(() => {
+    id = add_series("PAY", after_closure())
+    import_files([("A", "", "2020-03-01")])
+    expect scene.revise(id, after_payment()).status() == 204
+
+    expect page_of("A") == (after_payment(), "2022-03-01")
+    line = first_line()
+    expect line.due[0] == 1 and line.overdue == 1 and line.files == 1
   })
 }
