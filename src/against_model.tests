@@ -209,6 +209,8 @@ fn compare_files(archive: Archive) {
   for paper in archive.papers {
     shown = admin().get("/files/{file_id(paper.reference)}")
     expect json.decode<TestFile>(shown.json_at("file")) == as_file(paper)
+    rule = archive.rule_for(paper)
+    expect shown.json_at("schedule") == keep(rule.period, rule.event.name)
     status = shown.text_at("status")
     expect archive.status(paper)
       == if status == "scheduled" { shown.text_at("due_on") } else { status }

@@ -110,9 +110,8 @@ pub fn Archive.rule_for(self, paper: Paper) -> Rule {
   rules = @rules.filter(rule => rule.series == paper.series)
   var current = copy rules[0]
   for rule in rules[1..] {
-    is_spared = rule.effective is some(from)
-      and paper.date_of(current.event) is some(began)
-      and began.text() < from.text()
+    days = [current.event, rule.event].filter_map(event => paper.date_of(event))
+    is_spared = rule.effective is some(from) and days.any(day => day.text() < from.text())
     if not is_spared { current = rule }
   }
 

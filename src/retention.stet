@@ -102,3 +102,17 @@ pub proof fn effect_of_revising(before: History, after: History, new: Revision, 
     after.schedule_for(dates) == before.schedule_for(dates)
   }
 }
+
+// A revision that isn't retroactive never gives a file a new due date before its effective date.
+pub proof fn past_is_left_alone(before: History, after: History, new: Revision, dates: Dates) {
+  require after.original == before.original and after.revisions == before.revisions + [new]
+
+  spec was = before.schedule_for(dates).standing(dates, false)
+  spec now = after.schedule_for(dates).standing(dates, false)
+  claim if new.effective is some(day) and now is :due(due_on) and due_on < day { now == was }
+
+  // Nor can it turn a review that's due before then into a destruction.
+  claim if new.effective is some(day) and now is :due(due_on) and due_on < day {
+    after.schedule_for(dates) == before.schedule_for(dates)
+  }
+}
