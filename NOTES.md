@@ -3,29 +3,28 @@
 ## Open questions about the spec
 1. **Where do overdue files go?** The spec's sum has only months, held files and files beyond the horizon. To keep it exact, a file that fell due before this month counts in the forecast's first month, since its review still has to be staffed. `overdue` says how many of those there are.
 2. **Where do files go whose trigger hasn't happened?** For the same reason they count as beyond the horizon. `awaiting_trigger` says how many of those there are.
-3. **What does a revision that isn't retroactive cover?** It has an effective date, and leaves alone each file whose retention period began before that date. It takes over all the others at once, even if that date is still to come.
-   - So one that changes the trigger can reach into the past. Say a file was paid in 2020 and is still open, and a revision effective in 2030 says "one year after final payment". The file is overdue today, and revising back with the same date leaves it so. Should such a file keep its old schedule, or start its period on the effective date?
-4. **Is an agency a file's or a series'?** Here it's a file's, so several agencies can share a series.
-5. **What does a hold freeze?** A held file isn't due, and can't be deleted or moved to another series. Its dates and agency can still be corrected. Its retention period keeps running, so it may be overdue as soon as the hold is lifted.
-6. **May counts lag between an import and the overnight rebuild?** No, since stored counts "always" equal a recount. An import shows at once, and the rebuild counts its series again, ready for the morning.
-7. **Should the spreadsheet mark every code that has a digit?** It puts a ' before codes that look like numbers, such as 007 and 1-2, but not before MAR12 or SEP-10, which Excel may show as dates. Marking them all would stop that, but GS-1 would then show as 'GS-1.
-8. **Does anyone need a quota?** Managers are trusted, so there's none. Four slow forecasts make a copy's other forecasts wait, and nothing limits how many filters, revisions or agencies are saved. A recount slows with each revision, and a forecast gets 507 if one series has over about 500,000 agencies.
+3. **Is an agency a file's or a series'?** Here it's a file's, so several agencies can share a series.
+4. **What does a hold freeze?** A held file isn't due, and can't be deleted or moved to another series. Its dates and agency can still be corrected. Its retention period keeps running, so it may be overdue as soon as the hold is lifted.
+5. **May counts lag between an import and the overnight rebuild?** No, since stored counts "always" equal a recount. An import shows at once, and the rebuild counts its series again, ready for the morning.
+6. **Should the spreadsheet mark every code that has a digit?** It puts a ' before codes that look like numbers, such as 007 and 1-2, but not before MAR12 or SEP-10, which Excel may show as dates. Marking them all would stop that, but GS-1 would then show as 'GS-1.
+7. **Does anyone need a quota?** Managers are trusted, so there's none. Four slow forecasts make a copy's other forecasts wait, and nothing limits how many filters, revisions or agencies are saved. A recount slows with each revision, and a forecast gets 507 if one series has over about 500,000 agencies.
 
 ## Rules that must always hold
 1. A file falls due on the same day of the target month, or on that month's last day when that day doesn't exist.
 2. A file under any hold is never counted as due, and can't be deleted or moved out from under the hold.
 3. No file is lost or counted twice: for each series, the monthly counts plus held files plus files beyond the horizon equal its file count.
 4. Stored counts always equal a full recount, including after a retroactive revision, or a hold that is placed or lifted.
-5. A retroactive revision reaches every file of its series. Any other never moves the due date of a file whose retention period began before its effective date.
+5. A retroactive revision reaches every file of its series. Any other never gives a file a new due date that's before its effective date, and never moves the due date of a file whose retention period began before that date.
 6. An import is saved whole or not at all.
 7. Once a token is replaced, no change that was sent with it begins, even if its request had already arrived.
 
 ## Other rules
 - Any manager may change any series, file or hold. An admin may do all that a manager may, and each sees only their own saved filters. Their ids count up across all accounts, so they show how many others have been saved.
 - An account can't be removed, so shut one out by replacing its token. A change that already has its turn still finishes. ADMIN_TOKEN ends only when that setting is changed, which leaves any token that was handed out for its account, number 1.
-- Where several revisions cover a file, the one made last wins, whatever their effective dates. A revision can't be removed, so correct it with another.
+- A revision with an effective date leaves a file on the schedule that it had if the file's date for that schedule's trigger, or for the revision's own, is before the effective date. A date on that day isn't before it. The revision takes over every other file at once, even if its date is still to come.
+- Revisions apply in the order in which they were made, so where several cover a file, the last wins, whatever their effective dates. They apply to a file's dates as they now stand, so adding or correcting a date can change its schedule. A revision can't be removed, so correct it with another.
 - A period's years and months are added in one go, so 29 February 2024 plus a year and a month is 29 March 2025.
-- A trigger is any name of lower-case letters, digits and underscores. A date counts only while the file's schedule names its trigger, and it may be in the future.
+- A trigger is any name of lower-case letters, digits and underscores. A date starts a file's retention period only while the file's schedule names its trigger, and it may be in the future.
 - A filter's `trigger` is that of the schedule that governs each file. `=` and `in` match case, and `contains`, `starts_with` and `like` ignore it in ASCII.
 - A forecast's parameter that's left blank is as good as left out.
 - In a filtered forecast, each line counts only the matching files. A series with none is left out, unless its code alone satisfies the filter.

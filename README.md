@@ -49,7 +49,7 @@ A proof can't see what a SQL statement does, or inside the cache. So each stops 
 
 Proved, for all inputs:
 - **Due dates.** A due date is the same day of the target month, or that month's last day, and is never before the trigger.
-- **Revisions.** A retroactive revision governs every file of its series. Any other leaves a file's schedule alone if its period began before the effective date. Saving revisions, and reading them back in order, is only tested.
+- **Revisions.** A retroactive revision governs every file of its series. Any other leaves a file's schedule alone if its date for that schedule's trigger, or for the revision's, is before the effective date, and takes over every other file. It never gives a file a new due date that's before the effective date. Saving revisions, and reading them back in order, is only tested.
 - **A recount** counts each of its series' files once, wherever its batches end. That assumes that each batch has the series' next files in order of id, which is tested on Postgres. So is finding a file's holds.
 - **A series' line** equals a count, one by one, of the matching files that its stored counts were made from. That holds for any filter and horizon, and for every figure, including `overdue` and `awaiting_trigger`. So it has as many files as match, and with no filter all of them do. A held file counts as held, and in no month. Which files a given filter matches is only tested.
 - **The sums.** In every line, the months plus held plus beyond the horizon equal its files, and no figure is negative. The total is the sum of the lines.

@@ -56,18 +56,23 @@ pub fn Schedule.due_date(self, start: EventDate) -> Date {
   start.plus_months(@years * 12 + @months) else panic("the ranges keep the year under 10000")
 }
 
+fn Schedule.begins_before(self, day: Date, dates: Dates) -> Bool {
+  dates.get(@trigger) is some(start) and start < day
+}
+
 // Whether the revision replaces `current` as the schedule of a file with these dates.
 fn Revision.takes_over(self, current: Schedule, dates: Dates) -> Bool {
   effective = @effective else return true
-  began = dates.get(current.trigger) else return true
-  began >= effective
+  not (current.begins_before(effective, dates) or @schedule.begins_before(effective, dates))
 }
 
 spec fn after_revisions(original: Schedule, revisions: [Revision], dates: Dates) -> Schedule {
   last = revisions.last() else return original
   before = after_revisions(original, revisions[..revisions.size - 1], dates)
   had_begun = last.effective is some(day) and dates.get(before.trigger) is some(on) and on < day
-  if had_begun { before } else { last.schedule }
+  would_have_begun =
+    last.effective is some(day) and dates.get(last.schedule.trigger) is some(on) and on < day
+  if had_begun or would_have_begun { before } else { last.schedule }
 }
 
 pub fn History.schedule_for(self, dates: Dates) -> Schedule {
@@ -91,7 +96,8 @@ pub fn Schedule.standing(self, dates: Dates, is_held: Bool) -> Standing {
   :due(@due_date(start))
 }
 
-// A retroactive revision reaches every file. Any other spares those whose period had begun.
+// A retroactive revision reaches every file. Any other spares just those whose period began before
+// its effective date, or would have under the revision.
 pub proof fn effect_of_revising(before: History, after: History, new: Revision, dates: Dates) {
   require after.original == before.original and after.revisions == before.revisions + [new]
 
@@ -100,6 +106,16 @@ pub proof fn effect_of_revising(before: History, after: History, new: Revision, 
       and dates.get(before.schedule_for(dates).trigger) is some(began)
       and began < day {
     after.schedule_for(dates) == before.schedule_for(dates)
+  }
+
+  claim if new.effective is some(day) and dates.get(new.schedule.trigger) is some(on) and on < day {
+    after.schedule_for(dates) == before.schedule_for(dates)
+  }
+
+  claim if new.effective is some(day)
+      and (dates.get(before.schedule_for(dates).trigger) else day) >= day
+      and (dates.get(new.schedule.trigger) else day) >= day {
+    after.schedule_for(dates) == new.schedule
   }
 }
 

@@ -35,12 +35,15 @@ test "a revision takes over from its effective date on" {
   expect standing_of(history, [("closure", "2026-01-01")]) == :due(date("2033-01-01"))
 }
 
-test "a new trigger spares only the files whose period had begun" {
+test "a new trigger spares only the files with an earlier date for it or for the old one" {
   paid = keep(7, 0, "final_payment")
   history = revised([Revision { schedule: paid, effective: date("2026-01-01") }])
   expect standing_of(history, [("closure", "2020-06-01")]) == :due(date("2025-06-01"))
   expect standing_of(history, [("closure", "2026-06-01")]) == :awaiting_trigger
-  expect standing_of(history, [("final_payment", "2020-06-01")]) == :due(date("2027-06-01"))
+  expect standing_of(history, [("final_payment", "2020-06-01")]) == :awaiting_trigger
+  expect standing_of(history, [("final_payment", "2026-01-01")]) == :due(date("2033-01-01"))
+  expect standing_of(history, [("audit", "2020-06-01"), ("final_payment", "2026-06-01")])
+    == :due(date("2033-06-01"))
 }
 
 test "a later revision wins, whatever the order of the effective dates" {
