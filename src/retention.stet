@@ -56,14 +56,9 @@ pub fn Schedule.due_date(self, start: EventDate) -> Date {
   start.plus_months(@years * 12 + @months) else panic("the ranges keep the year under 10000")
 }
 
-fn Schedule.begins_before(self, day: Date, dates: Dates) -> Bool {
-  dates.get(@trigger) is some(start) and start < day
-}
-
-// Whether the revision replaces `current` as the schedule of a file with these dates.
-fn Revision.takes_over(self, current: Schedule, dates: Dates) -> Bool {
-  effective = @effective else return true
-  not (current.begins_before(effective, dates) or @schedule.begins_before(effective, dates))
+// Whether a period that begins on `start`, if it has a date yet, is out of the revision's reach.
+fn Revision.spares(self, start: Date?) -> Bool {
+  @effective is some(effective) and start is some(day) and day < effective
 }
 
 spec fn after_revisions(original: Schedule, revisions: [Revision], dates: Dates) -> Schedule {
@@ -78,9 +73,16 @@ spec fn after_revisions(original: Schedule, revisions: [Revision], dates: Dates)
 pub fn History.schedule_for(self, dates: Dates) -> Schedule {
   claim result == after_revisions(@original, @revisions, dates)
 
-  var current = copy @original
-  for revision in @revisions {
-    if revision.takes_over(current, dates) { current = revision.schedule }
+  var current: read Schedule = @original, start = dates.get(@original.trigger)
+  for done, revision in @revisions {
+    invariant current == after_revisions(@original, @revisions[..done], dates)
+    invariant start == dates.get(current.trigger)
+
+    if revision.spares(start) { continue }
+    new_start = dates.get(revision.schedule.trigger)
+    if revision.spares(new_start) { continue }
+    current = revision.schedule
+    start = new_start
   }
 
   current
