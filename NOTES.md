@@ -1,13 +1,7 @@
 # Notes
 
 ## Open questions about the spec
-1. **Where do overdue files go?** The spec's sum has only months, held files and files beyond the horizon. To keep it exact, a file that fell due before this month counts in the forecast's first month, since its review still has to be staffed. `overdue` says how many of those there are.
-2. **Where do files go whose trigger hasn't happened?** For the same reason they count as beyond the horizon. `awaiting_trigger` says how many of those there are.
-3. **Is an agency a file's or a series'?** Here it's a file's, so several agencies can share a series.
-4. **What does a hold freeze?** A held file isn't due, and can't be deleted or moved to another series. Its dates and agency can still be corrected. Its retention period keeps running, so it may be overdue as soon as the hold is lifted.
-5. **May counts lag between an import and the overnight rebuild?** No, since stored counts "always" equal a recount. An import shows at once, and the rebuild counts its series again, ready for the morning.
-6. **Should the spreadsheet mark every code that has a digit?** It puts a ' before codes that look like numbers, such as 007 and 1-2, but not before MAR12 or SEP-10, which Excel may show as dates. Marking them all would stop that, but GS-1 would then show as 'GS-1.
-7. **Does anyone need a quota?** Managers are trusted, so there's none. Four slow forecasts make a copy's other forecasts wait, and nothing limits how many filters, revisions or agencies are saved. A recount slows with each revision, and a forecast gets 507 if one series has over about 500,000 agencies.
+None.
 
 ## Rules that must always hold
 1. A file falls due on the same day of the target month, or on that month's last day when that day doesn't exist.
@@ -19,6 +13,9 @@
 7. Once a token is replaced, no change that was sent with it begins, even if its request had already arrived.
 
 ## Other rules
+- A file that fell due before this month counts in the forecast's first month, since its review still has to be staffed. `overdue` says how many of those there are.
+- A file whose trigger hasn't happened counts as beyond the horizon. `awaiting_trigger` says how many of those there are.
+- An agency is a file's, so several agencies can share a series.
 - Any manager may change any series, file or hold. An admin may do all that a manager may, and each sees only their own saved filters. Their ids count up across all accounts, so they show how many others have been saved.
 - An account can't be removed, so shut one out by replacing its token. A change that already has its turn still finishes. ADMIN_TOKEN ends only when that setting is changed, which leaves any token that was handed out for its account, number 1.
 - A revision with an effective date leaves a file on the schedule that it had if the file's date for that schedule's trigger, or for the revision's own, is before the effective date. A date on that day isn't before it. The revision takes over every other file at once, even if its date is still to come.
@@ -28,9 +25,13 @@
 - A filter's `trigger` is that of the schedule that governs each file. `=` and `in` match case, and `contains`, `starts_with` and `like` ignore it in ASCII.
 - A forecast's parameter that's left blank is as good as left out.
 - In a filtered forecast, each line counts only the matching files. A series with none is left out, unless its code alone satisfies the filter.
+- The spreadsheet marks only the codes that look like numbers or formulas with a ', and not every code that has a digit.
+- A held file's dates and agency can still be corrected. Its retention period keeps running, so it may be overdue as soon as the hold is lifted.
 - A hold on a series covers files that join it later. Lifting a hold deletes it.
 - An import matches files by reference. An empty cell clears that date, and a date that has no column is kept. A reference may appear only once in a sheet, and its series has to exist.
 - Changes to the archive take turns, so they wait for an import that's under way. One that isn't done in five minutes gets 503, and one whose client has hung up may still be made. Forecasts, other reads, and changes to accounts and filters don't wait.
+- Counts never lag behind an import. It shows at once, and the overnight rebuild counts its series again, ready for the morning.
 - An import that's under way at 02:00 has its series rebuilt as soon as it's saved. One that begins during a rebuild gets another the next night, or at once if its copy's clock hasn't reached 02:00.
 - Stored counts are kept in each copy's memory for up to a day. The overnight rebuild leaves them ready in the copy that ran it, and any other recounts when it's first asked. A change made directly in the database isn't noticed until they're recounted, so restart the server after one.
+- Managers are trusted, so there are no quotas. Four slow forecasts make a copy's other forecasts wait, and nothing limits how many filters, revisions or agencies are saved. A recount slows with each revision, and a forecast gets 507 if one series has over about 500,000 agencies.
 - Limits: a sheet has up to 100,000 files and 16 MiB, a file 32 dates in the years 1 to 8999, a period 500 years plus 6,000 months, a forecast 600 months, and a filter 10,000 bytes. Codes, references, agencies and names have up to 200 characters, with no space at either end, and titles and reasons 2,000.

@@ -44,6 +44,8 @@ Each takes a bearer token, apart from `GET /healthz`. A list is paged by `limit`
 
 The forecast takes `months` (36 unless given), and is narrowed by all of these that are given: `agency`, `series` and `trigger`, each of which may be repeated, a `filter`, and the id of a `saved_filter`. A filter compares those three fields with quoted texts by `=`, `!=`, `<`, `>`, `in (…)`, `contains`, `starts_with` or `like`, and joins comparisons with `and`, `or` and `not`.
 
+In the spreadsheet, a code such as 1100-01 is written with a ' before it. One such as MAR12 is written as it is, and a spreadsheet program may show it as a date.
+
 ## What's proved, and what's tested
 A proof can't see what a SQL statement does, or inside the cache. So each stops there, and says what's only tested beyond it.
 

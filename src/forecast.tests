@@ -118,6 +118,14 @@ test "the spreadsheet has the filtered forecast, and no cell that could run as a
   })
 }
 
+test "the spreadsheet marks a code that looks like a number, and not one with letters" {
+  with_server(() => {
+    for code in ["1100-01", "GS-1", "MAR12"] { _ = add_series(code, keep(1)) }
+    rows = csv.rows(admin().get("/forecast.csv").body, ',')
+    expect rows[1..4].map(cells => copy cells[0]) == ["'1100-01", "GS-1", "MAR12"]
+  })
+}
+
 test "the earliest and the latest dates are counted, and come back from stored counts" {
   with_server(() => {
     (short, long) = (add_series("A", keep(0)), add_series("B", keep(500 * 12 + 11)))
