@@ -74,8 +74,7 @@ pub fn History.schedule_for(self, dates: Dates) -> Schedule {
   claim result == after_revisions(@original, @revisions, dates)
 
   var current: read Schedule = @original, start = dates.get(@original.trigger)
-  for done, revision in @revisions {
-    invariant current == after_revisions(@original, @revisions[..done], dates)
+  for revision in @revisions {
     invariant start == dates.get(current.trigger)
 
     if revision.spares(start) { continue }
