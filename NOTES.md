@@ -4,13 +4,17 @@
 None.
 
 ## Rules that must always hold
-1. A file falls due on the same day of the target month, or on that month's last day when that day doesn't exist.
+1. A file's schedule makes it due on the same day of the target month, or on that month's last day when that day doesn't exist. A kept file is due on the later of that date and its `until`, whatever revisions follow.
 2. A file under any hold is never counted as due, and can't be deleted or moved out from under the hold.
 3. No file is lost or counted twice: for each series, the monthly counts plus held files plus files beyond the horizon equal its file count.
 4. Stored counts always equal a full recount, including after a retroactive revision, or a hold that is placed or lifted.
 5. A retroactive revision reaches every file of its series. Any other never gives a file a new due date that's before its effective date, and never moves the due date of a file whose retention period began before that date.
 6. An import is saved whole or not at all.
 7. Once a token is replaced, no change that was sent with it begins, even if its request had already arrived.
+8. No file is recorded as destroyed or transferred while it's held or before its due date, even if a hold or a revision arrives at the same moment.
+9. A month's due list has exactly the files that the forecast counts there, under the same filters.
+10. An outcome is recorded for all of its files or none, with an entry in the register for each. Nothing ever changes or removes an entry.
+11. The reference of a file that was destroyed or transferred is never used again.
 
 ## Other rules
 - A file that fell due before this month counts in the forecast's first month, since its review still has to be staffed. `overdue` says how many of those there are.
@@ -23,15 +27,23 @@ None.
 - A period's years and months are added in one go, so 29 February 2024 plus a year and a month is 29 March 2025.
 - A trigger is any name of lower-case letters, digits and underscores. A date starts a file's retention period only while the file's schedule names its trigger, and it may be in the future.
 - A filter's `trigger` is that of the schedule that governs each file. `=` and `in` match case, and `contains`, `starts_with` and `like` ignore it in ASCII.
-- A forecast's parameter that's left blank is as good as left out.
-- In a filtered forecast, each line counts only the matching files. A series with none is left out, unless its code alone satisfies the filter.
-- The spreadsheet marks only the codes that look like numbers or formulas with a ', and not every code that has a digit.
+- A parameter of a forecast or a due list that's left blank is as good as left out.
+- `action` takes one value, and isn't a field that a filter can compare. It picks held files and those awaiting their trigger too, by the action that their pages show.
+- This month's due list has the files that are due later in the month, which can't be destroyed or transferred yet. Each page shows the archive as it is when that page is asked for.
+- In a filtered forecast, each line counts only the matching files. A series with none is left out, unless its code alone satisfies the filter and no `action` is given.
+- The spreadsheets mark only the codes, references and agencies that look like numbers or formulas with a ', and not every code that has a digit.
 - A held file's dates and agency can still be corrected. Its retention period keeps running, so it may be overdue as soon as the hold is lifted.
 - A hold on a series covers files that join it later. Lifting a hold deletes it.
+- Any outcome may follow either action. "Today" is the date in the archive's time zone when the outcome gets its turn, which is also its `recorded_at`.
+- Any file can be kept, and the newest `until` replaces the last, even if it's earlier. It stays with the file through corrections, imports, moves and holds, and after it has passed. A kept file that's held or awaiting its trigger stays so.
+- A kept file's action is `review` when its schedule's date is on or before `until`, even while it's held. Every other file's action is its schedule's.
+- An entry's `until` is null unless its file was kept, and its `due_on` is null if the file was held or awaiting its trigger. The register's `reference` finds entries by the reference that the file had then.
+- Deleting a file is for one that was entered by mistake. It records nothing and frees the reference, even if the file had been kept.
+- An import checks a row whose file was destroyed or transferred like any other, and then passes over it and counts it in `skipped`.
 - An import matches files by reference. An empty cell clears that date, and a date that has no column is kept. A reference may appear only once in a sheet, and its series has to exist.
 - Changes to the archive take turns, so they wait for an import that's under way. One that isn't done in five minutes gets 503, and one whose client has hung up may still be made. Forecasts, other reads, and changes to accounts and filters don't wait.
 - Counts never lag behind an import. It shows at once, and the overnight rebuild counts its series again, ready for the morning.
 - An import that's under way at 02:00 has its series rebuilt as soon as it's saved. One that begins during a rebuild gets another the next night, or at once if its copy's clock hasn't reached 02:00.
 - Stored counts are kept in each copy's memory for up to a day. The overnight rebuild leaves them ready in the copy that ran it, and any other recounts when it's first asked. A change made directly in the database isn't noticed until they're recounted, so restart the server after one.
-- Managers are trusted, so there are no quotas. Four slow forecasts make a copy's other forecasts wait, and nothing limits how many filters, revisions or agencies are saved. A recount slows with each revision, and a forecast gets 507 if one series has over about 500,000 agencies.
-- Limits: a sheet has up to 100,000 files and 16 MiB, a file 32 dates in the years 1 to 8999, a period 500 years plus 6,000 months, a forecast 600 months, and a filter 10,000 bytes. Codes, references, agencies and names have up to 200 characters, with no space at either end, and titles and reasons 2,000.
+- Managers are trusted, so there are no quotas. Four slow forecasts or due lists make a copy's others wait, and nothing limits how many filters, revisions or agencies are saved. A recount slows with each revision, and a forecast gets 507 if one series has over about 500,000 agencies.
+- Limits: a sheet has up to 100,000 files and 16 MiB, a file 32 dates in the years 1 to 8999, a period 500 years plus 6,000 months, a forecast 600 months, an outcome 1,000 files, and a filter 10,000 bytes. Codes, references, agencies and names have up to 200 characters, with no space at either end, and titles, reasons and notes 2,000.
