@@ -112,7 +112,7 @@ fn take_step(edit archive: Archive, step: Step) {
       expect reply.status() == if archive.delete(paper) { 204 } else { 409 }
     }
     :revise(rule) => {
-      schedule = keep(rule.period, rule.event.name)
+      schedule = keep(rule.period, rule.event.name, rule.action.name)
       expect scene.revise(series_id(rule.series), schedule, rule.effective?.text()).status() == 204
       archive.rules.push(rule)
     }
@@ -190,6 +190,7 @@ fn as_text(query: Query) -> Text {
     text.add("&{field}={value}")
   }
 
+  if query.action is some(action) { text.add("&action={action.name}") }
   if query.condition is some(condition) {
     text.add("&filter={as_filter(condition).percent_encode()}")
   }
@@ -210,7 +211,8 @@ fn compare_files(archive: Archive) {
     shown = admin().get("/files/{file_id(paper.reference)}")
     expect json.decode<TestFile>(shown.json_at("file")) == as_file(paper)
     rule = archive.rule_for(paper)
-    expect shown.json_at("schedule") == keep(rule.period, rule.event.name)
+    expect shown.json_at("schedule") == keep(rule.period, rule.event.name, rule.action.name)
+    expect shown.text_at("action") == archive.action(paper).name
     status = shown.text_at("status")
     expect archive.status(paper)
       == if status == "scheduled" { shown.text_at("due_on") } else { status }
@@ -269,8 +271,9 @@ fn random_step(edit rng: Rng) -> Step {
     14..=15 => :rename(from: reference, to: rng.below(12))
     16..=18 => :delete(reference)
     19..=24 => {
-      event = pick(edit rng, model.Event.all)
-      :revise(Rule { series, event, period: rng.below(18), effective: random_day(edit rng) })
+      (event, action) = (pick(edit rng, model.Event.all), pick(edit rng, model.Action.all))
+      period = rng.below(18)
+      :revise(Rule { series, event, period, action, effective: random_day(edit rng) })
     }
     25..=29 => :hold(:file(reference))
     30 => :hold(:series(series))
@@ -299,7 +302,8 @@ fn random_query(edit rng: Rng) -> Query {
   }
 
   facts = List.filled_by(rng.below(3), _ => random_fact(edit rng))
-  Query { horizon: 1 + rng.below(18), facts, condition }
+  action: model.Action? = if rng.chance(0.3) { pick(edit rng, model.Action.all) } else { none }
+  Query { horizon: 1 + rng.below(18), facts, condition, action }
 }
 
 test "through a long run of changes, the stored counts equal a plain recount" {

@@ -6,12 +6,12 @@ import time { YearMonth }
 import server/cached
 import server/db { Tx }
 import ./files { Found }
-import ./retention { Dates, History, Standing }
+import ./retention { Action, Dates, History, Standing }
 import ./schedules
 import ./tally { Figure, Tally, Window, one_if }
 
 // The files of a series that no filter can tell apart.
-pub data Group is Json { agency: Text, trigger: Text }
+pub data Group is Json { agency: Text, trigger: Text, action: Action }
 
 pub type Counts = Map<Group, Tally>
 
@@ -24,7 +24,8 @@ spec fn figure_in(counts: Counts, group: Group, window: Window, figure: Figure) 
 }
 
 pub spec fn group_of(history: History, found: Found) -> Group {
-  Group { agency: found.file.agency, trigger: history.schedule_for(found.file.dates.value).trigger }
+  schedule = history.schedule_for(found.file.dates.value)
+  Group { agency: found.file.agency, trigger: schedule.trigger, action: schedule.action }
 }
 
 pub spec fn standing_of(history: History, found: Found) -> Standing {
@@ -52,6 +53,7 @@ fn count_file(edit counts: Counts, history: History, agency: Str, dates: Dates, 
   claim every group: Group, month: YearMonth {
     is_here = group.agency == agency
       and group.trigger == governing.trigger
+      and group.action == governing.action
       and governing.standing(dates, is_held) is :due(day)
       and day.year_month() == month
 
@@ -61,6 +63,7 @@ fn count_file(edit counts: Counts, history: History, agency: Str, dates: Dates, 
   claim every group: Group, window: Window, figure: Figure {
     is_here = group.agency == agency
       and group.trigger == governing.trigger
+      and group.action == governing.action
       and window.counts(governing.standing(dates, is_held), figure)
 
     figure_in(counts, group, window, figure)
@@ -75,7 +78,7 @@ fn count_file(edit counts: Counts, history: History, agency: Str, dates: Dates, 
   }
 
   schedule = history.schedule_for(dates)
-  group = Group { agency, trigger: schedule.trigger }
+  group = Group { agency, trigger: schedule.trigger, action: schedule.action }
   counts.get_or_insert(group, Tally.new()).add(schedule.standing(dates, is_held))
 }
 

@@ -10,7 +10,7 @@ import server/row_ids { Id }
 import server/verbs { Verbs }
 import ./access { Editor, Files, User }
 import ./names { Name }
-import ./retention { Dates, Schedule }
+import ./retention { Action, Dates, History, Schedule }
 import ./schedules
 import ./series
 import ./turns
@@ -72,16 +72,29 @@ fn list_files(_: SignedIn<User>, search: Search, paging: owned.Wanted<1000>) -> 
   db.page<File>(rows, "id", paging.page())
 }
 
-data FileStatus is Json { file: File, schedule: Schedule, status: Literal, due_on: Date? = none }
+pub data FileStatus is Json {
+  file: File,
+  schedule: Schedule,
+  status: Literal,
+  due_on: Date?,
+  action: Action,
+}
+
+pub fn Found.status(self, history: History) -> FileStatus {
+  schedule = history.schedule_for(@file.dates.value)
+  standing = schedule.standing(@file.dates.value, @is_held)
+  status: Literal = match standing {
+    :held => "held"
+    :awaiting_trigger => "awaiting_trigger"
+    :due(_) => "scheduled"
+  }
+
+  FileStatus { file: @file, schedule, status, due_on: standing.due_on(), action: schedule.action }
+}
 
 fn show_file(_: SignedIn<User>, edit tx: Tx, id: Int) -> FileStatus {
-  Found { file, is_held } = find(edit tx, id)
-  schedule = schedules.history(edit tx, file.series_id).schedule_for(file.dates.value)
-  match schedule.standing(file.dates.value, is_held) {
-    :held => FileStatus { file, schedule, status: "held" }
-    :awaiting_trigger => FileStatus { file, schedule, status: "awaiting_trigger" }
-    :due(day) => FileStatus { file, schedule, status: "scheduled", due_on: day }
-  }
+  found = find(edit tx, id)
+  found.status(schedules.history(edit tx, found.file.series_id))
 }
 
 fn replace_file(editor: Editor, edit tx: Tx, id: Int, new: NewFile) -> File {

@@ -14,7 +14,7 @@ import server/verbs { Verbs }
 import ./access { User }
 import ./counts { Counts, are_counts_of, group_of, standing_of }
 import ./files { Found }
-import ./retention { History }
+import ./retention { Action, History }
 import ./saved_filters
 import ./selection { FilterText, Selection }
 import ./series { Series }
@@ -37,10 +37,11 @@ data Wanted is http.Query {
   trigger: List<Text> = [],
   filter: FilterText?,
   saved_filter: Int?,
+  action: Action?,
 }
 
 fn Wanted.selection(self, caller: SignedIn<User>, edit tx: Tx) -> Selection {
-  var chosen = selection.everything()
+  var chosen = selection.with_action(@action)
   chosen.narrow_to(:series, @series)
   chosen.narrow_to(:agency, @agency)
   chosen.narrow_to(:trigger, @trigger)

@@ -47,7 +47,7 @@ test "any parameters that are left blank are as good as left out" {
   with_server(() => {
     scene.fill_archive()
     var query = ""
-    for name in ["months", "series", "agency", "trigger", "filter", "saved_filter"] {
+    for name in ["months", "series", "agency", "trigger", "filter", "saved_filter", "action"] {
       if each(false, true) { query.add("{name}=&") }
     }
 
@@ -86,6 +86,27 @@ test "filters pick files by agency, series and the trigger that governs them" {
     expect admin().get("/forecast?agency=Roads").int_at("lines.size") == 1
     expect admin().get("/forecast?series=Empty").int_at("lines.size") == 1
     expect admin().get("/forecast?filter=title%3D'x'").status() == 400
+  })
+}
+
+test "an action picks files by the schedule that governs each, whether or not they're due" {
+  with_server(() => {
+    series_id = add_series("A", keep(1, action: "destroy"))
+    _ = add_series("Empty", keep(1))
+    _ = add_file(TestFile { reference: "spared", series_id, dates: closed("2027-02-01") })
+    _ = add_file(TestFile { reference: "revised", series_id, dates: closed("2027-03-01") })
+    _ = add_file(TestFile { reference: "open", series_id })
+    _ = scene.hold_file(add_file(TestFile { reference: "held", series_id }))
+    _ = scene.revise(series_id, keep(1), "2027-03-01")
+
+    expect total("action=destroy") == "[1,0,0] 0 0 1"
+    expect total("action=review") == "[0,1,0] 1 1 3"
+    expect [1, 2].map(id => admin().get("/files/{id}").text_at("action")) == ["destroy", "review"]
+    expect admin().get("/forecast?action=review").int_at("lines.size") == 1
+    for path in ["/forecast", "/forecast.csv"] {
+      expect admin().get("{path}?action=burn").status() == 400
+      expect admin().get("{path}?action=review&action=destroy").status() == 400
+    }
   })
 }
 

@@ -5,6 +5,7 @@ pub type Code = a | b | c
 pub type Reference = Int where 0 <= it <= 11
 pub type Agency = parks | roads | water
 pub type Event = closure | final_payment
+pub type Action = review | destroy
 pub type Period = Int where 0 <= it <= 700
 pub type Horizon = Int where 1 <= it <= 600
 
@@ -35,13 +36,18 @@ pub fn Day.text(self) -> Text { date_text(@month, @day) }
 
 pub data Paper { reference: Reference, series: Code, agency: Agency, closed: Day?, paid: Day? }
 pub type Papers = List<Paper> where it.size <= 12
-pub data Rule { series: Code, event: Event, period: Period, effective: Day? }
+pub data Rule { series: Code, event: Event, period: Period, action: Action, effective: Day? }
 pub type Target = series(Code) | file(Reference)
 
 pub data Archive {
   papers: List<Paper> = [],
-  rules: List<Rule> =
-    Code.all.map(series => Rule { series, event: :closure, period: 2, effective: none }),
+  rules: List<Rule> = Code.all.map(series => Rule {
+    series,
+    event: :closure,
+    period: 2,
+    action: :review,
+    effective: none,
+  }),
   holds: List<Target> = [],
   this_month: Int = 0,
 }
@@ -126,6 +132,8 @@ pub fn Archive.status(self, paper: Paper) -> Text {
   date_text(began.month + rule.period, began.text()[8..].to_int() else panic("that's a day"))
 }
 
+pub fn Archive.action(self, paper: Paper) -> Action { @rule_for(paper).action }
+
 // ## Forecasts
 
 pub data Line is Json {
@@ -177,8 +185,14 @@ fn Condition.size(self) -> Int {
 pub type Facts = List<Fact> where it.size <= 8
 pub type ShortCondition = Condition where it.size() <= 20
 
-// A paper has to have one of the `facts` of each kind that's there, and meet the `condition`.
-pub data Query { horizon: Horizon, facts: Facts = [], condition: ShortCondition? = none }
+// A paper has to have one of the `facts` of each kind that's there, meet the `condition`, and have
+// the `action`.
+pub data Query {
+  horizon: Horizon,
+  facts: Facts = [],
+  condition: ShortCondition? = none,
+  action: Action? = none,
+}
 
 pub fn Fact.field_and_value(self) -> (Text, Text) {
   match self {
@@ -216,20 +230,24 @@ fn Query.is_satisfied_by(self, known: [Fact]) -> Bool {
   })
 }
 
-pub fn Archive.forecast(self, query: Query) -> Forecast {
-  months = List.filled_by(query.horizon, at => month_text(@this_month + at))
-  chosen = @papers.filter(paper => {
-    query.is_satisfied_by([
+fn Archive.chosen(self, query: Query) -> List<Paper> {
+  @papers.filter(paper => {
+    (query.action is none or query.action == some(@action(paper))) and query.is_satisfied_by([
       :series(paper.series),
       :agency(paper.agency),
       :trigger(@rule_for(paper).event),
     ])
   })
+}
 
+pub fn Archive.forecast(self, query: Query) -> Forecast {
+  months = List.filled_by(query.horizon, at => month_text(@this_month + at))
+  chosen = @chosen(query)
   var lines = List<(Text, Line)>()
   for code in Code.all {
     in_series = chosen.filter(paper => paper.series == code)
-    if not in_series.is_empty() or query.is_satisfied_by([:series(code)]) {
+    if not in_series.is_empty()
+        or (query.action is none and query.is_satisfied_by([:series(code)])) {
       lines.push((code.name, @recount(in_series, months)))
     }
   }

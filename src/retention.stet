@@ -34,6 +34,10 @@ pub data History is Json { original: Schedule, revisions: List<Revision> }
 
 pub type Standing = held | awaiting_trigger | due(Date)
 
+pub fn Standing.due_on(self) -> Date? {
+  if self is :due(day) { day } else { none }
+}
+
 spec fn days_in(year: Int, month: Int) -> Int {
   is_leap = year % 4 == 0 and (year % 100 != 0 or year % 400 == 0)
   match month {

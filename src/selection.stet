@@ -1,17 +1,20 @@
-// Which files a forecast covers, by their agency, series and trigger.
+// Which files a forecast covers, by their agency, series, trigger and action.
 import error
 import filters { Filter, Operand, Record, Value }
 import ./counts { Group }
+import ./retention { Action }
 
 pub type FilterText = Text where it.size <= 10_000
 
-// A file has to pass all of the conditions. They only compare the three fields with texts, so they
-// have an answer for every file.
-pub type Selection { conditions: List<Filter> = [] }
+// A file has to pass all of the conditions, and have the action if there is one. The conditions
+// only compare the three fields with texts, so they have an answer for every file.
+pub type Selection { conditions: List<Filter> = [], action: Action? = none }
 
 pub type Field = agency | series | trigger
 
 pub fn everything() -> Selection { Selection {} }
+
+pub fn with_action(action: Action?) -> Selection { Selection { action } }
 
 // Narrows it by a filter such as `agency = "Water" and trigger != "closure"`, or fails with 400.
 pub fn Selection.narrow(edit self, text: FilterText) {
@@ -67,9 +70,13 @@ fn Selection.decide(self, known: [(Field, Str)]) -> Bool? {
 }
 
 // Whether it covers all of a series' files or none of them. It's none if that depends on the file.
-pub fn Selection.covers_series(self, code: Str) -> Bool? { @decide([(:series, code)]) }
+pub fn Selection.covers_series(self, code: Str) -> Bool? {
+  by_code = @decide([(:series, code)])
+  if by_code == some(true) and @action is not none { none } else { by_code }
+}
 
 fn Selection.decide_group(self, code: Str, group: Group) -> Bool? {
+  if @action is some(action) and action != group.action { return false }
   @decide([(:series, code), (:agency, group.agency), (:trigger, group.trigger)])
 }
 

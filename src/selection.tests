@@ -1,7 +1,7 @@
 fn covers_water(filter: FilterText) -> Bool {
   var selection = everything()
   selection.narrow(filter)
-  selection.covers("FIN-1", Group { agency: "Water", trigger: "closure" })
+  selection.covers("FIN-1", Group { agency: "Water", trigger: "closure", action: :review })
 }
 
 test covers_water {
@@ -15,6 +15,7 @@ test covers_water {
 test "a filter that some file couldn't answer is refused, even where it wouldn't be reached" {
   bad = each(
     `agncy = "x"`,
+    `action = "review"`,
     `agency = 5`,
     `series in ("a", 1)`,
     `agency`,
