@@ -205,6 +205,17 @@ fn compare_forecasts(archive: Archive, query: Query) {
   expect downloaded_forecast(as_text(query)) == archive.forecast(query)
 }
 
+// By turns, compares this month's list and that of the last month which has any files.
+fn compare_due_lists(archive: Archive, query: Query, turn: Int) {
+  counts = archive.forecast(query).total.due
+  month = if turn % 2 == 0 { 0 } else { counts.find_last_where(count => count > 0) else 0 }
+  expected = archive.due_list(query, month)
+  asked = "{as_text(query)}&month={model.month_text(archive.this_month + month)}"
+  expect expected.size == counts[month]
+  expect scene.due("{asked}&limit={turn % 5 + 1}")
+    == expected.map(paper => "{paper.reference}").join(" ")
+}
+
 fn compare_files(archive: Archive) {
   expect admin().get("/files").int_at("items.size") == archive.papers.size
   for paper in archive.papers {
@@ -223,9 +234,10 @@ fn take_steps(steps: [(Step, Query)]) {
   with_server(() => {
     for code in Code.all { expect add_series(code.name, keep(2)) == series_id(code) }
     var archive = Archive {}
-    for (step, query) in steps {
+    for turn, (step, query) in steps {
       take_step(edit archive, step)
       compare_forecasts(archive, query)
+      compare_due_lists(archive, query, turn)
     }
 
     compare_files(archive)

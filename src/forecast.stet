@@ -30,8 +30,9 @@ pub fn add_routes(edit router: http.Router<User>) {
 
 const usual_months = 36
 
-data Wanted is http.Query {
-  months: Horizon?,
+data Wanted is http.Query { months: Horizon? }
+
+pub data Filters is http.Query {
   series: List<Text> = [],
   agency: List<Text> = [],
   trigger: List<Text> = [],
@@ -40,7 +41,7 @@ data Wanted is http.Query {
   action: Action?,
 }
 
-fn Wanted.selection(self, caller: SignedIn<User>, edit tx: Tx) -> Selection {
+pub fn Filters.selection(self, caller: SignedIn<User>, edit tx: Tx) -> Selection {
   var chosen = selection.with_action(@action)
   chosen.narrow_to(:series, @series)
   chosen.narrow_to(:agency, @agency)
@@ -50,22 +51,23 @@ fn Wanted.selection(self, caller: SignedIn<User>, edit tx: Tx) -> Selection {
   chosen
 }
 
+pub fn this_month() -> YearMonth { Given<Zone>.get().to_local(Clock.now()).date.year_month() }
+
 data SeriesLine is Json { series: Series, line: Flat<Line> }
 data Forecast is Json { months: List<YearMonth>, lines: List<SeriesLine>, total: Line }
 
 // An ordinary snapshot is ended if it's idle for a few seconds, which a long filter could cause.
-fn forecast(caller: SignedIn<User>, wanted: Wanted) -> Forecast {
+fn forecast(caller: SignedIn<User>, wanted: Wanted, filters: Filters) -> Forecast {
   claim if succeeds {
     any add_up(_, _, window) returned made {
       window.months == (wanted.months else usual_months) and identical(result, made)
     }
   }
 
-  this_month = Given<Zone>.get().to_local(Clock.now()).date.year_month()
-  window = Window { first: this_month, months: wanted.months else usual_months }
+  window = Window { first: this_month(), months: wanted.months else usual_months }
   var nothing = ()
   db.long_snapshot(edit nothing, (tx, _) => {
-    chosen = wanted.selection(caller, edit tx)
+    chosen = filters.selection(caller, edit tx)
     add_up(edit tx, chosen, window)
   })
 }
@@ -144,7 +146,7 @@ fn line_of(stored: Counts, code: Str, chosen: Selection, window: Window) -> Line
   line
 }
 
-fn all_series(edit tx: Tx) -> List<Series> {
+pub fn all_series(edit tx: Tx) -> List<Series> {
   tx.all<Series>("select * from {access.series()} order by code")
 }
 
@@ -224,14 +226,14 @@ fn add_up(edit tx: Tx, chosen: Selection, window: Window) -> Forecast {
   Forecast { months: window.first.through(last_month), lines, total }
 }
 
-fn let_others_run() {
+pub fn let_others_run() {
   if not tasks.yield_now() {
     fail error.unavailable("The forecast was canceled or took too long.")
   }
 }
 
-fn download(caller: SignedIn<User>, wanted: Wanted) -> http.Response {
-  Forecast { months, lines, total } = forecast(caller, wanted)
+fn download(caller: SignedIn<User>, wanted: Wanted, filters: Filters) -> http.Response {
+  Forecast { months, lines, total } = forecast(caller, wanted, filters)
   var sheet = csv.Writer.for_people(',', [:words, :words])
   sheet.write_row(["Series", "Title"] + months.map(month => "{month}") + total_headings)
   for row in lines {

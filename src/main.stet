@@ -13,6 +13,7 @@ import ./access { Role, User }
 import ./accounts
 import ./counts
 import ./database
+import ./due
 import ./files
 import ./forecast
 import ./holds
@@ -46,6 +47,7 @@ fn add_routes(edit router: http.Router<User>) {
   holds.add_routes(edit router)
   imports.add_routes(edit router)
   forecast.add_routes(edit router)
+  due.add_routes(edit router)
   saved_filters.add_routes(edit router)
   router.background(rebuild.run)
   router.health("/healthz", () => true)

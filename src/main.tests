@@ -42,6 +42,7 @@ test "managers share the archive, and nothing else" {
     :shared("/imports"),
     :shared("/forecast"),
     :shared("/forecast.csv"),
+    :shared("/due"),
   ])
 }
 

@@ -14,7 +14,7 @@ fn year_and_month(month: Int) -> (Int, Int) {
   (2027 + (month + 2).floor_div(12), (month + 2).floor_mod(12) + 1)
 }
 
-fn month_text(month: Int) -> Text {
+pub fn month_text(month: Int) -> Text {
   (year, number) = year_and_month(month)
   "{year}-{number.zero_pad(2)}"
 }
@@ -75,8 +75,13 @@ pub fn Archive.put(edit self, paper: Paper) -> Bool {
     return false
   }
 
-  @papers.retain(other => other.reference != paper.reference)
-  @papers.push(paper)
+  // The papers stay in the order in which they were added.
+  if @papers.find_where(other => other.reference == paper.reference) is some(at) {
+    @papers[at] = paper
+  } else {
+    @papers.push(paper)
+  }
+
   true
 }
 
@@ -253,4 +258,10 @@ pub fn Archive.forecast(self, query: Query) -> Forecast {
   }
 
   Forecast { months, lines, total: @recount(chosen, months) }
+}
+
+// The papers that the forecast counts in one of its months, of which this month is 0.
+pub fn Archive.due_list(self, query: Query, month: Int) -> List<Paper> {
+  months = List.filled_by(month + 1, at => month_text(@this_month + at))
+  @chosen(query).filter(paper => @recount([paper], months).due[month] == 1)
 }

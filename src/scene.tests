@@ -85,6 +85,25 @@ pub fn total(query: Str = "", client: TestClient = admin()) -> Text {
   ["due", "held", "beyond_horizon", "files"].map(field => reply.json_at("total.{field}")).join(" ")
 }
 
+// Follows `next` to the end of a list, whose path already has a query.
+pub fn pages(path: Str, client: TestClient = admin()) -> List<Reply> {
+  var all: List<Reply> = [client.get(path)]
+  while json.parse(all[all.size - 1].body).at("next").opt_text() is some(next) {
+    all.push(client.get("{path}&after={next}"))
+  }
+
+  all
+}
+
+// The references on a due list, with spaces between them.
+pub fn due(query: Str = "", client: TestClient = admin()) -> Text {
+  pages("/due?{query}", client)
+    .flat_map(page => {
+      List.filled_by(page.int_at("items.size"), at => page.text_at("items.{at}.file.reference"))
+    })
+    .join(" ")
+}
+
 // Changes every file's dates as another program would, so that only a recount notices.
 pub fn reopen_files_unnoticed() {
   with db.Pool = db.new_pool(), db.Db = test_db.of_scene() {

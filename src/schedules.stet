@@ -1,6 +1,7 @@
 // Each series' schedule and its revisions. They're only ever added, so the whole history is kept.
 import error
 import json { Json }
+import sql { Row }
 import server/db { Tx }
 import server/http { SignedIn }
 import server/verbs { Verbs }
@@ -25,8 +26,28 @@ pub fn add(editor: Editor, edit tx: Tx, series_id: Int, new: Revision) {
 }
 
 pub fn history(edit tx: Tx, series_id: Int) -> History {
-  var revisions =
+  history_of(
     tx.all<Revision>("select * from {access.schedules()} where series_id = {series_id} order by id")
+  )
+}
+
+data SeriesRevision is Row { series_id: Int, revision: Revision }
+
+// Like `history`, for many series in one statement.
+pub fn histories(edit tx: Tx, series_ids: [Int]) -> Map<Int, History> {
+  rows = tx.all<SeriesRevision>(
+    "select * from {access.schedules()} where series_id = any({series_ids}) order by series_id, id"
+  )
+
+  var found = Map<Int, History>()
+  for of_one in rows.chunks_by(row => row.series_id) {
+    found[of_one[0].series_id] = history_of(of_one.map(row => row.revision))
+  }
+
+  found
+}
+
+fn history_of(take revisions: List<Revision>) -> History {
   if revisions.is_empty() { panic("a series is added together with its schedule") }
   original = revisions.remove(0)
   History { original: original.schedule, revisions }

@@ -1,0 +1,127 @@
+// The due list: the files that the forecast counts in one month.
+import error
+import time { Date, YearMonth }
+import server/db { Page, Tx }
+import server/http { SignedIn }
+import server/owned
+import server/verbs { Verbs }
+import ./access { User }
+import ./counts { Group }
+import ./files { FileStatus, Found }
+import ./forecast { Filters, let_others_run }
+import ./retention { History }
+import ./schedules
+import ./selection { Selection }
+import ./tally { Horizon }
+
+pub fn add_routes(edit router: http.Router<User>) {
+  // Due dates aren't stored, so a list may have to go through every file in the archive.
+  router.with(http.Options { time_limit: 5m, cpu: 60s }, group => {
+    group.read("GET /due", list_due)
+  })
+}
+
+const batch_size = 1000
+const max_remembered = 100_000
+
+data Wanted is http.Query { month: YearMonth? }
+
+// One of the months of a forecast that begins with `first`.
+data Month { first: YearMonth, wanted: YearMonth }
+
+fn Wanted.in_forecast(self) -> Month {
+  first = forecast.this_month()
+  wanted = @month else first
+  if Horizon.of(first.months_until(wanted) + 1) is none {
+    fail error.bad_request("The month has to be in the longest forecast, from this month on.")
+  }
+
+  Month { first, wanted }
+}
+
+// The forecast's first month has the overdue files too.
+fn Month.includes(self, due_on: Date) -> Bool { max(due_on.year_month(), @first) == @wanted }
+
+// A filter can be slow, so this remembers its answer for each kind of file.
+type Matcher { chosen: Selection, answers: Map<(Text, Group), Bool> = Map() }
+
+fn Matcher.covers(edit self, code: Str, group: Group) -> Bool {
+  key = (copy code, copy group)
+  if @answers.get(key) is some(answer) { return answer }
+
+  let_others_run()
+  answer = @chosen.covers(code, group)
+  if @answers.size == max_remembered { @answers.clear() }
+  @answers[key] = answer
+  answer
+}
+
+// `codes` and `histories` have each series that the filters don't rule out, by its id.
+type Search { month: Month, matcher: Matcher, codes: Map<Int, Text>, histories: Map<Int, History> }
+
+fn begin_search(edit tx: Tx, take chosen: Selection, month: Month) -> Search {
+  var codes = Map<Int, Text>()
+  for series in forecast.all_series(edit tx) {
+    let_others_run()
+    if chosen.covers_series(series.code) != some(false) { codes[series.id.value] = series.code }
+  }
+
+  histories = schedules.histories(edit tx, codes.keys())
+  Search { month, matcher: Matcher { chosen }, codes, histories }
+}
+
+// Returns the files of the batch that are on the list.
+fn Search.sift(edit self, batch: [Found]) -> List<FileStatus> {
+  var listed = List<FileStatus>()
+  for found in batch {
+    status = found.status(@histories[found.file.series_id])
+    if status.due_on is some(day) and @month.includes(day) {
+      group = Group {
+        agency: found.file.agency,
+        trigger: status.schedule.trigger,
+        action: status.action,
+      }
+
+      if @matcher.covers(@codes[found.file.series_id], group) { listed.push(status) }
+    }
+  }
+
+  listed
+}
+
+// Goes through one batch of files, so the page may be empty even if it isn't the last.
+fn Search.next_batch(edit self, edit tx: Tx, after: Text?) -> Page<FileStatus> {
+  rows = files.with_holds().where("series_id = any({@codes.keys()})")
+  batch = tx.page<Found>(rows, "id", db.PageRequest { after, limit: batch_size })
+  Page { items: @sift(batch.items), next: batch.next }
+}
+
+fn list_due(
+  caller: SignedIn<User>,
+  wanted: Wanted,
+  filters: Filters,
+  paging: owned.Wanted<1000>,
+) -> Page<FileStatus> {
+  (month, request) = (wanted.in_forecast(), paging.page())
+  var nothing = ()
+  db.long_snapshot(edit nothing, (tx, _) => {
+    var search = begin_search(edit tx, filters.selection(caller, edit tx), month)
+
+    // It takes one file more than the page holds to tell that there's another page.
+    var items = List<FileStatus>(), after = request.after
+    loop {
+      batch = search.next_batch(edit tx, after)
+      items.extend(batch.items)
+      if items.size > request.limit or batch.next is none { break }
+      after = batch.next
+    }
+
+    if items.size <= request.limit { return Page { items, next: none } }
+
+    // Only the library can write a `next`, so it's given those files to page.
+    ids = items.first_items(request.limit + 1).map(item => item.file.id.value)
+    next = tx.page<files.File>(access.files().where("id = any({ids})"), "id", request).next
+    items.truncate(request.limit)
+    Page { items, next }
+  })
+}
