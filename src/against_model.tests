@@ -214,6 +214,12 @@ fn compare_due_lists(archive: Archive, query: Query, turn: Int) {
   expect expected.size == counts[month]
   expect scene.due("{asked}&limit={turn % 5 + 1}")
     == expected.map(paper => "{paper.reference}").join(" ")
+
+  rows = csv.rows(admin().get("/due.csv?{asked}").body, ',')
+  expect rows[1..].map(cells => cells[1..].join(" ")) == expected.map(paper => {
+    "{paper.reference} {paper.series.name} {paper.agency.name} "
+      + "{archive.status(paper)} {archive.action(paper).name}"
+  })
 }
 
 fn compare_files(archive: Archive) {

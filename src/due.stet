@@ -1,9 +1,11 @@
 // The due list: the files that the forecast counts in one month.
+import csv
 import error
 import time { Date, YearMonth }
 import server/db { Page, Tx }
 import server/http { SignedIn }
 import server/owned
+import server/sheets
 import server/verbs { Verbs }
 import ./access { User }
 import ./counts { Group }
@@ -18,6 +20,7 @@ pub fn add_routes(edit router: http.Router<User>) {
   // Due dates aren't stored, so a list may have to go through every file in the archive.
   router.with(http.Options { time_limit: 5m, cpu: 60s }, group => {
     group.read("GET /due", list_due)
+    group.read("GET /due.csv", download)
   })
 }
 
@@ -124,4 +127,38 @@ fn list_due(
     items.truncate(request.limit)
     Page { items, next }
   })
+}
+
+fn download(caller: SignedIn<User>, wanted: Wanted, filters: Filters) -> http.Response {
+  month = wanted.in_forecast()
+  var sheet = csv.Writer.for_people(',', [:general, :words, :words, :words])
+  sheet.write_row(["Id", "Reference", "Series", "Agency", "Due on", "Action"])
+  db.long_snapshot(edit sheet, (tx, out) => {
+    var search = begin_search(edit tx, filters.selection(caller, edit tx), month)
+    var after: Text? = none
+    loop {
+      batch = search.next_batch(edit tx, after)
+      for item in batch.items {
+        write_item(edit out, item, search.codes[item.file.series_id])
+      }
+
+      if batch.next is none { break }
+      after = batch.next
+    }
+  })
+
+  sheets.download("due.csv", sheet)
+}
+
+fn write_item(edit sheet: csv.Writer, item: FileStatus, code: Str) {
+  due_on = item.due_on else panic("only files that are due are listed")
+  file = item.file
+  sheet.write_row([
+    "{file.id.value}",
+    file.reference,
+    code,
+    file.agency,
+    "{due_on}",
+    item.action.name,
+  ])
 }

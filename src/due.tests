@@ -32,7 +32,9 @@ test "this month's list has the overdue files, and no list has a held or an open
 test "a month outside the longest forecast is refused, as is any other bad parameter" {
   with_server(() => {
     for month in ["2027-02", "2077-03", "0000-01", "9999-12", "2027-13", "2027-3", "2027-03-01"] {
-      expect admin().get("/due?month={month}").status() == 400
+      for path in ["/due", "/due.csv"] {
+        expect admin().get("{path}?month={month}").status() == 400
+      }
     }
 
     for query in ["action=burn", "filter=title%3D'x'", "limit=0", "after=x"] {
@@ -71,6 +73,8 @@ test "pages are full and miss no file, however far apart the due files are" {
     })
 
     expect scene.import_rows(rows.map(row => row[..])).status() == 200
+    sheet = csv.rows(admin().get("/due.csv").body, ',')
+    expect sheet[1..].map(cells => copy cells[0]) == due_ids.map(id => "{id}")
     for limit in 1..=5 {
       pages = scene.pages("/due?limit={limit}").map(page => {
         List.filled_by(page.int_at("items.size"), at => page.int_at("items.{at}.file.id"))
@@ -78,5 +82,25 @@ test "pages are full and miss no file, however far apart the due files are" {
 
       expect pages == due_ids.chunks(limit).map(ids => copy ids)
     }
+  })
+}
+
+test "the spreadsheet has the filtered list, and no cell that could run as a formula" {
+  with_server(() => {
+    _ = (add_series("007", keep(1, action: "destroy")), add_series("B", keep(2)))
+    _ = scene.import_rows([
+      "=1+1,007,@Water,2020-01-31",
+      "other,B,Roads,2020-01-31",
+      `"F, 2",B,Water,2027-01-31`,
+    ])
+
+    reply = admin().get("/due.csv?agency=@Water&agency=Water")
+    expect reply.header("content-type") == sheets.content_type
+    expect reply.header("content-disposition").contains("due.csv")
+    expect csv.rows(reply.body, ',').map(cells => cells.join("|")) == [
+      "Id|Reference|Series|Agency|Due on|Action",
+      "1|'=1+1|'007|'@Water|2020-02-29|destroy",
+      "3|F, 2|B|Water|2027-03-31|review",
+    ]
   })
 }

@@ -43,6 +43,7 @@ test "managers share the archive, and nothing else" {
     :shared("/forecast"),
     :shared("/forecast.csv"),
     :shared("/due"),
+    :shared("/due.csv"),
   ])
 }
 

@@ -62,7 +62,7 @@ test "no reply tells another manager or an admin what a saved filter says" {
 
     id = saved.int_at("id")
     worlds.also_get(["/forecast?saved_filter={id}", "/forecast.csv?saved_filter={id}"])
-    worlds.also_get(["/due?saved_filter={id}"])
+    worlds.also_get(["/due?saved_filter={id}", "/due.csv?saved_filter={id}"])
     _ = save(bo, "Inquiry", `agency = "Water"`)
     for outsider in [bo, scene.admin()] {
       _ = outsider.post("/imports", "reference,series,agency\nInquiry,A,Water", :text)

@@ -31,7 +31,7 @@ test "a forecast doesn't wait for an import, even if many holds do" {
 
 const reads: List<Str> = [
   "/forecast", "/forecast.csv", "/series", "/series/1/schedule", "/files", "/files/1", "/holds",
-  "/filters", "/healthz", "/due",
+  "/filters", "/healthz", "/due", "/due.csv",
 ]
 
 test "however many changes wait for an import, nothing else does" {

@@ -9,8 +9,8 @@ import urllib.request
 from concurrent.futures import ThreadPoolExecutor
 
 TOKEN = "the-admin-token-of-this-script"
-SERIES = 100
-AGENCIES = 100
+SERIES = 50
+AGENCIES = 50
 
 # This is false, and takes about 15 ms each time that it's tried.
 COSTLY = f"'{'a' * 6000}' like '%{'a' * 3000}b'"
@@ -34,15 +34,15 @@ def seconds_for(path):
 
 def expect_others_answered(path):
     with ThreadPoolExecutor(1) as pool:
-        forecast = pool.submit(seconds_for, path)
+        costly = pool.submit(seconds_for, path)
         longest = 0
-        while not forecast.done():
+        while not costly.done():
             longest = max(longest, seconds_for("/healthz"))
             time.sleep(0.01)
 
-    # The limit is a share of the forecast's own time, so that it suits a machine of any speed.
-    took = forecast.result()
-    assert longest < took / 3, f"a request waited for {longest:.2f} s of a forecast's {took:.2f} s"
+    # The limit is a share of the request's own time, so that it suits a machine of any speed.
+    took = costly.result()
+    assert longest < took / 3, f"a request waited for {longest:.2f} s of another's {took:.2f} s"
 
 
 def check():
@@ -50,11 +50,11 @@ def check():
     for series in range(SERIES):
         call("/series", json.dumps({"code": f"S{series}", "title": "Papers", "schedule": schedule}))
 
-    rows = "".join(f"F{n},S0,Agency {n}\n" for n in range(AGENCIES))
-    call("/imports", f"reference,series,agency\n{rows}")
+    rows = "".join(f"F{n},S0,Agency {n},2001-01-01\n" for n in range(AGENCIES))
+    call("/imports", f"reference,series,agency,closure\n{rows}")
 
     # Each series is ruled out, is ruled in, or depends on its files.
-    for name in ("forecast", "forecast.csv"):
+    for name in ("forecast", "forecast.csv", "due", "due.csv"):
         for condition in (COSTLY, f"not {COSTLY}", f"{COSTLY} or agency = 'Agency 1'"):
             expect_others_answered(f"/{name}?filter={urllib.parse.quote(condition)}")
 
