@@ -159,6 +159,11 @@ pub Holds is row_ids.Table {
 
 pub fn holds() -> sql.Rows<Holds> { Holds.rows().read_only() }
 
+pub type Register {}
+Register is tables.Shared { name = "outcome" }
+
+pub fn register() -> sql.Rows<Register> { Register.rows().read_only() }
+
 // ## Changing what's counted
 // Schedules, files and holds can only be written through a Change, and only an Editor can make one.
 
@@ -168,16 +173,17 @@ Archive is auth.TenantKind { name = "archive" }
 
 // A caller whose transaction has the archive to itself, on every copy of the server. What its
 // handler reads is still true when it commits. Readers don't wait for it.
-pub check Editor {}
+pub check Editor { pub readonly account_id: Int }
 
 // An Editor isn't a `verbs.Caller`, so a route that takes one has to be added by `turns.change`.
 pub fn admit_editor(caller: SignedIn<User>, edit tx: Tx) -> Editor {
-  editor = take_turn(edit tx)
+  account_id = caller.id.account_id.to_int() else panic("an account's id is a number")
+  editor = take_turn(edit tx, account_id)
   confirm_token(caller, edit tx)
   editor
 }
 
-pub fn take_turn(edit tx: Tx) -> Editor {
+pub fn take_turn(edit tx: Tx, account_id: Int) -> Editor {
   claim if succeeds {
     any owned.any_tenant<Archive>(id) returned archive {
       id == "1" and Tx.lock<Archive>(_, archive) returned _
@@ -185,8 +191,10 @@ pub fn take_turn(edit tx: Tx) -> Editor {
   }
 
   tx.lock(owned.any_tenant<Archive>("1"))
-  Editor {}
+  Editor { account_id }
 }
+
+pub fn Editor.register(self) -> sql.Writable<Register, sql.Everyone> { Register.rows() }
 
 // It has forgotten the stored counts of these series, and reaches only their rows. So no write can
 // leave a count out of date.

@@ -110,7 +110,7 @@ test "a change can't write to a series whose counts it didn't forget" {
     attempt = each(0..8)
     with db.Db = test_db.of_scene() {
       expect db.transaction(tx => {
-        change = access.take_turn(edit tx).change(edit tx, [ours])
+        change = access.take_turn(edit tx, account_id: 1).change(edit tx, [ours])
         tx.must_change(match attempt {
           0 => "delete from {change.files()} where id = {file_id}"
           1 => "update {change.files()} set series_id = {other}"

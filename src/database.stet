@@ -113,5 +113,28 @@ pub Migrations is db.Schema {
       "add_rebuild_number",
       "alter table series add rebuild_number bigint not null default 0",
     ),
+    // An entry outlasts its file, so `file_id` isn't a foreign key.
+    db.step(
+      "create_outcome",
+      """
+        create table outcome (
+          id bigserial primary key,
+          outcome text not null,
+          until date,
+          note text not null,
+          account_id bigint not null references account,
+          recorded_at timestamptz not null,
+          file_id bigint not null,
+          reference text not null,
+          series text not null,
+          agency text not null,
+          dates jsonb not null,
+          schedule jsonb not null,
+          due_on date);
+        create index outcome_by_reference on outcome (reference, id)
+        """,
+    ),
+    db_rules.on_update("entry_is_never_changed", "outcome", "false"),
+    db_rules.on_delete("entry_is_never_removed", "outcome", "false"),
   ]
 }

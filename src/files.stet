@@ -50,6 +50,13 @@ pub fn find(edit tx: Tx, id: Int) -> Found {
   tx.find<Found>(with_holds(), id) else fail error.not_found("There's no such file.")
 }
 
+// Returns the files in the order of their ids in the list.
+pub fn find_all(edit tx: Tx, ids: [Int]) -> List<Found> {
+  rows = tx.all<Found>("select * from {with_holds()} as found where id = any({ids})")
+  by_id = Map.of(rows, found => (found.file.id.value, copy found))
+  ids.map(id => by_id.get(id) else fail error.not_found("There's no file with the id {id}."))
+}
+
 fn add_file(editor: Editor, edit tx: Tx, new: NewFile) -> Created<File> {
   series.must_exist(edit tx, new.series_id)
   change = editor.change(edit tx, [new.series_id])

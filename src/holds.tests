@@ -41,7 +41,7 @@ test "a held file can be corrected, but not deleted or moved" {
     expect refused.text_at("error") == "A file under a hold can't be deleted."
     with db.Pool = db.new_pool(), db.Db = test_db.of_scene() {
       expect db.transaction(tx => {
-        change = access.take_turn(edit tx).change(edit tx, [file.series_id])
+        change = access.take_turn(edit tx, account_id: 1).change(edit tx, [file.series_id])
         tx.must_change("delete from {change.files()}")
       }) fails error.Error { .. }
     }

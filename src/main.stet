@@ -18,7 +18,9 @@ import ./files
 import ./forecast
 import ./holds
 import ./imports
+import ./outcomes
 import ./rebuild
+import ./register
 import ./saved_filters
 import ./schedules
 import ./series
@@ -48,6 +50,8 @@ fn add_routes(edit router: http.Router<User>) {
   imports.add_routes(edit router)
   forecast.add_routes(edit router)
   due.add_routes(edit router)
+  outcomes.add_routes(edit router)
+  register.add_routes(edit router)
   saved_filters.add_routes(edit router)
   router.background(rebuild.run)
   router.health("/healthz", () => true)

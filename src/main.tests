@@ -44,6 +44,7 @@ test "managers share the archive, and nothing else" {
     :shared("/forecast.csv"),
     :shared("/due"),
     :shared("/due.csv"),
+    :shared("/outcomes"),
   ])
 }
 

@@ -52,7 +52,9 @@ test "no reply tells another manager or an admin what a saved filter says" {
   set_time_limit(5m)
   two_worlds.run(with_server, worlds => {
     (ann, bo) = (add_manager("ann"), add_manager("bo"))
-    _ = add_file(TestFile { reference: "f", series_id: add_series("A", keep(1)) })
+    series_id = add_series("A", keep(1))
+    _ = add_file(TestFile { reference: "f", series_id })
+    _ = add_file(TestFile { reference: "due", series_id, dates: scene.closed("2020-01-01") })
     saved = worlds.secretly_either(
       owner: ann,
       outsiders: [bo, scene.admin()],
@@ -66,6 +68,9 @@ test "no reply tells another manager or an admin what a saved filter says" {
     _ = save(bo, "Inquiry", `agency = "Water"`)
     for outsider in [bo, scene.admin()] {
       _ = outsider.post("/imports", "reference,series,agency\nInquiry,A,Water", :text)
+      _ = outsider.post("/series/1/revisions", `{"retroactive":true,"schedule":` + keep(2) + "}")
+      _ = outsider.put("/files/1", json.encode(TestFile { reference: "Audit", series_id }))
+      _ = scene.post_outcome([2], "destroyed", note: "Inquiry", client: outsider)
     }
   })
 }

@@ -79,6 +79,17 @@ pub fn hold_series(id: Int) -> Int { add_hold("series_id", id) }
 pub fn hold_file(id: Int) -> Int { add_hold("file_id", id) }
 pub fn lift(hold_id: Int) { expect admin().delete("/holds/{hold_id}").status() == 204 }
 
+data TestOutcome is json.Json { file_ids: List<Int>, outcome: Text, note: Text }
+
+pub fn post_outcome(
+  file_ids: [Int],
+  outcome: Str,
+  note: Str = "Done",
+  client: TestClient = admin(),
+) -> Reply {
+  client.post("/outcomes", json.encode(TestOutcome { file_ids, outcome, note }))
+}
+
 // The total of a forecast for March to May, as "[due] held beyond_horizon files".
 pub fn total(query: Str = "", client: TestClient = admin()) -> Text {
   reply = client.get("/forecast?months=3&{query}")
@@ -161,10 +172,10 @@ pub fn send(client: TestClient, write: Write) -> Reply {
   client.call(write.method, write.path, write.body, :text)
 }
 
-// Adds what `archive_changes` need: the series A, with one free file and one held.
+// Adds what `archive_changes` need: the series A, with one free file that's overdue, and one held.
 pub fn fill_archive() {
   series_id = add_series("A", keep(1))
-  _ = add_file(TestFile { reference: "free", series_id })
+  _ = add_file(TestFile { reference: "free", series_id, dates: closed("2020-01-01") })
   _ = hold_file(add_file(TestFile { reference: "held", series_id }))
 }
 
@@ -188,6 +199,11 @@ pub fn archive_changes() -> List<Write> {
     Write { method: "POST", path: "/holds", body: `{"series_id":1,"reason":"Suit"}` },
     Write { method: "DELETE", path: "/holds/1" },
     Write { method: "POST", path: "/imports", body: "reference,series,agency\nnew,A,Water" },
+    Write {
+      method: "POST",
+      path: "/outcomes",
+      body: `{"file_ids":[1],"outcome":"destroyed","note":"Done"}`,
+    },
   ]
 }
 

@@ -45,3 +45,9 @@ pub fn must_exist(edit tx: Tx, id: Int) {
     fail error.not_found("There's no such series.")
   }
 }
+
+// Returns the code of each of these series, by its id.
+pub fn codes(edit tx: Tx, ids: [Int]) -> Map<Int, Text> {
+  found = tx.all<Series>("select * from {access.series()} where id = any({ids})")
+  Map.of(found, one => (one.id.value, copy one.code))
+}

@@ -23,7 +23,7 @@ test "a forecast doesn't wait for an import, even if many holds do" {
       },
       () => {
         wait(4s)
-        expect total(client: admin().with_timeout(1s)) == "[0,0,0] 1 1 2"
+        expect total(client: admin().with_timeout(1s)) == "[1,0,0] 1 0 2"
       },
     )
   })
@@ -31,7 +31,7 @@ test "a forecast doesn't wait for an import, even if many holds do" {
 
 const reads: List<Str> = [
   "/forecast", "/forecast.csv", "/series", "/series/1/schedule", "/files", "/files/1", "/holds",
-  "/filters", "/healthz", "/due", "/due.csv",
+  "/filters", "/healthz", "/due", "/due.csv", "/outcomes",
 ]
 
 test "however many changes wait for an import, nothing else does" {
@@ -101,7 +101,7 @@ test "a change that doesn't get its turn in five minutes is refused, and isn't m
       },
     )
 
-    expect statuses == [503, 503, 503, 503] and total() == "[0,0,0] 1 1 2"
+    expect statuses == [503, 503, 503, 503] and total() == "[1,0,0] 1 0 2"
     _ = scene.hold_file(1)
     expect total() == "[0,0,0] 2 0 2"
   })

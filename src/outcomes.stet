@@ -1,0 +1,78 @@
+// Records what became of some files: all of them, or none.
+import error
+import json { Json }
+import settings { Given }
+import time { Date }
+import zone { Zone }
+import server/db { Tx }
+import server/http { Created }
+import ./access { Editor, User }
+import ./files { Found }
+import ./names { Description }
+import ./register { Entry, Outcome }
+import ./retention { History }
+import ./schedules
+import ./series
+import ./turns
+
+pub fn add_routes(edit router: http.Router<User>) {
+  turns.change(edit router, "POST /outcomes", record)
+}
+
+type FileIds = List<Int>
+  where 1 <= it.size <= 1000 and Set.of(it).size == it.size, "must have 1 to 1,000 different ids"
+
+// The database would refuse a NUL too, but only after any 404 or 409.
+type Note = Description where not it.contains("\u{0}"), "can't have a NUL"
+
+data NewOutcome is Json { file_ids: FileIds, outcome: Outcome, note: Note }
+data Recorded is Json { recorded: Int }
+
+fn record(editor: Editor, edit tx: Tx, new: NewOutcome) -> Created<Recorded> {
+  now = Clock.now()
+  today = Given<Zone>.get().to_local(now).date
+  sent = files.find_all(edit tx, new.file_ids)
+  series_ids = Set.of(sent.map(found => found.file.series_id)).keys()
+  histories = schedules.histories(edit tx, series_ids)
+  for found in sent {
+    must_be_free_to_go(found, histories[found.file.series_id], today)
+  }
+
+  codes = series.codes(edit tx, series_ids)
+  entries = sent.map(found => {
+    before = found.status(histories[found.file.series_id])
+    Entry {
+      outcome: new.outcome,
+      until: none,
+      note: new.note,
+      account_id: editor.account_id,
+      recorded_at: now,
+      file_id: found.file.id.value,
+      reference: found.file.reference,
+      series: codes[found.file.series_id],
+      agency: found.file.agency,
+      dates: found.file.dates,
+      schedule: json.AsText(before.schedule),
+      due_on: before.due_on,
+    }
+  })
+
+  change = editor.change(edit tx, series_ids)
+  tx.execute("delete from {change.files()} where id = any({new.file_ids})")
+  register.add(editor, edit tx, entries)
+  Created(Recorded { recorded: entries.size })
+}
+
+// Fails with 409 unless the file may be destroyed or transferred today.
+fn must_be_free_to_go(found: Found, history: History, today: Date) {
+  (id, dates) = (found.file.id.value, found.file.dates.value)
+  match history.schedule_for(dates).standing(dates, found.is_held) {
+    :held => fail error.conflict("File {id} is under a hold.", code: "held")
+    :awaiting_trigger => {
+      fail error.conflict("File {id} is awaiting its trigger.", code: "awaiting_trigger")
+    }
+    :due(day) => if day > today {
+      fail error.conflict("File {id} isn't due yet.", code: "not_due")
+    }
+  }
+}

@@ -1,0 +1,120 @@
+import error
+import keys
+import sql
+import server/db
+import server/scenarios
+import server/test_db
+import ./scene {
+  TestFile, add_file, add_series, admin, closed, due, keep, post_outcome, test_keys, total,
+  with_server,
+}
+
+with scenarios
+with Keys, keys.KeyChecks = test_keys()
+with db.Pool = db.new_pool()
+
+fn register_size() -> Int { admin().get("/outcomes").int_at("items.size") }
+
+test "files that go leave every list and count, and each has an entry, in the order sent" {
+  with_server(() => {
+    _ = (add_series("A", keep(1)), add_series("B", keep(14, action: "destroy")))
+    _ = scene.import_rows(["f,A,Water,2027-02-01", "g,B,Roads,2020-01-31", "h,A,Water,2001-01-01"])
+    expect total() == "[3,0,0] 0 0 3"
+
+    outcome = each("destroyed", "transferred")
+    reply = post_outcome([2, 1], outcome, client: scene.add_manager("ann"))
+    expect reply.status() == 201 and reply.int_at("recorded") == 2
+    expect total() == "[1,0,0] 0 0 1" and due() == "h"
+    expect admin().get("/files").int_at("items.size") == 1
+    expect admin().get("/files/1").status() == 404
+
+    listed = admin().get("/outcomes")
+    at = listed.text_at("items.0.recorded_at")
+    expect at.starts_with("2027-03-01T09:0") and listed.text_at("items.1.reference") == "f"
+    expect listed.json_at("items.0")
+      == `{"id":1,"outcome":`
+        + json.quote(outcome)
+        + `,"until":null,"note":"Done","account_id":2,`
+        + `"recorded_at":`
+        + json.quote(at)
+        + `,"file_id":2,"reference":"g","series":"B",`
+        + `"agency":"Roads","dates":{"closure":"2020-01-31"},`
+        + `"schedule":{"trigger":"closure","years":1,"months":2,"action":"destroy"},`
+        + `"due_on":"2021-03-31"}`
+    expect admin().get("/outcomes?reference=f").int_at("items.0.id") == 2
+    expect scene.pages("/outcomes?limit=1").map(page => page.int_at("items.0.file_id")) == [2, 1]
+  })
+}
+
+test "one file that can't go stops them all, and the first that was sent is named" {
+  with_server(() => {
+    _ = (add_series("A", keep(1)), add_series("B", keep(1)))
+    _ = scene.import_rows([
+      "today,A,Water,2027-02-01",
+      "tomorrow,A,Water,2027-02-02",
+      "open,A,Water,",
+      "held,A,Water,2001-01-01",
+      "series held,B,Water,2001-01-01",
+    ])
+
+    _ = (scene.hold_file(4), scene.hold_series(2))
+    outcome = each("destroyed", "transferred")
+    for (ids, why) in [
+      ([1, 2, 3], "File 2 isn't due yet."),
+      ([1, 3, 2], "File 3 is awaiting its trigger."),
+      ([4, 1, 2], "File 4 is under a hold."),
+      ([1, 5, 4], "File 5 is under a hold."),
+    ] {
+      reply = post_outcome(ids, outcome)
+      expect reply.status() == 409 and reply.text_at("error") == why
+    }
+
+    expect post_outcome([4, 1, 99], outcome).status() == 404
+    expect total() == "[2,0,0] 2 1 5" and register_size() == 0
+  })
+}
+
+test "a file can go once its due date has begun in the archive's time zone" {
+  scene.with_settings(["TZ=HST10"], () => {
+    series_id = add_series("A", keep(1))
+    id = add_file(TestFile { reference: "f", series_id, dates: closed("2027-02-01") })
+    expect post_outcome([id], "destroyed").status() == 409
+    scenarios.wait(1h)
+    expect post_outcome([id], "destroyed").status() == 201
+  })
+}
+
+test "a bad request is refused before its files are looked for" {
+  with_server(() => {
+    for ids in [List<Int>(), [1, 2, 1], List.filled_by(1001, n => n)] {
+      expect post_outcome(ids, "destroyed").status() == 400
+    }
+
+    for note in ["", "a\u{0}b", "{"é".repeat(2001)}"] {
+      expect post_outcome([1], "destroyed", note: note).status() == 400
+    }
+
+    expect post_outcome([1], "burned").status() == 400
+    expect admin().post("/outcomes", `{"file_ids":[1],"outcome":"destroyed"}`).status() == 400
+    most = List.filled_by(1000, n => Int.max_value() - n)
+    expect post_outcome(most, "destroyed", note: "é".repeat(2000)).status() == 404
+  })
+}
+
+test "the database refuses to change or remove an entry" {
+  with_server(() => {
+    scene.fill_archive()
+    expect post_outcome([1], "destroyed").status() == 201
+    statement: Sql = if each(true, false) {
+      "update outcome set note = ''"
+    } else {
+      "delete from outcome"
+    }
+
+    with db.Db = test_db.of_scene() {
+      expect db.execute(db.unchecked(statement)) fails error.Error { status: 500, .. }
+    }
+
+    expect admin().get("/outcomes").text_at("items.0.note") == "Done"
+  })
+}

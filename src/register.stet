@@ -1,0 +1,51 @@
+// The register of what became of each file. Entries are only ever added.
+import format { Flat }
+import json { Json }
+import sql { Row }
+import time { Date }
+import server/db { Page, Tx }
+import server/http { SignedIn }
+import server/owned
+import server/verbs { Verbs }
+import ./access { Editor, User }
+import ./retention { Dates, Schedule }
+
+pub fn add_routes(edit router: http.Router<User>) { router.read("GET /outcomes", list_entries) }
+
+pub type Outcome = destroyed | transferred
+pub Outcome is Json
+pub Outcome is Row
+
+// From `file_id` on, these are the file's as it stood just before.
+pub data Entry is Row {
+  outcome: Outcome,
+  until: Date?,
+  note: Text,
+  account_id: Int,
+  recorded_at: Moment,
+  file_id: Int,
+  reference: Text,
+  series: Text,
+  agency: Text,
+  dates: json.AsText<Dates>,
+  schedule: json.AsText<Schedule>,
+  due_on: Date?,
+}
+
+pub Entry is Json { writes_null = true }
+
+// Changes take turns, so ids go up in the order in which entries are committed.
+pub fn add(editor: Editor, edit tx: Tx, entries: [Entry]) {
+  _ = tx.insert_all(editor.register(), entries)
+}
+
+data Numbered is Row { id: Int, entry: Entry }
+data Listed is Json { id: Int, entry: Flat<Entry> }
+data Search is http.Query { reference: Text? }
+
+fn list_entries(_: SignedIn<User>, search: Search, paging: owned.Wanted<1000>) -> Page<Listed> {
+  var rows = access.register()
+  if search.reference is some(reference) { rows = rows.where("reference = {reference}") }
+  Page { items, next } = db.page<Numbered>(rows, "id", paging.page())
+  Page { items: items.map(row => Listed { id: row.id, entry: Flat(row.entry) }), next }
+}
