@@ -10,6 +10,7 @@ import server/row_ids { Id }
 import server/verbs { Verbs }
 import ./access { Editor, Files, User }
 import ./names { Name }
+import ./register
 import ./retention { Action, Dates, History, Schedule }
 import ./schedules
 import ./series
@@ -57,8 +58,18 @@ pub fn find_all(edit tx: Tx, ids: [Int]) -> List<Found> {
   ids.map(id => by_id.get(id) else fail error.not_found("There's no file with the id {id}."))
 }
 
+fn must_not_be_retired(edit tx: Tx, reference: Text) {
+  if not register.retired(edit tx, [reference]).is_empty() {
+    fail error.conflict(
+      "A file with that reference was destroyed or transferred.",
+      code: "reference_retired",
+    )
+  }
+}
+
 fn add_file(editor: Editor, edit tx: Tx, new: NewFile) -> Created<File> {
   series.must_exist(edit tx, new.series_id)
+  must_not_be_retired(edit tx, new.reference)
   change = editor.change(edit tx, [new.series_id])
   added = tx.execute_one<File>("""
     insert into {change.files()} (reference, series_id, agency, dates)
@@ -107,6 +118,7 @@ fn show_file(_: SignedIn<User>, edit tx: Tx, id: Int) -> FileStatus {
 fn replace_file(editor: Editor, edit tx: Tx, id: Int, new: NewFile) -> File {
   before = find(edit tx, id).file
   series.must_exist(edit tx, new.series_id)
+  if new.reference != before.reference { must_not_be_retired(edit tx, new.reference) }
   NewFile { reference, series_id, agency, dates } = new
   after = File { id: before.id, reference, series_id, agency, dates }
   change = editor.change(edit tx, [before.series_id, after.series_id])

@@ -8,6 +8,7 @@ import ./access { Change, Editor, User }
 import ./files { Found }
 import ./import_sheet { Entry, Sheet }
 import ./rebuild
+import ./register
 import ./retention { Dates }
 import ./turns
 
@@ -19,7 +20,7 @@ pub fn add_routes(edit router: http.Router<User>) {
 
 const batch_size = 2000
 
-data Imported is Json { added: Int, updated: Int, rebuild_at: Moment }
+data Imported is Json { added: Int, updated: Int, skipped: Int, rebuild_at: Moment }
 
 fn import_files(editor: Editor, edit tx: Tx, body: http.Body) -> Imported {
   sheet = import_sheet.read(body.bytes)
@@ -34,12 +35,14 @@ fn import_files(editor: Editor, edit tx: Tx, body: http.Body) -> Imported {
   changed_ids = series_ids.values() + earlier_ids
   rebuild_at = rebuild.schedule(edit tx, changed_ids)
   change = editor.change(edit tx, changed_ids)
-  var updated = 0
+  var updated = 0, skipped = 0
   for batch in sheet.entries.chunks(batch_size) {
-    updated += save_batch(edit tx, change, sheet, batch, series_ids)
+    wanted = without_retired(edit tx, batch)
+    skipped += batch.size - wanted.size
+    updated += save_batch(edit tx, change, sheet, wanted, series_ids)
   }
 
-  Imported { added: sheet.entries.size - updated, updated, rebuild_at }
+  Imported { added: sheet.entries.size - updated - skipped, updated, skipped, rebuild_at }
 }
 
 data Coded is Row { id: Int, code: Text }
@@ -54,6 +57,19 @@ fn find_series(edit tx: Tx, entries: [Entry]) -> Map<Text, Int> {
   }
 
   ids
+}
+
+// Leaves out the rows whose files were destroyed or transferred.
+fn without_retired(edit tx: Tx, batch: [Entry]) -> List<Entry> {
+  retired = register.retired(edit tx, batch.map(entry => entry.reference))
+  for entry in batch {
+    // For a row that's saved, it's the database that checks this.
+    if retired.has(entry.reference) and entry.agency.contains("\u{0}") {
+      fail error.bad_request("Row {entry.row}: the agency can't have a NUL.")
+    }
+  }
+
+  batch.filter(entry => not retired.has(entry.reference))
 }
 
 data FileRow is Row { reference: Text, series_id: Int, agency: Text, dates: json.AsText<Dates> }

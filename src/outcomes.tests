@@ -118,3 +118,32 @@ test "the database refuses to change or remove an entry" {
     expect admin().get("/outcomes").text_at("items.0.note") == "Done"
   })
 }
+
+test "the reference of a file that has gone can't be used again, though a deleted one's can" {
+  with_server(() => {
+    series_id = add_series("A", keep(1))
+    _ = scene.import_rows(["gone,A,Water,2020-01-01", "mistake,A,Water,", "other,A,Water,"])
+    expect post_outcome([1], each("destroyed", "transferred")).status() == 201
+    expect admin().delete("/files/2").status() == 204 and register_size() == 1
+
+    gone = TestFile { reference: "gone", series_id }
+    expect scene.post_file(gone).status() == 409 and scene.put_file(3, gone).status() == 409
+    reply = scene.import_rows(["gone,A,Water,2020-01-01", "mistake,A,Water,", "other,A,Roads,"])
+    expect ["added", "updated", "skipped"].map(figure => reply.int_at(figure)) == [1, 1, 1]
+    expect scene.import_rows(["gone,A,Water,"]).int_at("skipped") == 1
+    expect total() == "[0,0,0] 0 2 2"
+  })
+}
+
+test "a row that an import would pass over is still checked" {
+  with_server(() => {
+    scene.fill_archive()
+    expect post_outcome([1], "destroyed").status() == 201
+    for row in ["free,Z,Water,", "free,A,,", "free,A,W\u{0}r,", "free,A,Water,soon"] {
+      expect scene.import_rows(["new,A,Water,", row]).status() == 400
+    }
+
+    expect scene.import_rows(["free,A,Water,", "free,A,Water,"]).status() == 400
+    expect total() == "[0,0,0] 1 0 1"
+  })
+}

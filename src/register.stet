@@ -39,6 +39,14 @@ pub fn add(editor: Editor, edit tx: Tx, entries: [Entry]) {
   _ = tx.insert_all(editor.register(), entries)
 }
 
+// Returns those of the references whose files were destroyed or transferred.
+pub fn retired(edit tx: Tx, references: [Text]) -> Set<Text> {
+  Set.of(tx.all<Text>("""
+    select reference from {access.register()}
+    where reference = any({references}) and outcome in ('destroyed', 'transferred')
+    """))
+}
+
 data Numbered is Row { id: Int, entry: Entry }
 data Listed is Json { id: Int, entry: Flat<Entry> }
 data Search is http.Query { reference: Text? }
