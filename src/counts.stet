@@ -6,7 +6,7 @@ import time { YearMonth }
 import server/cached
 import server/db { Tx }
 import ./files { Found }
-import ./retention { Action, Dates, History, Standing }
+import ./retention { Action, History, Standing }
 import ./schedules
 import ./tally { Figure, Tally, Window, one_if }
 
@@ -25,12 +25,13 @@ spec fn figure_in(counts: Counts, group: Group, window: Window, figure: Figure) 
 
 pub spec fn group_of(history: History, found: Found) -> Group {
   schedule = history.schedule_for(found.file.dates.value)
-  Group { agency: found.file.agency, trigger: schedule.trigger, action: schedule.action }
+  action = schedule.action_for(found.file.dates.value, found.kept_until)
+  Group { agency: found.file.agency, trigger: schedule.trigger, action }
 }
 
 pub spec fn standing_of(history: History, found: Found) -> Standing {
   dates = found.file.dates.value
-  history.schedule_for(dates).standing(dates, found.is_held)
+  history.schedule_for(dates).standing(dates, found.is_held, found.kept_until)
 }
 
 // Whether `counts` has just these files, each once, for any forecast that may be asked of it.
@@ -42,29 +43,24 @@ pub spec fn are_counts_of(counts: Counts, history: History, all: [Found]) -> Boo
   }
 }
 
-fn count_file(edit counts: Counts, history: History, agency: Str, dates: Dates, is_held: Bool) {
+fn count_file(edit counts: Counts, history: History, found: Found) {
   claim counts.values().sum(part => part.files) == (old counts).values().sum(part => part.files) + 1
 
   claim counts.values().sum(part => part.held)
-    == (old counts).values().sum(part => part.held) + if is_held { 1 } else { 0 }
+    == (old counts).values().sum(part => part.held) + if found.is_held { 1 } else { 0 }
 
   // It's due in one month of one group, if at all, and no other month's count changes.
-  spec governing = history.schedule_for(dates)
   claim every group: Group, month: YearMonth {
-    is_here = group.agency == agency
-      and group.trigger == governing.trigger
-      and group.action == governing.action
-      and governing.standing(dates, is_held) is :due(day)
+    is_here = group == group_of(history, found)
+      and standing_of(history, found) is :due(day)
       and day.year_month() == month
 
     due_in(counts, group, month) == due_in(old counts, group, month) + if is_here { 1 } else { 0 }
   }
 
   claim every group: Group, window: Window, figure: Figure {
-    is_here = group.agency == agency
-      and group.trigger == governing.trigger
-      and group.action == governing.action
-      and window.counts(governing.standing(dates, is_held), figure)
+    is_here =
+      group == group_of(history, found) and window.counts(standing_of(history, found), figure)
 
     figure_in(counts, group, window, figure)
       == figure_in(old counts, group, window, figure) + one_if(is_here)
@@ -72,14 +68,17 @@ fn count_file(edit counts: Counts, history: History, agency: Str, dates: Dates, 
 
   // A held file is never counted as due.
   claim every group: Group, month: YearMonth {
-    if is_held {
+    if found.is_held {
       due_in(counts, group, month) == due_in(old counts, group, month)
     }
   }
 
+  dates = found.file.dates.value
   schedule = history.schedule_for(dates)
-  group = Group { agency, trigger: schedule.trigger, action: schedule.action }
-  counts.get_or_insert(group, Tally.new()).add(schedule.standing(dates, is_held))
+  action = schedule.action_for(dates, found.kept_until)
+  group = Group { agency: found.file.agency, trigger: schedule.trigger, action }
+  standing = schedule.standing(dates, found.is_held, found.kept_until)
+  counts.get_or_insert(group, Tally.new()).add(standing)
 }
 
 fn read_batch(edit tx: Tx, series_id: Int, after_id: Int, size: Size) -> List<Found> {
@@ -148,7 +147,7 @@ fn recount(edit tx: Tx, series_id: Int, batch_size: Size = 2000) -> Counts {
       invariant last_id == last_id_of(counted)
 
       spec before = counts
-      count_file(edit counts, history, found.file.agency, found.file.dates.value, found.is_held)
+      count_file(edit counts, history, found)
       proof one_more_file(before, counts, history, counted, found)
       last_id = found.file.id.value
       spec counted = counted + [found]

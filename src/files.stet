@@ -35,7 +35,7 @@ pub data File is Json, Row {
 // `dates` is required, so that a PUT can't erase them by leaving it out.
 data NewFile is Json { reference: Name, series_id: Int, agency: Name, dates: json.AsText<Dates> }
 
-pub data Found is Row { file: File, is_held: Bool }
+pub data Found is Row { file: File, is_held: Bool, kept_until: Date? }
 
 // Every file, with whether it's under any hold. Nothing else works that out.
 pub fn with_holds() -> sql.Rows<Found> {
@@ -96,18 +96,27 @@ pub data FileStatus is Json {
   status: Literal,
   due_on: Date?,
   action: Action,
+  kept_until: Date?,
 }
 
 pub fn Found.status(self, history: History) -> FileStatus {
   schedule = history.schedule_for(@file.dates.value)
-  standing = schedule.standing(@file.dates.value, @is_held)
+  standing = schedule.standing(@file.dates.value, @is_held, @kept_until)
   status: Literal = match standing {
     :held => "held"
     :awaiting_trigger => "awaiting_trigger"
     :due(_) => "scheduled"
   }
 
-  FileStatus { file: @file, schedule, status, due_on: standing.due_on(), action: schedule.action }
+  action = schedule.action_for(@file.dates.value, @kept_until)
+  FileStatus {
+    file: @file,
+    schedule,
+    status,
+    due_on: standing.due_on(),
+    action,
+    kept_until: @kept_until,
+  }
 }
 
 fn show_file(_: SignedIn<User>, edit tx: Tx, id: Int) -> FileStatus {
@@ -127,7 +136,7 @@ fn replace_file(editor: Editor, edit tx: Tx, id: Int, new: NewFile) -> File {
 }
 
 fn delete_file(editor: Editor, edit tx: Tx, id: Int) {
-  Found { file, is_held } = find(edit tx, id)
+  Found { file, is_held, .. } = find(edit tx, id)
 
   // The database would refuse too, but wouldn't say why.
   if is_held { fail error.conflict("A file under a hold can't be deleted.") }

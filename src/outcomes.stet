@@ -10,7 +10,7 @@ import ./access { Editor, User }
 import ./files { Found }
 import ./names { Description }
 import ./register { Entry, Outcome }
-import ./retention { History }
+import ./retention { EventDate, History }
 import ./schedules
 import ./series
 import ./turns
@@ -25,17 +25,27 @@ type FileIds = List<Int>
 // The database would refuse a NUL too, but only after any 404 or 409.
 type Note = Description where not it.contains("\u{0}"), "can't have a NUL"
 
-data NewOutcome is Json { file_ids: FileIds, outcome: Outcome, note: Note }
+data NewOutcome is Json { file_ids: FileIds, outcome: Outcome, note: Note, until: EventDate? }
 data Recorded is Json { recorded: Int }
 
 fn record(editor: Editor, edit tx: Tx, new: NewOutcome) -> Created<Recorded> {
   now = Clock.now()
   today = Given<Zone>.get().to_local(now).date
+  if (new.outcome == :kept) != (new.until is not none) {
+    fail error.bad_request(`Give an "until" date with the outcome "kept", and with no other.`)
+  }
+
+  if new.until is some(until) and until < today {
+    fail error.bad_request(`The "until" date can't be before today.`)
+  }
+
   sent = files.find_all(edit tx, new.file_ids)
   series_ids = Set.of(sent.map(found => found.file.series_id)).keys()
   histories = schedules.histories(edit tx, series_ids)
-  for found in sent {
-    must_be_free_to_go(found, histories[found.file.series_id], today)
+  if new.outcome != :kept {
+    for found in sent {
+      must_be_free_to_go(found, histories[found.file.series_id], today)
+    }
   }
 
   codes = series.codes(edit tx, series_ids)
@@ -43,7 +53,7 @@ fn record(editor: Editor, edit tx: Tx, new: NewOutcome) -> Created<Recorded> {
     before = found.status(histories[found.file.series_id])
     Entry {
       outcome: new.outcome,
-      until: none,
+      until: new.until,
       note: new.note,
       account_id: editor.account_id,
       recorded_at: now,
@@ -58,7 +68,12 @@ fn record(editor: Editor, edit tx: Tx, new: NewOutcome) -> Created<Recorded> {
   })
 
   change = editor.change(edit tx, series_ids)
-  tx.execute("delete from {change.files()} where id = any({new.file_ids})")
+  if new.until is some(until) {
+    tx.execute("update {change.files()} set kept_until = {until} where id = any({new.file_ids})")
+  } else {
+    tx.execute("delete from {change.files()} where id = any({new.file_ids})")
+  }
+
   register.add(editor, edit tx, entries)
   Created(Recorded { recorded: entries.size })
 }
@@ -66,7 +81,7 @@ fn record(editor: Editor, edit tx: Tx, new: NewOutcome) -> Created<Recorded> {
 // Fails with 409 unless the file may be destroyed or transferred today.
 fn must_be_free_to_go(found: Found, history: History, today: Date) {
   (id, dates) = (found.file.id.value, found.file.dates.value)
-  match history.schedule_for(dates).standing(dates, found.is_held) {
+  match history.schedule_for(dates).standing(dates, found.is_held, found.kept_until) {
     :held => fail error.conflict("File {id} is under a hold.", code: "held")
     :awaiting_trigger => {
       fail error.conflict("File {id} is awaiting its trigger.", code: "awaiting_trigger")

@@ -147,3 +147,77 @@ test "a row that an import would pass over is still checked" {
     expect total() == "[0,0,0] 1 0 1"
   })
 }
+
+// ## Kept files
+
+// A file's due date or else its status, then its action and the date that it's kept until.
+fn shown(id: Int) -> Text {
+  page = json.parse(admin().get("/files/{id}").body)
+  when = page.at("due_on").opt_text() else page.at("status").text()
+  "{when} {page.at("action").text()} {page.at("kept_until").opt_text() else "-"}"
+}
+
+test "a kept file is due on the later date, and is reviewed unless that's its schedule's alone" {
+  with_server(() => {
+    series_id = add_series("A", keep(2, action: "destroy"))
+    id = add_file(TestFile { reference: "f", series_id, dates: closed("2027-02-10") })
+    expect shown(id) == "2027-04-10 destroy -"
+    for (until, expected, reviews) in [
+      ("8999-12-31", "8999-12-31 review", "[0,0,0] 0 1 1"),
+      ("2027-05-01", "2027-05-01 review", "[0,0,1] 0 0 1"),
+      ("2027-04-10", "2027-04-10 review", "[0,1,0] 0 0 1"),
+      ("2027-04-09", "2027-04-10 destroy", "[0,0,0] 0 0 0"),
+    ] {
+      expect post_outcome([id], "kept", until).int_at("recorded") == 1
+      expect shown(id) == "{expected} {until}" and total("action=review") == reviews
+    }
+  })
+}
+
+test "a file that's held or awaiting its trigger can be kept, and stays so" {
+  with_server(() => {
+    _ = add_series("A", keep(1, action: "destroy"))
+    _ = scene.import_rows(["held,A,Water,2020-01-01", "open,A,Water,"])
+    hold = scene.hold_file(1)
+    expect post_outcome([1, 2], "kept", "2027-04-01").status() == 201
+    expect shown(1) == "held review 2027-04-01"
+    expect shown(2) == "awaiting_trigger destroy 2027-04-01"
+    expect total() == "[0,0,0] 1 1 2"
+      and admin().get("/outcomes").json_at("items.0.due_on") == "null"
+
+    scene.lift(hold)
+    expect shown(1) == "2027-04-01 review 2027-04-01"
+  })
+}
+
+test "`until` stays through corrections, moves and imports, and goes only with the file" {
+  with_server(() => {
+    (a, b) = (add_series("A", keep(1)), add_series("B", keep(2)))
+    id = add_file(TestFile { reference: "f", series_id: a })
+    expect post_outcome([id], "kept", "2027-04-01").status() == 201
+    moved = TestFile { reference: "g", series_id: b, dates: closed("2020-01-01") }
+    expect scene.put_file(id, moved).status() == 200
+    expect shown(id) == "2027-04-01 review 2027-04-01"
+    expect scene.import_rows(["g,A,Roads,2001-01-01"]).int_at("updated") == 1
+    expect shown(id) == "2027-04-01 review 2027-04-01"
+    expect post_outcome([id], "destroyed").status() == 409
+
+    expect admin().delete("/files/{id}").status() == 204
+    expect shown(add_file(TestFile { ..moved, reference: "f" })) == "2020-03-01 review -"
+    expect admin().get("/outcomes?reference=f").text_at("items.0.until") == "2027-04-01"
+  })
+}
+
+test "only `kept` takes `until`, and needs one from today in the archive's time zone" {
+  scene.with_settings(["TZ=HST10"], () => {
+    for until in ["2027-02-27", "9000-01-01", "2027-02-30", ""] {
+      expect post_outcome([1], "kept", until).status() == 400
+    }
+
+    expect post_outcome([1], "kept").status() == 400
+    expect post_outcome([1], each("destroyed", "transferred"), "2030-01-01").status() == 400
+    expect post_outcome([1], "kept", "2027-02-28").status() == 404
+    scenarios.wait(1h)
+    expect post_outcome([1], "kept", "2027-02-28").status() == 400
+  })
+}

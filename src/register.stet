@@ -12,7 +12,7 @@ import ./retention { Dates, Schedule }
 
 pub fn add_routes(edit router: http.Router<User>) { router.read("GET /outcomes", list_entries) }
 
-pub type Outcome = destroyed | transferred
+pub type Outcome = destroyed | transferred | kept
 pub Outcome is Json
 pub Outcome is Row
 

@@ -91,14 +91,44 @@ pub fn History.schedule_for(self, dates: Dates) -> Schedule {
   current
 }
 
-pub fn Schedule.standing(self, dates: Dates, is_held: Bool) -> Standing {
+pub fn Schedule.standing(self, dates: Dates, is_held: Bool, kept_until: Date?) -> Standing {
   claim (result is :held) == is_held
   claim (result is :due(_)) == (not is_held and dates.has(@trigger))
-  claim if result is :due(day) and dates.get(@trigger) is some(start) { day == @due_date(start) }
+  claim if result is :due(day) and dates.get(@trigger) is some(start) {
+    if kept_until is some(until) and until > @due_date(start) {
+      day == until
+    } else {
+      day == @due_date(start)
+    }
+  }
+
+  // Whatever its schedule has become, a kept file isn't due early.
+  claim if result is :due(day) and kept_until is some(until) { day >= until }
 
   if is_held { return :held }
   start = dates.get(@trigger) else return :awaiting_trigger
-  :due(@due_date(start))
+  day = @due_date(start)
+  :due(max(day, kept_until else day))
+}
+
+// A file that's kept up to or past its schedule's date is then reviewed again.
+pub fn Schedule.action_for(self, dates: Dates, kept_until: Date?) -> Action {
+  claim if kept_until is some(until)
+      and dates.get(@trigger) is some(start)
+      and @due_date(start) <= until {
+    result == :review
+  } else {
+    result == @action
+  }
+
+  // No file is listed for destruction on the day that it was kept until.
+  claim if result == :destroy and @standing(dates, false, kept_until) is :due(day) {
+    @action == :destroy and kept_until != some(day)
+  }
+
+  until = kept_until else return @action
+  start = dates.get(@trigger) else return @action
+  if @due_date(start) <= until { :review } else { @action }
 }
 
 // A retroactive revision reaches every file. Any other spares just those whose period began before
@@ -125,11 +155,17 @@ pub proof fn effect_of_revising(before: History, after: History, new: Revision, 
 }
 
 // A revision that isn't retroactive never gives a file a new due date before its effective date.
-pub proof fn past_is_left_alone(before: History, after: History, new: Revision, dates: Dates) {
+pub proof fn past_is_left_alone(
+  before: History,
+  after: History,
+  new: Revision,
+  dates: Dates,
+  kept_until: Date?,
+) {
   require after.original == before.original and after.revisions == before.revisions + [new]
 
-  spec was = before.schedule_for(dates).standing(dates, false)
-  spec now = after.schedule_for(dates).standing(dates, false)
+  spec was = before.schedule_for(dates).standing(dates, false, kept_until)
+  spec now = after.schedule_for(dates).standing(dates, false, kept_until)
   claim if new.effective is some(day) and now is :due(due_on) and due_on < day { now == was }
 
   // Nor can it turn a review that's due before then into a destruction.

@@ -22,7 +22,7 @@ test due {
 
 fn standing_of(history: History, events: [(Str, Str)]) -> Standing {
   dates: Dates = Map.of(events, ((trigger, day)) => (Trigger(trigger), date(day)))
-  history.schedule_for(dates).standing(dates, false)
+  history.schedule_for(dates).standing(dates, false, none)
 }
 
 fn revised(take revisions: List<Revision>) -> History {

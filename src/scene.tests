@@ -79,15 +79,16 @@ pub fn hold_series(id: Int) -> Int { add_hold("series_id", id) }
 pub fn hold_file(id: Int) -> Int { add_hold("file_id", id) }
 pub fn lift(hold_id: Int) { expect admin().delete("/holds/{hold_id}").status() == 204 }
 
-data TestOutcome is json.Json { file_ids: List<Int>, outcome: Text, note: Text }
+data TestOutcome is json.Json { file_ids: List<Int>, outcome: Text, note: Text, until: Text? }
 
 pub fn post_outcome(
   file_ids: [Int],
   outcome: Str,
+  until: Text? = none,
   note: Str = "Done",
   client: TestClient = admin(),
 ) -> Reply {
-  client.post("/outcomes", json.encode(TestOutcome { file_ids, outcome, note }))
+  client.post("/outcomes", json.encode(TestOutcome { file_ids, outcome, note, until }))
 }
 
 // The total of a forecast for March to May, as "[due] held beyond_horizon files".
@@ -203,6 +204,11 @@ pub fn archive_changes() -> List<Write> {
       method: "POST",
       path: "/outcomes",
       body: `{"file_ids":[1],"outcome":"destroyed","note":"Done"}`,
+    },
+    Write {
+      method: "POST",
+      path: "/outcomes",
+      body: `{"file_ids":[1],"outcome":"kept","until":"2030-01-01","note":"In use"}`,
     },
   ]
 }
