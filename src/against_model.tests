@@ -6,8 +6,8 @@ import random { Rng }
 import time { Date }
 import server/scenarios { kill, move_clock, start, wait }
 import ./model {
-  Archive, Code, Condition, Day, Fact, Forecast, Line, Paper, Papers, Query, Reference, Rule, Sheet,
-  Target,
+  Archive, Code, Condition, Day, Fact, Forecast, Line, Outcome, Paper, Papers, Query, Reference,
+  References, Rule, Sheet, Target,
 }
 import ./scene { TestFile, add_series, admin, keep, test_keys, with_server }
 
@@ -22,6 +22,8 @@ type Step =
   | revise(Rule)
   | hold(Target)
   | lift(nth: Size)
+  | record(References, Outcome)
+  | record_for_listed(nth: Size, outcome: Outcome)
   | next_night
   | next_month
   | restart
@@ -74,9 +76,11 @@ fn import_sheet(edit archive: Archive, sheet: Sheet) {
   // A generated sheet often repeats a reference, so it's also sent without the repeats.
   mended = Sheet { ..sheet, papers: rows }
   known = rows.count(row => archive.find(row.reference) is not none)
+  retired = rows.count(row => archive.is_retired(row.reference))
   reply = admin().post("/imports", as_csv(mended), :text)
   if archive.import_sheet(mended) {
-    expect reply.int_at("added") == rows.size - known and reply.int_at("updated") == known
+    expect reply.int_at("added") == rows.size - known - retired
+    expect reply.int_at("updated") == known and reply.int_at("skipped") == retired
   } else {
     expect reply.status() == 409
   }
@@ -93,11 +97,26 @@ fn move_to(edit archive: Archive, day: Date?) {
   archive.this_month = (today().year - 2027) * 12 + today().month - 3
 }
 
+fn name_and_until(outcome: Outcome) -> (Text, Text?) {
+  match outcome {
+    :destroyed => ("destroyed", none)
+    :transferred => ("transferred", none)
+    :kept(until) => ("kept", until.text())
+  }
+}
+
+fn record(edit archive: Archive, references: [Reference], outcome: Outcome) {
+  ids = references.map(one => if archive.find(one) is none { -one } else { file_id(one) })
+  (name, until) = name_and_until(outcome)
+  reply = scene.post_outcome(ids, name, until)
+  expect reply.status() == archive.record(references, outcome, "{today()}")
+}
+
 // Takes the step on the server and in the model, and expects both to allow it or both to refuse.
 fn take_step(edit archive: Archive, step: Step) {
   match step {
     :put(paper) => if archive.find(paper.reference) is none {
-      expect archive.put(paper) and scene.post_file(as_file(paper)).status() == 201
+      expect scene.post_file(as_file(paper)).status() == if archive.put(paper) { 201 } else { 409 }
     } else {
       reply = scene.put_file(file_id(paper.reference), as_file(paper))
       expect reply.status() == if archive.put(paper) { 200 } else { 409 }
@@ -129,6 +148,12 @@ fn take_step(edit archive: Archive, step: Step) {
       at = nth % archive.holds.size
       scene.lift(admin().get("/holds?limit=1000").int_at("items.{at}.id"))
       _ = archive.holds.remove(at)
+    }
+    :record(references, outcome) => record(edit archive, references, outcome)
+    :record_for_listed(nth, outcome) => {
+      listed = archive.due_list(Query { horizon: 1 }, 0)
+      if listed.is_empty() { return }
+      record(edit archive, [listed[nth % listed.size].reference], outcome)
     }
     :next_night => move_to(edit archive, today().plus_days(1))
     :next_month => move_to(edit archive, today().with_day(1).plus_months(1))
@@ -230,9 +255,26 @@ fn compare_files(archive: Archive) {
     rule = archive.rule_for(paper)
     expect shown.json_at("schedule") == keep(rule.period, rule.event.name, rule.action.name)
     expect shown.text_at("action") == archive.action(paper).name
+    expect json.parse(shown.body).at("kept_until").opt_text()
+      == archive.kept_until.get(paper.reference)?.text()
     status = shown.text_at("status")
     expect archive.status(paper)
       == if status == "scheduled" { shown.text_at("due_on") } else { status }
+  }
+}
+
+fn compare_registers(archive: Archive) {
+  listed = json.parse(admin().get("/outcomes").body)
+  entries = listed.at("items").items().list()
+  expect entries.size == archive.register.size
+  for at, model.Entry { outcome, paper, rule, status } in archive.register {
+    shown = entries[at]
+    expect (shown.at("outcome").text(), shown.at("until").opt_text()) == name_and_until(outcome)
+    expect ["reference", "series", "agency"].map(field => shown.at(field).text())
+      == ["{paper.reference}", paper.series.name, paper.agency.name]
+    expect shown.at("dates").decode<Map<Text, Text>>() == as_file(paper).dates
+    expect shown.at("schedule").json() == keep(rule.period, rule.event.name, rule.action.name)
+    expect shown.at("due_on").opt_text() == if status[0].is_digit() { some(status) } else { none }
   }
 }
 
@@ -247,6 +289,7 @@ fn take_steps(steps: [(Step, Query)]) {
     }
 
     compare_files(archive)
+    compare_registers(archive)
   })
 }
 
@@ -280,7 +323,7 @@ fn random_paper(edit rng: Rng, reference: Reference) -> Paper {
 
 fn random_step(edit rng: Rng) -> Step {
   (reference, series) = (rng.below(12), pick(edit rng, Code.all))
-  match rng.below(40) {
+  match rng.below(48) {
     0..=7 => :put(random_paper(edit rng, reference))
     8..=13 => {
       papers = List.filled_by(rng.below(9), _ => random_paper(edit rng, rng.below(12)))
@@ -298,6 +341,20 @@ fn random_step(edit rng: Rng) -> Step {
     31..=36 => :lift(nth: rng.below(100))
     37 => :next_night
     38 => :next_month
+    // Few files that are picked at random can go, so this picks one from the due list.
+    39 => :record_for_listed(
+      nth: rng.below(100),
+      outcome: if rng.chance(0.5) { :destroyed } else { :transferred },
+    )
+    40..=46 => {
+      outcome: Outcome = match rng.below(6) {
+        0 => :destroyed
+        1 => :transferred
+        else => :kept(Day { month: rng.below(14), day: pick(edit rng, [1, 28, 29, 30, 31]) })
+      }
+
+      :record(if rng.chance(0.7) { [reference] } else { [reference, rng.below(12)] }, outcome)
+    }
     else => :restart
   }
 }
@@ -327,5 +384,5 @@ fn random_query(edit rng: Rng) -> Query {
 test "through a long run of changes, the stored counts equal a plain recount" {
   set_time_limit(10m)
   var rng = random.new(each(0..4))
-  take_steps(List.filled_by(200, _ => (random_step(edit rng), random_query(edit rng))))
+  take_steps(List.filled_by(240, _ => (random_step(edit rng), random_query(edit rng))))
 }

@@ -39,6 +39,12 @@ pub type Papers = List<Paper> where it.size <= 12
 pub data Rule { series: Code, event: Event, period: Period, action: Action, effective: Day? }
 pub type Target = series(Code) | file(Reference)
 
+pub type Outcome = destroyed | transferred | kept(until: Day)
+pub type References = List<Reference> where it.size <= 3
+
+// The paper, its rule and its status are as they were just before.
+pub data Entry { outcome: Outcome, paper: Paper, rule: Rule, status: Text }
+
 pub data Archive {
   papers: List<Paper> = [],
   rules: List<Rule> = Code.all.map(series => Rule {
@@ -49,6 +55,8 @@ pub data Archive {
     effective: none,
   }),
   holds: List<Target> = [],
+  kept_until: Map<Reference, Day> = Map(),
+  register: List<Entry> = [],
   this_month: Int = 0,
 }
 
@@ -67,10 +75,15 @@ pub fn Archive.is_held(self, paper: Paper) -> Bool {
   @holds.has(:series(paper.series)) or @holds.has(:file(paper.reference))
 }
 
+pub fn Archive.is_retired(self, reference: Reference) -> Bool {
+  @register.any(entry => entry.paper.reference == reference and entry.outcome is not :kept(_))
+}
+
 // ## Changes
 // Each of these returns whether the change is allowed.
 
 pub fn Archive.put(edit self, paper: Paper) -> Bool {
+  if @is_retired(paper.reference) { return false }
   if @find(paper.reference) is some(before) and @is_held(before) and before.series != paper.series {
     return false
   }
@@ -88,12 +101,14 @@ pub fn Archive.put(edit self, paper: Paper) -> Bool {
 pub fn Archive.delete(edit self, paper: Paper) -> Bool {
   if @is_held(paper) { return false }
   @papers.retain(other => other.reference != paper.reference)
+  _ = @kept_until.swap_remove(paper.reference)
   true
 }
 
-// A paper's holds follow it to its new reference.
+// A paper's holds, and the date that it's kept until, follow it to its new reference.
 pub fn Archive.rename(edit self, from: Reference, to: Reference) -> Bool {
-  if to != from and @find(to) is not none { return false }
+  if @is_retired(to) or (to != from and @find(to) is not none) { return false }
+  if @kept_until.swap_remove(from) is some(until) { @kept_until[to] = until }
   for edit paper in @papers {
     if paper.reference == from { paper.reference = to }
   }
@@ -105,6 +120,7 @@ pub fn Archive.rename(edit self, from: Reference, to: Reference) -> Bool {
 pub fn Archive.import_sheet(edit self, sheet: Sheet) -> Bool {
   var after = copy self
   for row in sheet.papers {
+    if @is_retired(row.reference) { continue }
     before = @find(row.reference)
     closed = if sheet.has_closed { row.closed } else { before?.closed }
     paid = if sheet.has_paid { row.paid } else { before?.paid }
@@ -113,6 +129,28 @@ pub fn Archive.import_sheet(edit self, sheet: Sheet) -> Bool {
 
   self = after
   true
+}
+
+// Returns the status of the reply.
+pub fn Archive.record(edit self, references: [Reference], outcome: Outcome, today: Str) -> Int {
+  if references.is_empty() or Set.of(references).size < references.size { return 400 }
+  if outcome is :kept(until) and until.text() < today { return 400 }
+  papers = references.filter_map(reference => @find(reference))
+  if papers.size < references.size { return 404 }
+
+  entries = papers.map(paper => {
+    Entry { outcome, paper, rule: @rule_for(paper), status: @status(paper) }
+  })
+
+  if outcome is :kept(until) {
+    for paper in papers { @kept_until[paper.reference] = until }
+  } else {
+    if not entries.all(entry => entry.status[0].is_digit() and entry.status <= today) { return 409 }
+    for paper in papers { _ = @delete(paper) }
+  }
+
+  @register.append(entries)
+  201
 }
 
 // ## Due dates
@@ -129,15 +167,27 @@ pub fn Archive.rule_for(self, paper: Paper) -> Rule {
   current
 }
 
-// Returns the paper's due date, or else the reason why it has none.
-pub fn Archive.status(self, paper: Paper) -> Text {
-  if @is_held(paper) { return "held" }
+fn Archive.schedule_date(self, paper: Paper) -> Text? {
   rule = @rule_for(paper)
-  began = paper.date_of(rule.event) else return "awaiting_trigger"
+  began = try paper.date_of(rule.event)
   date_text(began.month + rule.period, began.text()[8..].to_int() else panic("that's a day"))
 }
 
-pub fn Archive.action(self, paper: Paper) -> Action { @rule_for(paper).action }
+// Returns the paper's due date, or else the reason why it has none.
+pub fn Archive.status(self, paper: Paper) -> Text {
+  if @is_held(paper) { return "held" }
+  day = @schedule_date(paper) else return "awaiting_trigger"
+  if @kept_until.get(paper.reference) is some(until) and until.text() > day { return until.text() }
+  day
+}
+
+pub fn Archive.action(self, paper: Paper) -> Action {
+  is_reviewed = @kept_until.get(paper.reference) is some(until)
+    and @schedule_date(paper) is some(day)
+    and day <= until.text()
+
+  if is_reviewed { :review } else { @rule_for(paper).action }
+}
 
 // ## Forecasts
 
