@@ -1,0 +1,242 @@
+// One archive's way through a month's due list, and outcomes that race with other changes.
+import csv
+import keys
+import tasks
+import server/db
+import server/scenarios { Reply, move_clock, wait }
+import ./scene {
+  TestFile, add_file, add_series, admin, closed, due, import_rows, keep, post_outcome, test_keys,
+  total, with_server,
+}
+
+with scenarios
+with Keys, keys.KeyChecks = test_keys()
+with db.Pool = db.new_pool()
+
+// The ids that `fill_january` gives them.
+const fin = 1
+const f1 = 1
+const f2 = 2
+const f3 = 3
+const f4 = 4
+const f5 = 5
+const h1 = 6
+
+// Goes back to 2027-01-15.
+fn fill_january() {
+  move_clock(24h * -45)
+  _ = (add_series("FIN", keep(7 * 12, action: "destroy")), add_series("HR", keep(5 * 12)))
+  _ = import_rows([
+    "F1,FIN,Water,2018-03-31",
+    "F2,FIN,Roads,2020-01-15",
+    "F3,FIN,Water,2020-01-16",
+    "F4,FIN,Water,2019-05-01",
+    "F5,FIN,Water,",
+    "H1,HR,Water,2021-06-30",
+    "H2,HR,Roads,2022-03-10",
+  ])
+
+  _ = scene.hold_file(f4)
+}
+
+fn first_line(forecast: Reply) -> List<Int> {
+  ["due.0", "overdue", "held", "beyond_horizon", "files"].map(
+    figure => forecast.int_at("lines.0.{figure}")
+  )
+}
+
+fn due_and_action(id: Int) -> Text {
+  page = admin().get("/files/{id}")
+  "{page.text_at("due_on")} {page.text_at("action")}"
+}
+
+fn list_what_is_due() {
+  expect due() == "F1 F2 F3 H1" and due("agency=Water") == "F1 F3 H1"
+  expect due("action=review") == "H1" and due("month=2027-03") == "H2"
+  expect csv.rows(admin().get("/due.csv").body, ',')[1].join(" ")
+    == "{f1} F1 FIN Water 2025-03-31 destroy"
+  for query in ["month=2026-12", "month=2077-01", "action=burn"] {
+    expect admin().get("/due?{query}").status() == 400
+  }
+
+  forecast = admin().get("/forecast?action=destroy")
+  expect forecast.int_at("lines.size") == 1 and forecast.text_at("lines.0.series.code") == "FIN"
+  expect first_line(forecast) == [3, 1, 1, 1, 5]
+}
+
+fn refuse_what_cannot_go() {
+  for id in [f3, f4, f5] {
+    reply = post_outcome([f1, id], "destroyed")
+    expect reply.status() == 409 and reply.text_at("error").starts_with("File {id} ")
+  }
+
+  expect post_outcome([f1, f1], "destroyed").status() == 400
+  expect post_outcome([f1, 99], "destroyed").status() == 404
+  expect admin().get("/files/{f1}").status() == 200
+  expect admin().get("/outcomes").int_at("items.size") == 0
+}
+
+fn destroy_two() {
+  ann = scene.add_manager("ann")
+  reply = post_outcome([f2, f1], "destroyed", note: "Certificate 12", client: ann)
+  expect reply.status() == 201 and reply.int_at("recorded") == 2
+  expect [f1, f2].all(id => admin().get("/files/{id}").status() == 404)
+  expect first_line(admin().get("/forecast")) == [1, 0, 1, 1, 3]
+
+  register = admin().get("/outcomes")
+  expect [0, 1].map(at => register.text_at("items.{at}.reference")) == ["F2", "F1"]
+  expect [0, 1].all(at => register.int_at("items.{at}.account_id") == 2)
+  expect ["series", "agency", "due_on", "note"].map(field => register.text_at("items.1.{field}"))
+    == ["FIN", "Water", "2025-03-31", "Certificate 12"]
+  expect register.json_at("items.1.schedule") == keep(7 * 12, action: "destroy")
+}
+
+fn try_to_bring_them_back() {
+  reply = import_rows(["F1,FIN,Water,2018-03-31", "F6,FIN,Water,"])
+  expect ["added", "updated", "skipped"].map(figure => reply.int_at(figure)) == [1, 0, 1]
+  expect admin().get("/files?reference=F1").int_at("items.size") == 0
+  as_f2 = TestFile { reference: "F2", series_id: fin }
+  expect scene.post_file(as_f2).status() == 409 and scene.put_file(f5, as_f2).status() == 409
+
+  f6 = admin().get("/files?reference=F6").int_at("items.0.id")
+  expect admin().delete("/files/{f6}").status() == 204
+  expect admin().get("/outcomes").int_at("items.size") == 2
+  expect scene.post_file(TestFile { reference: "F6", series_id: fin }).status() == 201
+}
+
+fn keep_two_until_march() {
+  expect post_outcome([h1, f3], "kept", "2027-03-01").status() == 201
+  expect due() == "" and due("month=2027-03") == "F3 H1 H2"
+  expect due("month=2027-03&action=review") == "F3 H1 H2"
+  expect total().starts_with("[0,0,3] ")
+  expect post_outcome([h1], "transferred").status() == 409
+  expect import_rows(["F3,FIN,Roads,2020-01-16"]).int_at("updated") == 1
+  expect due_and_action(f3) == "2027-03-01 review"
+}
+
+fn revise_under_a_kept_file() {
+  entry = admin().get("/outcomes?reference=F1").json_at("items.0")
+  _ = scene.revise(fin, keep(12, action: "destroy"))
+  expect due_and_action(f3) == "2027-03-01 review"
+  _ = scene.revise(fin, keep(10 * 12, action: "destroy"))
+  expect due_and_action(f3) == "2030-01-16 destroy"
+  _ = scene.revise(fin, keep(10 * 12, "final_payment", "destroy"))
+  page = admin().get("/files/{f3}")
+  expect page.text_at("status") == "awaiting_trigger" and page.text_at("kept_until") == "2027-03-01"
+  expect admin().get("/outcomes?reference=F1").json_at("items.0") == entry
+}
+
+fn keep_until_today_and_transfer() {
+  expect post_outcome([h1], "kept", "2027-01-14").status() == 400
+  expect post_outcome([h1], "kept").status() == 400
+  expect post_outcome([h1], "destroyed", "2027-03-01").status() == 400
+  expect post_outcome([h1], "kept", "2027-01-15").status() == 201 and due() == "H1"
+  expect post_outcome([h1], "transferred").status() == 201
+
+  entries = admin().get("/outcomes?reference=H1")
+  expect List.filled_by(entries.int_at("items.size"), at => entries.text_at("items.{at}.due_on"))
+    == ["2026-06-30", "2027-03-01", "2027-01-15"]
+}
+
+test "managers work through January's files, and account for each" {
+  with_server(() => {
+    fill_january()
+    list_what_is_due()
+    refuse_what_cannot_go()
+    destroy_two()
+    try_to_bring_them_back()
+    keep_two_until_march()
+    revise_under_a_kept_file()
+    keep_until_today_and_transfer()
+  })
+}
+
+// ## Races and failures
+
+fn add_overdue_file() -> Int {
+  series_id = add_series("A", keep(1))
+  add_file(TestFile { reference: "f", series_id, dates: closed("2020-01-01") })
+}
+
+// Each of these stops the first file from going.
+type Rival = file_hold | series_hold | revision | keeping | correction
+
+fn Rival.send(self) -> Reply {
+  match self {
+    :file_hold => admin().post("/holds", `{"file_id":1,"reason":"Suit"}`)
+    :series_hold => admin().post("/holds", `{"series_id":1,"reason":"Suit"}`)
+    :revision => scene.revise(1, keep(600))
+    :keeping => post_outcome([1], "kept", "2030-01-01")
+    :correction => scene.put_file(1, TestFile { reference: "f", series_id: 1 })
+  }
+}
+
+test "a file that's destroyed as a change would stop that is either gone first or stays" {
+  set_time_limit(120s)
+  with_server(() => {
+    id = add_overdue_file()
+    rival = each(Rival.all)
+    (outcome, (status, is_there_afterward)) = simulate(
+      only: [],
+      () => tasks.all(
+        () => post_outcome([id], "destroyed").status(),
+        () => (rival.send().status(), admin().get("/files/{id}").status() == 200),
+      ),
+    )
+
+    // A file that was still there once the other change had been made doesn't go.
+    expect outcome == if is_there_afterward { 409 } else { 201 }
+    needs_the_file = rival is not :series_hold | :revision
+    expect if needs_the_file and outcome == 201 { status == 404 } else { status is 200..=204 }
+    expect admin().get("/forecast").int_at("total.files") == if outcome == 201 { 0 } else { 1 }
+  })
+}
+
+test "an outcome that waits for its turn is judged by the change that was ahead of it" {
+  with_server(() => {
+    id = add_overdue_file()
+    rival = each(Rival.all)
+    _ = tasks.all(
+      () => scene.while_locked("hold, schedule, file in share mode", () => wait(2s)),
+      () => {
+        wait(500ms)
+        expect rival.send().status() is 200..=204
+      },
+      () => {
+        wait(1s)
+        expect post_outcome([id], "destroyed").status() == 409
+      },
+    )
+  })
+}
+
+test "of two managers and an import that race, one destroys the file and none brings it back" {
+  set_time_limit(120s)
+  with_server(() => {
+    id = add_overdue_file()
+    statuses = simulate(only: [], () => tasks.map_index(3, n => match n {
+      0 => import_rows(["f,A,Roads,2020-01-01"]).status()
+      else => post_outcome([id], "destroyed").status()
+    }))
+
+    expect statuses.sorted() == [200, 201, 404]
+    expect total() == "[0,0,0] 0 0 0" and admin().get("/outcomes").int_at("items.size") == 1
+  })
+}
+
+test "whatever fails, an outcome is whole or absent, and one that's sent again is recorded once" {
+  set_time_limit(10m)
+  with_server(() => {
+    _ = (add_series("A", keep(1)), add_series("B", keep(2)))
+    _ = import_rows(["f,A,Water,2020-01-01", "g,B,Water,2020-01-01"])
+    expect total() == "[2,0,0] 0 0 2"
+    client = admin().with_header("idempotency-key", "k")
+    reply = simulate(() => post_outcome([1, 2], "destroyed", client: client))
+    recorded = admin().get("/outcomes").int_at("items.size")
+    expect recorded == 2 or (recorded == 0 and reply.end is not :status(201))
+    expect total() == if recorded == 2 { "[0,0,0] 0 0 0" } else { "[2,0,0] 0 0 2" }
+
+    expect post_outcome([1, 2], "destroyed", client: client).int_at("recorded") == 2
+    expect admin().get("/outcomes").int_at("items.size") == 2 and due() == ""
+  })
+}
