@@ -2,7 +2,8 @@
 """Runs two copies of the built server on one database, with the largest import that's allowed.
 
 While imports, revisions, holds and forecasts race, every forecast has to add up. Afterward both
-copies have to agree with a recount that's made here. SHEETS and SERIES make the archive larger.
+copies have to agree with a recount that's made here, and so do the due lists. SHEETS and SERIES
+make the archive larger.
 """
 import calendar
 import csv
@@ -168,6 +169,34 @@ def check():
     text = timed("spreadsheet", lambda: call(0, "GET", f"/forecast.csv?months={MAX_MONTHS}"))
     rows = list(csv.reader(io.StringIO(text)))[1:-1]
     assert {row[0]: [int(cell) for cell in row[2:]] for row in rows} == expected
+
+    for at in (0, 1, MAX_MONTHS // 4):
+        text = timed("due list", lambda: call(1, "GET", f"/due.csv?month={months[at]}"))
+        listed = Counter(row["Series"] for row in csv.DictReader(io.StringIO(text)))
+        assert listed == {code: line[at] for code, line in expected.items() if line[at]}
+
+    hold_while_destroying()
+
+
+def hold_while_destroying():
+    """Sends a hold to one copy as the other is told to destroy its file, and only one may win."""
+    def status(copy, path, body):
+        try:
+            call(copy, "POST", path, body)
+            return 201
+        except urllib.error.HTTPError as refusal:
+            return refusal.code
+
+    today = datetime.date.today().isoformat()
+    items = call(0, "GET", "/due?limit=100")["items"]
+    ids = [item["file"]["id"] for item in items if item["due_on"] < today]
+    assert ids
+    with ThreadPoolExecutor(2) as pool:
+        for file_id in ids:
+            outcome = {"file_ids": [file_id], "outcome": "destroyed", "note": "Done"}
+            destroyed = pool.submit(status, 0, "/outcomes", outcome)
+            held = pool.submit(status, 1, "/holds", {"file_id": file_id, "reason": "Suit"})
+            assert (destroyed.result(), held.result()) in [(201, 404), (409, 201)]
 
 
 def main():
