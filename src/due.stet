@@ -94,7 +94,10 @@ fn Search.sift(edit self, batch: [Found]) -> List<FileStatus> {
 
 // Goes through one batch of files, so the page may be empty even if it isn't the last.
 fn Search.next_batch(edit self, edit tx: Tx, after: Text?) -> Page<FileStatus> {
-  rows = files.with_holds().where("series_id = any({@codes.keys()})")
+  // `is true` has Postgres walk the files by id. With a plain `= any`, just after a large import,
+  // it takes a series to be small, and sorts all of it for each batch.
+  rows =
+    files.with_holds().where("(series_id in (select unnest({@codes.keys()}::bigint[]))) is true")
   batch = tx.page<Found>(rows, "id", db.PageRequest { after, limit: batch_size })
   Page { items: @sift(batch.items), next: batch.next }
 }
