@@ -83,5 +83,21 @@ proof fn sum_by_keys(
 
     // The last group is new, so each of its files is added just once.
     prove not has_key(earlier, last)
+    count_in_two(
+      all,
+      one => is_covered(key(one)) and is_counted(one) and has_key(entries, key(one)),
+      one => is_covered(key(one)) and is_counted(one) and has_key(earlier, key(one)),
+      one => is_covered(last) and key(one) == last and is_counted(one),
+    )
   }
+}
+
+proof fn count_in_two<T: Exact>(
+  all: [T],
+  whole: fn(T) -> Bool,
+  a: fn(T) -> Bool,
+  b: fn(T) -> Bool,
+) {
+  require every one in all { whole(one) == (a(one) or b(one)) and not (a(one) and b(one)) }
+  claim all.count(whole) == all.count(a) + all.count(b)
 }

@@ -8,13 +8,13 @@ import server/owned
 import server/sheets
 import server/verbs { Verbs }
 import ./access { User }
-import ./counts { Group }
+import ./counts { Group, group_of, standing_of }
 import ./files { FileStatus, Found }
 import ./forecast { Filters, let_others_run }
 import ./retention { History }
 import ./schedules
 import ./selection { Selection }
-import ./tally { Horizon }
+import ./tally { Horizon, Window }
 
 pub fn add_routes(edit router: http.Router<User>) {
   // Due dates aren't stored, so a list may have to go through every file in the archive.
@@ -45,10 +45,22 @@ fn Wanted.in_forecast(self) -> Month {
 // The forecast's first month has the overdue files too.
 fn Month.includes(self, due_on: Date) -> Bool { max(due_on.year_month(), @first) == @wanted }
 
+spec fn Month.offset(self) -> Int {
+  (@wanted.year - @first.year) * 12 + @wanted.month - @first.month
+}
+
+spec fn Month.is_in(self, window: Window) -> Bool {
+  window.first == @first and @offset() < window.months
+}
+
 // A filter can be slow, so this remembers its answer for each kind of file.
 type Matcher { chosen: Selection, answers: Map<(Text, Group), Bool> = Map() }
+  claim every key, answer in @answers { answer == @chosen.passes(key.0, key.1) }
 
 fn Matcher.covers(edit self, code: Str, group: Group) -> Bool {
+  claim identical(@chosen, old @chosen)
+  claim if succeeds { result == @chosen.passes(code, group) }
+
   key = (copy code, copy group)
   if @answers.get(key) is some(answer) { return answer }
 
@@ -73,8 +85,30 @@ fn begin_search(edit tx: Tx, take chosen: Selection, month: Month) -> Search {
   Search { month, matcher: Matcher { chosen }, codes, histories }
 }
 
+// Whether a forecast with the same filters counts the file in the search's month.
+spec fn Search.is_counted(self, found: Found, window: Window) -> Bool {
+  @histories.get(found.file.series_id) is some(history)
+    and @codes.get(found.file.series_id) is some(code)
+    and @matcher.chosen.passes(code, group_of(history, found))
+    and window.counts(standing_of(history, found), :month(@month.offset()))
+}
+
 // Returns the files of the batch that are on the list.
 fn Search.sift(edit self, batch: [Found]) -> List<FileStatus> {
+  claim every window: Window {
+    if succeeds and @month.is_in(window) {
+      result.map(item => item.file.id)
+        == batch.filter(found => (old self).is_counted(found, window)).map(found => found.file.id)
+    }
+  }
+
+  // No list sends a manager to a file that's held.
+  claim if succeeds {
+    every item in result {
+      any found in batch { found.file.id == item.file.id and not found.is_held }
+    }
+  }
+
   var listed = List<FileStatus>()
   for found in batch {
     status = found.status(@histories[found.file.series_id])

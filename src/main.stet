@@ -41,6 +41,10 @@ claim before access.Change.files(_) inside db.change { access.take_turn returned
 claim before access.Change.holds(_) inside db.change { access.take_turn returned _ }
 claim before access.Change.schedules(_) inside db.change { access.take_turn returned _ }
 
+// An outcome reads its files in its turn, so no hold or revision can come before its entries do.
+claim before files.find_all(_, _) inside db.change { access.take_turn returned _ }
+claim before access.Editor.register(_) inside db.change { access.take_turn returned _ }
+
 fn add_routes(edit router: http.Router<User>) {
   accounts.add_routes(edit router)
   series.add_routes(edit router)

@@ -28,9 +28,37 @@ type Note = Description where not it.contains("\u{0}"), "can't have a NUL"
 data NewOutcome is Json { file_ids: FileIds, outcome: Outcome, note: Note, until: EventDate? }
 data Recorded is Json { recorded: Int }
 
+fn local_date(at: Moment) -> Date { Given<Zone>.get().to_local(at).date }
+
+// No hold covers the file, its retention period has run out, and nobody has kept it past today.
+spec fn may_go(found: Found, history: History, today: Date) -> Bool {
+  schedule = history.schedule_for(found.file.dates.value)
+  not found.is_held
+    and found.file.dates.value.get(schedule.trigger) is some(start)
+    and schedule.due_date(start) <= today
+    and (found.kept_until else today) <= today
+}
+
 fn record(editor: Editor, edit tx: Tx, new: NewOutcome) -> Created<Recorded> {
+  // There's an entry for each file, and none says that its file has gone unless it may go.
+  claim before register.add(_, _, entries) {
+    last files.find_all(_, new.file_ids) returned sent
+      and last schedules.histories returned histories
+      and last local_date returned today
+      and entries.size == sent.size
+      and every at, found in sent {
+        entries[at].file_id == found.file.id.value
+          and entries[at].outcome == new.outcome
+          and (new.outcome == :kept
+            or (histories.get(found.file.series_id) is some(history)
+              and may_go(found, history, today)))
+      }
+  }
+
+  claim if succeeds { register.add returned _ }
+
   now = Clock.now()
-  today = Given<Zone>.get().to_local(now).date
+  today = local_date(now)
   if (new.outcome == :kept) != (new.until is not none) {
     fail error.bad_request(`Give an "until" date with the outcome "kept", and with no other.`)
   }
@@ -43,7 +71,11 @@ fn record(editor: Editor, edit tx: Tx, new: NewOutcome) -> Created<Recorded> {
   series_ids = Set.of(sent.map(found => found.file.series_id)).keys()
   histories = schedules.histories(edit tx, series_ids)
   if new.outcome != :kept {
-    for found in sent {
+    for done, found in sent {
+      invariant every one in sent[..done] {
+        histories.get(one.file.series_id) is some(history) and may_go(one, history, today)
+      }
+
       must_be_free_to_go(found, histories[found.file.series_id], today)
     }
   }
@@ -80,6 +112,8 @@ fn record(editor: Editor, edit tx: Tx, new: NewOutcome) -> Created<Recorded> {
 
 // Fails with 409 unless the file may be destroyed or transferred today.
 fn must_be_free_to_go(found: Found, history: History, today: Date) {
+  claim succeeds == may_go(found, history, today)
+
   (id, dates) = (found.file.id.value, found.file.dates.value)
   match history.schedule_for(dates).standing(dates, found.is_held, found.kept_until) {
     :held => fail error.conflict("File {id} is under a hold.", code: "held")
