@@ -45,5 +45,5 @@ None.
 - Counts never lag behind an import. It shows at once, and the overnight rebuild counts its series again, ready for the morning.
 - An import that's under way at 02:00 has its series rebuilt as soon as it's saved. One that begins during a rebuild gets another the next night, or at once if its copy's clock hasn't reached 02:00.
 - Stored counts are kept in each copy's memory for up to a day. The overnight rebuild leaves them ready in the copy that ran it, and any other recounts when it's first asked. A change made directly in the database isn't noticed until they're recounted, so restart the server after one.
-- Managers are trusted, so there are no quotas. Four slow forecasts or due lists make a copy's others wait, and nothing limits how many filters, revisions or agencies are saved. A recount slows with each revision, and a forecast gets 507 if one series has over about 500,000 agencies.
+- Managers are trusted, so there are no quotas. Four slow forecasts or due lists make a copy's others wait, and nothing limits how many filters, revisions or agencies are saved. A recount slows with each revision, and a forecast gets 507 if one series has over about 500,000 agencies. A due list goes through every file until its page is full, and its spreadsheet gets 507 past about 128 MB, or two million ordinary files.
 - Limits: a sheet has up to 100,000 files and 16 MiB, a file 32 dates in the years 1 to 8999, a period 500 years plus 6,000 months, a forecast 600 months, an outcome 1,000 files, and a filter 10,000 bytes. Codes, references, agencies and names have up to 200 characters, with no space at either end, and titles, reasons and notes 2,000.
