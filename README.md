@@ -57,7 +57,7 @@ A proof can't see what a SQL statement does, or inside the cache. So each stops 
 
 Proved, for all inputs:
 - **Due dates.** A schedule's date is the same day of the target month, or that month's last day, and is never before the trigger. A file is due then, or on the date that it's kept until if that's later. Its action is `review` if it's kept until its schedule's date or later, and is otherwise its schedule's. That a file keeps its `until` through other changes is only tested.
-- **Outcomes.** Files are recorded as destroyed or transferred only if each, as it was read in that change's turn, is unheld and has reached both its schedule's date and any date that it's kept until. No other file is refused as held or not due. The register is given one entry for each file, in the order in which they were read. Reading the files, their holds and today's date, what else an entry says, and removing the files are only tested.
+- **Outcomes.** Files are recorded as destroyed or transferred only if each, as it was read in that change's turn, is unheld and has reached both its schedule's date and any date that it's kept until. The function that checks a file passes every such file. The register is given one entry for each file, in the order in which they were read. Reading the files, their holds and today's date, what else an entry says, and removing the files are only tested.
 - **A due list.** Of each batch of files that it reads, it lists just those that a forecast with the same filters counts in that month, in their order, and never a held one. That the batches have every file of the matching series, with its schedule, is only tested. So are cutting the list into pages, and writing its items and its spreadsheet.
 - **Revisions.** A retroactive revision governs every file of its series. Any other leaves a file's schedule alone if its date for that schedule's trigger, or for the revision's, is before the effective date, and takes over every other file. It never gives a file a new due date that's before the effective date. Saving revisions, and reading them back in order, is only tested.
 - **A recount** counts each of its series' files once, wherever its batches end. That assumes that each batch has the series' next files in order of id, which is tested on Postgres. So is finding a file's holds.

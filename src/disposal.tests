@@ -210,6 +210,24 @@ test "an outcome that waits for its turn is judged by the change that was ahead 
   })
 }
 
+test "an outcome that waits past midnight is judged and dated by the new day" {
+  scene.with_settings(["TZ=HST10"], () => {
+    series_id = add_series("A", keep(1))
+    id = add_file(TestFile { reference: "f", series_id, dates: closed("2027-02-01") })
+    move_clock(58m)
+    _ = tasks.all(
+      () => scene.slow_import(3m),
+      () => {
+        wait(2s)
+        expect admin().get("/forecast").text_at("months.0") == "2027-02"
+        expect post_outcome([id], "destroyed", client: admin().with_timeout(1h)).status() == 201
+      },
+    )
+
+    expect admin().get("/outcomes").text_at("items.0.recorded_at").starts_with("2027-03-01T10:0")
+  })
+}
+
 test "of two managers and an import that race, one destroys the file and none brings it back" {
   set_time_limit(120s)
   with_server(() => {
