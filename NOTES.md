@@ -1,7 +1,8 @@
 # Notes
 
 ## Open questions about the spec
-None.
+- Should the register take a destruction or a transfer that was done before the file's due date? The ticket for `done_on` allows "any earlier day", but rule 8 forbids such an entry, so it gets 409. A file that really was shredded early therefore can't be recorded with its true date.
+- Should a `done_on` be refused if the file was under a hold on that day, which has since been lifted? It's taken today, because lifting a hold deletes it, and nothing says when it applied.
 
 ## Rules that must always hold
 1. A file's schedule makes it due on the same day of the target month, or on that month's last day when that day doesn't exist. A kept file is due on the later of that date and its `until`, whatever revisions follow.
@@ -11,10 +12,11 @@ None.
 5. A retroactive revision reaches every file of its series. Any other never gives a file a new due date that's before its effective date, and never moves the due date of a file whose retention period began before that date.
 6. An import is saved whole or not at all.
 7. Once a token is replaced, no change that was sent with it begins, even if its request had already arrived.
-8. No file is recorded as destroyed or transferred while it's held or before its due date, even if a hold or a revision arrives at the same moment.
+8. No file is recorded as destroyed or transferred while it's held or before its due date, even if a hold or a revision arrives at the same moment. So its entry's `done_on` is never before its `due_on`.
 9. A month's due list has exactly the files that the forecast counts there, under the same filters.
-10. An outcome is recorded for all of its files or none, with an entry in the register for each. Nothing ever changes or removes an entry.
+10. An outcome is recorded for all of its files or none, with an entry in the register for each. Nothing ever changes or removes an entry, and each goes on showing all that it showed.
 11. The reference of a file that was destroyed or transferred is never used again.
+12. A new entry's `done_on` is the date that was sent, or else the day on which it was recorded. It's never after that day.
 
 ## Other rules
 - A file that fell due before this month counts in the forecast's first month, since its review still has to be staffed. `overdue` says how many of those there are.
@@ -35,8 +37,10 @@ None.
 - A held file's dates and agency can still be corrected. Its retention period keeps running, so it may be overdue as soon as the hold is lifted.
 - A hold on a series covers files that join it later. Lifting a hold deletes it.
 - Any outcome may follow either action. "Today" is the date in the archive's time zone when the outcome gets its turn, which is also its `recorded_at`.
-- Any file can be kept, and the newest `until` replaces the last, even if it's earlier. It stays with the file through corrections, imports, moves and holds, and after it has passed. A kept file that's held or awaiting its trigger stays so.
+- A `done_on` after today gets 400, before any file is looked for. A destruction or a transfer gets 409 if its `done_on` is before any of its files' due dates. Holds and due dates are taken as they stand at the recording, so a hold stops an outcome even if it was placed after `done_on`.
+- Any file can be kept, with any `done_on` up to today, and `until` has to be today or later. The `until` that was recorded last replaces the one before, even if it or its `done_on` is earlier. It stays with the file through corrections, imports, moves and holds, and after it has passed. A kept file that's held or awaiting its trigger stays so.
 - A kept file's action is `review` when its schedule's date is on or before `until`, even while it's held. Every other file's action is its schedule's.
+- The register is in order of recording, whatever each `done_on`. That's null in an entry from before the register had it.
 - An entry's `until` is null unless its file was kept, and its `due_on` is null if the file was held or awaiting its trigger. The register's `reference` finds entries by the reference that the file had then.
 - Deleting a file is for one that was entered by mistake. It records nothing and frees the reference, even if the file had been kept.
 - An import checks a row whose file was destroyed or transferred like any other, and then passes over it and counts it in `skipped`.
@@ -46,4 +50,4 @@ None.
 - An import that's under way at 02:00 has its series rebuilt as soon as it's saved. One that begins during a rebuild gets another the next night, or at once if its copy's clock hasn't reached 02:00.
 - Stored counts are kept in each copy's memory for up to a day. The overnight rebuild leaves them ready in the copy that ran it, and any other recounts when it's first asked. A change made directly in the database isn't noticed until they're recounted, so restart the server after one.
 - Managers are trusted, so there are no quotas. Four slow forecasts or due lists make a copy's others wait, and nothing limits how many filters, revisions or agencies are saved. A recount slows with each revision, and a forecast gets 507 if one series has over about 500,000 agencies. A due list goes through every file until its page is full, and its spreadsheet gets 507 past about 128 MB, or two million ordinary files.
-- Limits: a sheet has up to 100,000 files and 16 MiB, a file 32 dates in the years 1 to 8999, a period 500 years plus 6,000 months, a forecast 600 months, an outcome 1,000 files, and a filter 10,000 bytes. Codes, references, agencies and names have up to 200 characters, with no space at either end, and titles, reasons and notes 2,000.
+- Limits: a sheet has up to 100,000 files and 16 MiB, a file 32 dates in the years 1 to 8999, a period 500 years plus 6,000 months, a forecast 600 months, an outcome 1,000 files, and a filter 10,000 bytes. A `done_on` is in the year 1 or later. Codes, references, agencies and names have up to 200 characters, with no space at either end, and titles, reasons and notes 2,000.
