@@ -137,5 +137,6 @@ pub Migrations is db.Schema {
     db_rules.on_update("entry_is_never_changed", "outcome", "false"),
     db_rules.on_delete("entry_is_never_removed", "outcome", "false"),
     db.step("add_kept_until", "alter table file add kept_until date"),
+    db.step("add_done_on", "alter table outcome add done_on date"),
   ]
 }

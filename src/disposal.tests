@@ -225,6 +225,7 @@ test "an outcome that waits past midnight is judged and dated by the new day" {
     )
 
     expect admin().get("/outcomes").text_at("items.0.recorded_at").starts_with("2027-03-01T10:0")
+    expect admin().get("/outcomes").text_at("items.0.done_on") == "2027-03-01"
   })
 }
 

@@ -89,6 +89,7 @@ fn record(editor: Editor, edit tx: Tx, new: NewOutcome) -> Created<Recorded> {
       note: new.note,
       account_id: editor.account_id,
       recorded_at: now,
+      done_on: today,
       file_id: found.file.id.value,
       reference: found.file.reference,
       series: codes[found.file.series_id],

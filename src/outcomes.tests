@@ -37,7 +37,7 @@ test "files that go leave every list and count, and each has an entry, in the or
         + `,"until":null,"note":"Done","account_id":2,`
         + `"recorded_at":`
         + json.quote(at)
-        + `,"file_id":2,"reference":"g","series":"B",`
+        + `,"done_on":"2027-03-01","file_id":2,"reference":"g","series":"B",`
         + `"agency":"Roads","dates":{"closure":"2020-01-31"},`
         + `"schedule":{"trigger":"closure","years":1,"months":2,"action":"destroy"},`
         + `"due_on":"2021-03-31"}`

@@ -23,6 +23,7 @@ pub data Entry is Row {
   note: Text,
   account_id: Int,
   recorded_at: Moment,
+  done_on: Date?,  // Only an entry from before this column was added has none.
   file_id: Int,
   reference: Text,
   series: Text,
