@@ -25,7 +25,14 @@ type FileIds = List<Int>
 // The database would refuse a NUL too, but only after any 404 or 409.
 type Note = Description where not it.contains("\u{0}"), "can't have a NUL"
 
-data NewOutcome is Json { file_ids: FileIds, outcome: Outcome, note: Note, until: EventDate? }
+data NewOutcome is Json {
+  file_ids: FileIds,
+  outcome: Outcome,
+  note: Note,
+  until: EventDate?,
+  done_on: EventDate?,
+}
+
 data Recorded is Json { recorded: Int }
 
 fn local_date(at: Moment) -> Date { Given<Zone>.get().to_local(at).date }
@@ -67,6 +74,11 @@ fn record(editor: Editor, edit tx: Tx, new: NewOutcome) -> Created<Recorded> {
     fail error.bad_request(`The "until" date can't be before today.`)
   }
 
+  done_on: Date = new.done_on else today
+  if done_on > today {
+    fail error.bad_request(`The "done_on" date can't be after today.`)
+  }
+
   sent = files.find_all(edit tx, new.file_ids)
   series_ids = Set.of(sent.map(found => found.file.series_id)).keys()
   histories = schedules.histories(edit tx, series_ids)
@@ -76,7 +88,7 @@ fn record(editor: Editor, edit tx: Tx, new: NewOutcome) -> Created<Recorded> {
         histories.get(one.file.series_id) is some(history) and may_go(one, history, today)
       }
 
-      must_be_free_to_go(found, histories[found.file.series_id], today)
+      must_be_free_to_go(found, histories[found.file.series_id], done_on, today)
     }
   }
 
@@ -89,7 +101,7 @@ fn record(editor: Editor, edit tx: Tx, new: NewOutcome) -> Created<Recorded> {
       note: new.note,
       account_id: editor.account_id,
       recorded_at: now,
-      done_on: today,
+      done_on,
       file_id: found.file.id.value,
       reference: found.file.reference,
       series: codes[found.file.series_id],
@@ -111,9 +123,9 @@ fn record(editor: Editor, edit tx: Tx, new: NewOutcome) -> Created<Recorded> {
   Created(Recorded { recorded: entries.size })
 }
 
-// Fails with 409 unless the file may be destroyed or transferred today.
-fn must_be_free_to_go(found: Found, history: History, today: Date) {
-  claim succeeds == may_go(found, history, today)
+// Fails with 409 unless the file may go, and was already due on the day that it went.
+fn must_be_free_to_go(found: Found, history: History, done_on: Date, today: Date) {
+  claim succeeds == (may_go(found, history, today) and may_go(found, history, done_on))
 
   (id, dates) = (found.file.id.value, found.file.dates.value)
   match history.schedule_for(dates).standing(dates, found.is_held, found.kept_until) {
@@ -123,6 +135,8 @@ fn must_be_free_to_go(found: Found, history: History, today: Date) {
     }
     :due(day) => if day > today {
       fail error.conflict("File {id} isn't due yet.", code: "not_due")
+    } else if day > done_on {
+      fail error.conflict("File {id} wasn't due yet on the \"done_on\" date.", code: "not_due")
     }
   }
 }

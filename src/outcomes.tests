@@ -221,3 +221,111 @@ test "only `kept` takes `until`, and needs one from today in the archive's time 
     expect post_outcome([1], "kept", "2027-02-28").status() == 400
   })
 }
+
+// ## The day on which it was done
+
+// One field of every entry, with spaces between them.
+fn registered(field: Str) -> Text {
+  listed = admin().get("/outcomes")
+  List.filled_by(listed.int_at("items.size"), at => listed.text_at("items.{at}.{field}")).join(" ")
+}
+
+// Goes back to 2027-01-15, just after 09:00 UTC. Each file's id is the number in its reference.
+fn fill_january() {
+  scenarios.move_clock(24h * -45)
+  _ = add_series("FIN", keep(7 * 12, action: "destroy"))
+  _ = scene.import_rows([
+    "F1,FIN,Water,2018-03-31",
+    "F2,FIN,Water,2019-06-30",
+    "F3,FIN,Water,2019-11-02",
+    "F4,FIN,Water,2017-05-05",
+    "F5,FIN,Water,2016-08-20",
+  ])
+}
+
+test "certificates arrive late, and the register has both dates, in order of recording" {
+  with_server(() => {
+    fill_january()
+    reply = post_outcome([2, 1], "destroyed", done_on: "2026-12-18")
+    expect reply.status() == 201 and reply.json_at("recorded") == "2"
+    expect registered("reference") == "F2 F1" and registered("done_on") == "2026-12-18 2026-12-18"
+    expect registered("due_on") == "2026-06-30 2025-03-31" and total() == "[3,0,0] 0 0 3"
+
+    for day in ["2027-01-16", "2026-02-30", "last week"] {
+      expect post_outcome([3], "transferred", done_on: day).status() == 400
+    }
+
+    expect post_outcome([99], "transferred", done_on: "2027-01-16").status() == 400
+    expect admin().get("/files/3").status() == 200 and register_size() == 2
+
+    expect post_outcome([3], "transferred").status() == 201
+    expect post_outcome([4], "destroyed", done_on: "2026-10-01").status() == 201
+    expect post_outcome([5], "kept", "2028-01-01", done_on: "2027-01-15").status() == 201
+    expect post_outcome([5], "kept", "2027-06-01", done_on: "2027-01-04").status() == 201
+    expect post_outcome([5], "kept", "2027-01-10", done_on: "2027-01-04").status() == 400
+    expect shown(5) == "2027-06-01 review 2027-06-01"
+
+    expect registered("reference") == "F2 F1 F3 F4 F5 F5"
+    expect registered("done_on")
+      == "2026-12-18 2026-12-18 2027-01-15 2026-10-01 2027-01-15 2027-01-04"
+    expect registered("recorded_at").words().all(at => at.starts_with("2027-01-15T"))
+    expect registered("due_on").ends_with("2023-08-20 2028-01-01")
+  })
+}
+
+// `done_on` is any JSON.
+fn post_destroyed(id: Int, done_on: Str) -> Int {
+  body = `{"outcome":"destroyed","note":"Done",` + "\"file_ids\":[{id}],\"done_on\":{done_on}}"
+  admin().post("/outcomes", body).status()
+}
+
+test "`done_on` is at most today in the archive's time zone, and is today if it's null" {
+  // This is the rule for Pacific/Auckland, where 12:30 UTC is 01:30 on the next day.
+  scene.with_settings(["TZ=NZST-12NZDT,M9.5.0,M4.1.0/3"], () => {
+    fill_january()
+    scenarios.move_clock(3h + 30m)
+    expect post_destroyed(1, `"2027-01-17"`) == 400 and post_destroyed(1, `"2027-01-16"`) == 201
+    expect post_destroyed(2, "null") == 201
+    expect registered("done_on") == "2027-01-16 2027-01-16"
+    expect registered("recorded_at").words().all(at => at.starts_with("2027-01-15T12:3"))
+  })
+}
+
+test "`done_on` has to be a date, which may be long ago" {
+  with_server(() => {
+    fill_january()
+    for day in ["", "2026-1-5", "2026-12-18T00:00:00Z", " 2026-12-18", "0000-12-31", "9999-12-31"] {
+      expect post_destroyed(1, json.quote(day)) == 400
+    }
+
+    for other in ["20261218", "true", "[]"] { expect post_destroyed(1, other) == 400 }
+    expect post_outcome([1], "kept", "2030-01-01", done_on: "2027-01-16").status() == 400
+    expect post_outcome([1], "kept", "2030-01-01", done_on: "0001-01-01").status() == 201
+    expect registered("done_on") == "0001-01-01"
+  })
+}
+
+test "no file is recorded as having gone before its due date, though it's due by now" {
+  with_server(() => {
+    fill_january()
+    outcome = each("destroyed", "transferred")
+    reply = post_outcome([1, 3], outcome, done_on: "2026-11-01")
+    expect reply.status() == 409
+    expect reply.text_at("error") == `File 3 wasn't due yet on the "done_on" date.`
+    expect total() == "[5,0,0] 0 0 5" and register_size() == 0
+    expect post_outcome([1, 3], outcome, done_on: "2026-11-02").status() == 201
+
+    expect post_outcome([5], "kept", "2027-01-20").status() == 201
+    scenarios.move_clock(24h * 10)
+    expect post_outcome([5], outcome, done_on: "2027-01-19").status() == 409
+    expect post_outcome([5], outcome, done_on: "2027-01-20").status() == 201
+  })
+}
+
+test "an earlier `done_on` doesn't get a file past a hold or a revision that came since" {
+  with_server(() => {
+    fill_january()
+    _ = if each(true, false) { scene.hold_file(1) } else { scene.revise(1, keep(600)).status() }
+    expect post_outcome([1], "destroyed", done_on: "2026-12-18").status() == 409
+  })
+}

@@ -79,16 +79,23 @@ pub fn hold_series(id: Int) -> Int { add_hold("series_id", id) }
 pub fn hold_file(id: Int) -> Int { add_hold("file_id", id) }
 pub fn lift(hold_id: Int) { expect admin().delete("/holds/{hold_id}").status() == 204 }
 
-data TestOutcome is json.Json { file_ids: List<Int>, outcome: Text, note: Text, until: Text? }
+data TestOutcome is json.Json {
+  file_ids: List<Int>,
+  outcome: Text,
+  note: Text,
+  until: Text?,
+  done_on: Text?,
+}
 
 pub fn post_outcome(
   file_ids: [Int],
   outcome: Str,
   until: Text? = none,
   note: Str = "Done",
+  done_on: Text? = none,
   client: TestClient = admin(),
 ) -> Reply {
-  client.post("/outcomes", json.encode(TestOutcome { file_ids, outcome, note, until }))
+  client.post("/outcomes", json.encode(TestOutcome { file_ids, outcome, note, until, done_on }))
 }
 
 // The total of a forecast for March to May, as "[due] held beyond_horizon files".
