@@ -14,6 +14,9 @@ import ./scene { TestFile, add_series, admin, keep, test_keys, with_server }
 with scenarios
 with Keys, keys.KeyChecks = test_keys()
 
+// How long before today an outcome was done.
+type DaysAgo = Int where -2 <= it <= 4000
+
 type Step =
   | put(Paper)
   | import_sheet(Sheet)
@@ -22,8 +25,8 @@ type Step =
   | revise(Rule)
   | hold(Target)
   | lift(nth: Size)
-  | record(References, Outcome)
-  | record_for_listed(nth: Size, outcome: Outcome)
+  | record(References, Outcome, DaysAgo?)
+  | record_for_listed(nth: Size, outcome: Outcome, ago: DaysAgo?)
   | next_night
   | next_month
   | restart
@@ -105,11 +108,12 @@ fn name_and_until(outcome: Outcome) -> (Text, Text?) {
   }
 }
 
-fn record(edit archive: Archive, references: [Reference], outcome: Outcome) {
+fn record(edit archive: Archive, references: [Reference], outcome: Outcome, ago: DaysAgo?) {
   ids = references.map(one => if archive.find(one) is none { -one } else { file_id(one) })
   (name, until) = name_and_until(outcome)
-  reply = scene.post_outcome(ids, name, until)
-  expect reply.status() == archive.record(references, outcome, "{today()}")
+  done_on = ago.map(days => "{Date.from_day_number(today().day_number() - days)}")
+  reply = scene.post_outcome(ids, name, until, done_on: done_on)
+  expect reply.status() == archive.record(references, outcome, done_on, "{today()}")
 }
 
 // Takes the step on the server and in the model, and expects both to allow it or both to refuse.
@@ -149,11 +153,11 @@ fn take_step(edit archive: Archive, step: Step) {
       scene.lift(admin().get("/holds?limit=1000").int_at("items.{at}.id"))
       _ = archive.holds.remove(at)
     }
-    :record(references, outcome) => record(edit archive, references, outcome)
-    :record_for_listed(nth, outcome) => {
+    :record(references, outcome, ago) => record(edit archive, references, outcome, ago)
+    :record_for_listed(nth, outcome, ago) => {
       listed = archive.due_list(Query { horizon: 1 }, 0)
       if listed.is_empty() { return }
-      record(edit archive, [listed[nth % listed.size].reference], outcome)
+      record(edit archive, [listed[nth % listed.size].reference], outcome, ago)
     }
     :next_night => move_to(edit archive, today().plus_days(1))
     :next_month => move_to(edit archive, today().with_day(1).plus_months(1))
@@ -267,9 +271,10 @@ fn compare_registers(archive: Archive) {
   listed = json.parse(admin().get("/outcomes").body)
   entries = listed.at("items").items().list()
   expect entries.size == archive.register.size
-  for at, model.Entry { outcome, paper, rule, status } in archive.register {
+  for at, model.Entry { outcome, done_on, paper, rule, status } in archive.register {
     shown = entries[at]
     expect (shown.at("outcome").text(), shown.at("until").opt_text()) == name_and_until(outcome)
+    expect shown.at("done_on").text() == done_on
     expect ["reference", "series", "agency"].map(field => shown.at(field).text())
       == ["{paper.reference}", paper.series.name, paper.agency.name]
     expect shown.at("dates").decode<Map<Text, Text>>() == as_file(paper).dates
@@ -310,6 +315,10 @@ fn random_day(edit rng: Rng) -> Day? {
   Day { month: rng.below(12) - 6, day: pick(edit rng, [1, 28, 29, 30, 31]) }
 }
 
+fn random_days_ago(edit rng: Rng) -> DaysAgo? {
+  if rng.chance(0.3) { none } else { pick(edit rng, [-1, 0, 1, 2, 10, 30, 100, 400]) }
+}
+
 fn random_paper(edit rng: Rng, reference: Reference) -> Paper {
   Paper {
     reference,
@@ -345,6 +354,7 @@ fn random_step(edit rng: Rng) -> Step {
     39 => :record_for_listed(
       nth: rng.below(100),
       outcome: if rng.chance(0.5) { :destroyed } else { :transferred },
+      ago: random_days_ago(edit rng),
     )
     40..=46 => {
       outcome: Outcome = match rng.below(6) {
@@ -353,7 +363,13 @@ fn random_step(edit rng: Rng) -> Step {
         else => :kept(Day { month: rng.below(14), day: pick(edit rng, [1, 28, 29, 30, 31]) })
       }
 
-      :record(if rng.chance(0.7) { [reference] } else { [reference, rng.below(12)] }, outcome)
+      references: References = if rng.chance(0.7) {
+        [reference]
+      } else {
+        [reference, rng.below(12)]
+      }
+
+      :record(references, outcome, random_days_ago(edit rng))
     }
     else => :restart
   }

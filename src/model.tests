@@ -43,7 +43,7 @@ pub type Outcome = destroyed | transferred | kept(until: Day)
 pub type References = List<Reference> where it.size <= 3
 
 // The paper, its rule and its status are as they were just before.
-pub data Entry { outcome: Outcome, paper: Paper, rule: Rule, status: Text }
+pub data Entry { outcome: Outcome, done_on: Text, paper: Paper, rule: Rule, status: Text }
 
 pub data Archive {
   papers: List<Paper> = [],
@@ -132,20 +132,29 @@ pub fn Archive.import_sheet(edit self, sheet: Sheet) -> Bool {
 }
 
 // Returns the status of the reply.
-pub fn Archive.record(edit self, references: [Reference], outcome: Outcome, today: Str) -> Int {
+pub fn Archive.record(
+  edit self,
+  references: [Reference],
+  outcome: Outcome,
+  done: Text?,
+  today: Str,
+) -> Int {
+  done_on: Text = done else today
+  if done_on > today { return 400 }
   if references.is_empty() or Set.of(references).size < references.size { return 400 }
   if outcome is :kept(until) and until.text() < today { return 400 }
   papers = references.filter_map(reference => @find(reference))
   if papers.size < references.size { return 404 }
 
   entries = papers.map(paper => {
-    Entry { outcome, paper, rule: @rule_for(paper), status: @status(paper) }
+    Entry { outcome, done_on, paper, rule: @rule_for(paper), status: @status(paper) }
   })
 
   if outcome is :kept(until) {
     for paper in papers { @kept_until[paper.reference] = until }
   } else {
     if not entries.all(entry => entry.status[0].is_digit() and entry.status <= today) { return 409 }
+    if entries.any(entry => entry.done_on < entry.status) { return 409 }
     for paper in papers { _ = @delete(paper) }
   }
 
