@@ -62,6 +62,24 @@ fn record(editor: Editor, edit tx: Tx, new: NewOutcome) -> Created<Recorded> {
       }
   }
 
+  // Each entry has the date that was sent, or else the day of its recording, and never a later one.
+  claim before register.add(_, _, entries) {
+    last local_date returned today and every entry in entries {
+      last local_date(entry.recorded_at) returned today
+        and entry.done_on is some(day)
+        and day == (new.done_on else today)
+        and day <= today
+    }
+  }
+
+  // No entry shows a file that went before it was due.
+  claim before register.add(_, _, entries) {
+    every entry in entries {
+      entry.outcome == :kept
+        or (entry.due_on is some(due) and entry.done_on is some(day) and due <= day)
+    }
+  }
+
   claim if succeeds { register.add returned _ }
 
   now = Clock.now()
@@ -85,7 +103,9 @@ fn record(editor: Editor, edit tx: Tx, new: NewOutcome) -> Created<Recorded> {
   if new.outcome != :kept {
     for done, found in sent {
       invariant every one in sent[..done] {
-        histories.get(one.file.series_id) is some(history) and may_go(one, history, today)
+        histories.get(one.file.series_id) is some(history)
+          and may_go(one, history, today)
+          and may_go(one, history, done_on)
       }
 
       must_be_free_to_go(found, histories[found.file.series_id], done_on, today)
