@@ -52,6 +52,7 @@ def destroy_page_by_page():
     for items in pages(f"/due?limit={MAX_IDS}"):
         ids = [item["file"]["id"] for item in reversed(items)]
         body = {"file_ids": ids, "outcome": "destroyed", "note": "Certificate 12"}
+        body["done_on"] = "2008-01-31"
         assert call("/outcomes", body) == {"recorded": MAX_IDS}
         sent += ids
     return sent
@@ -75,8 +76,9 @@ def check_many_files():
 
     sent = timed("destroy them all", destroy_page_by_page)
     assert sorted(sent) == [int(row[0]) for row in listed]
-    entries = (entry["file_id"] for items in pages("/outcomes?limit=1000") for entry in items)
-    assert timed("register", lambda: list(entries)) == sent
+    entries = (entry for items in pages("/outcomes?limit=1000") for entry in items)
+    shown = timed("register", lambda: [(entry["file_id"], entry["done_on"]) for entry in entries])
+    assert shown == [(file_id, "2008-01-31") for file_id in sent]
     assert timed("import again", lambda: call("/imports", sheets[0]))["skipped"] == MAX_ROWS
     assert call("/forecast")["total"]["files"] == 0
 
@@ -94,11 +96,13 @@ def check_largest_outcome():
     ids = [item["file"]["id"] for item in timed("largest page", lambda: call("/due"))["items"]]
     note = "\U0001f4a7" * 2000
     body = {"file_ids": ids, "outcome": "kept", "note": note, "until": "8999-12-31"}
+    body["done_on"] = "0001-01-01"
     assert timed("largest outcome", lambda: call("/outcomes", body)) == {"recorded": MAX_IDS}
     assert call("/due") == {"items": []}
 
     *_, last = timed("register", lambda: list(pages("/outcomes?limit=1000")))
     assert [(entry["series"], entry["note"]) for entry in last] == [(name, note) for name in names]
+    assert {entry["done_on"] for entry in last} == {"0001-01-01"}
 
 
 def wait_until_up():
