@@ -37,13 +37,13 @@ data Recorded is Json { recorded: Int }
 
 fn local_date(at: Moment) -> Date { Given<Zone>.get().to_local(at).date }
 
-// No hold covers the file, its retention period has run out, and nobody has kept it past today.
-spec fn may_go(found: Found, history: History, today: Date) -> Bool {
+// No hold covers the file, its retention period has run out by `day`, and it isn't kept past then.
+spec fn may_go(found: Found, history: History, day: Date) -> Bool {
   schedule = history.schedule_for(found.file.dates.value)
   not found.is_held
     and found.file.dates.value.get(schedule.trigger) is some(start)
-    and schedule.due_date(start) <= today
-    and (found.kept_until else today) <= today
+    and schedule.due_date(start) <= day
+    and (found.kept_until else day) <= day
 }
 
 fn record(editor: Editor, edit tx: Tx, new: NewOutcome) -> Created<Recorded> {
@@ -58,7 +58,8 @@ fn record(editor: Editor, edit tx: Tx, new: NewOutcome) -> Created<Recorded> {
           and entries[at].outcome == new.outcome
           and (new.outcome == :kept
             or (histories.get(found.file.series_id) is some(history)
-              and may_go(found, history, today)))
+              and may_go(found, history, today)
+              and may_go(found, history, new.done_on else today)))
       }
   }
 
