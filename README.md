@@ -45,8 +45,8 @@ Each takes a bearer token, apart from `GET /healthz`. A list is paged by `limit`
 | `POST /filters`, `GET /filters`, `DELETE /filters/:id` | The caller's own saved filters, as `{name, filter}` |
 | `GET /forecast`, `GET /forecast.csv` | The forecast from this month on, with a line for each series and a total |
 | `GET /due`, `GET /due.csv` | The files that the forecast counts in one `month`, such as 2027-03, in order of id. It's this month unless given, which includes overdue files |
-| `POST /outcomes` | Records what became of up to 1,000 files, as `{file_ids, outcome, note}`. The outcome is `destroyed` or `transferred`, for files that are due and unheld, or `kept` with an `until` date |
-| `GET /outcomes` | The register, oldest first, with each file as it stood just before. It takes `reference` |
+| `POST /outcomes` | Records what became of up to 1,000 files, as `{file_ids, outcome, note}`. The outcome is `destroyed` or `transferred`, for files that are due and unheld, or `kept` with an `until` date. `done_on` is the day on which that was done or decided, which is today unless given. It can't be later, or before the due date of a file that goes |
+| `GET /outcomes` | The register, in order of recording, with each file as it stood just before that. An entry has its `recorded_at` and its `done_on`, which is null if it's older than that field. It takes `reference` |
 
 The forecast takes `months` (36 unless given). It and the due list are narrowed by all of these that are given: `agency`, `series` and `trigger`, each of which may be repeated, an `action`, a `filter`, and the id of a `saved_filter`. A filter compares `agency`, `series` and `trigger` with quoted texts by `=`, `!=`, `<`, `>`, `in (…)`, `contains`, `starts_with` or `like`, and joins comparisons with `and`, `or` and `not`.
 
@@ -57,7 +57,7 @@ A proof can't see what a SQL statement does, or inside the cache. So each stops 
 
 Proved, for all inputs:
 - **Due dates.** A schedule's date is the same day of the target month, or that month's last day, and is never before the trigger. A file is due then, or on the date that it's kept until if that's later. Its action is `review` if it's kept until its schedule's date or later, and is otherwise its schedule's. That a file keeps its `until` through other changes is only tested.
-- **Outcomes.** Files are recorded as destroyed or transferred only if each, as it was read in that change's turn, is unheld and has reached both its schedule's date and any date that it's kept until. The function that checks a file passes every such file. The register is given one entry for each file, in the order in which they were read. Reading the files, their holds and today's date, what else an entry says, and removing the files are only tested.
+- **Outcomes.** Files are recorded as destroyed or transferred only if each, as it was read in that change's turn, is unheld and has reached both its schedule's date and any date that it's kept until, by its `done_on`. The function that checks a file passes every such file. The register is given one entry for each file, in the order in which they were read. Each has the `done_on` that was sent, or else the day of its `recorded_at`, and never a later one. If its file has gone, that isn't before its `due_on`. Reading the files and their holds, finding the day in the archive's time zone, taking every `done_on` that's allowed, what else an entry says, saving it and removing the files are only tested.
 - **A due list.** Of each batch of files that it reads, it lists just those that a forecast with the same filters counts in that month, in their order, and never a held one. That the batches have every file of the matching series, with its schedule, is only tested. So are cutting the list into pages, and writing its items and its spreadsheet.
 - **Revisions.** A retroactive revision governs every file of its series. Any other leaves a file's schedule alone if its date for that schedule's trigger, or for the revision's, is before the effective date, and takes over every other file. It never gives a file a new due date that's before the effective date. Saving revisions, and reading them back in order, is only tested.
 - **A recount** counts each of its series' files once, wherever its batches end. That assumes that each batch has the series' next files in order of id, which is tested on Postgres. So is finding a file's holds.
@@ -81,6 +81,7 @@ Only tested:
 - The overnight rebuild, including an import or a crash in the middle of one, an import that's under way at 02:00, and one whose clock is wrong.
 - That an import or an outcome is whole or absent through crashes.
 - That a hold, a revision or a correction which races with an outcome either stops it or comes after it. test/two_copies.py races holds with outcomes on two copies.
+- That an entry from before `done_on` shows null there, and all else as it was.
 - That the reference of a file that was destroyed or transferred can't be added, renamed to or imported.
 - test/work_through.py lists and destroys 100,000 files, a page at a time, and sends the largest outcome.
 - That each change waits for an import, while reads and changes to accounts and filters don't. test/costly_filter.py checks that a slow filter doesn't hold up other requests on its core.
