@@ -53,28 +53,33 @@ The forecast takes `months` (36 unless given). It and the due list are narrowed 
 In the spreadsheets, a code or a reference such as 1100-01 is written with a ' before it. One such as MAR12 is written as it is, and a spreadsheet program may show it as a date.
 
 ## What's proved, and what's tested
-A proof can't see what a SQL statement does, or inside the cache. So each stops there, and says what's only tested beyond it.
+The proofs cover the calculations, but not what goes into them or comes out. So for every rule below, these are only tested:
+- Reading a request, and using the month, the filters and the dates that it gives.
+- Reading the clock, and finding the day and the month in the archive's time zone.
+- Reading the right series, files, holds and revisions from the database, in order, and saving changes to it.
+- Writing the reply, whether that's a file's page, a list or a spreadsheet.
+- That a good request is answered, and isn't refused.
 
 Proved, for all inputs:
-- **Due dates.** A schedule's date is the same day of the target month, or that month's last day, and is never before the trigger. A file is due then, or on the date that it's kept until if that's later. Its action is `review` if it's kept until its schedule's date or later, and is otherwise its schedule's. That a file keeps its `until` through other changes is only tested.
-- **Outcomes.** Files are recorded as destroyed or transferred only if each, as it was read in that change's turn, is unheld and has reached both its schedule's date and any date that it's kept until, by its `done_on`. The function that checks a file passes every such file. The register is given one entry for each file, in the order in which they were read. Each has the `done_on` that was sent, or else the day of its `recorded_at`, and never a later one. If its file has gone, that isn't before its `due_on`. Reading the files and their holds, finding the day in the archive's time zone, taking every `done_on` that's allowed, what else an entry says, saving it and removing the files are only tested.
-- **A due list.** Of each batch of files that it reads, it lists just those that a forecast with the same filters counts in that month, in their order, and never a held one. That the batches have every file of the matching series, with its schedule, is only tested. So are cutting the list into pages, and writing its items and its spreadsheet.
-- **Revisions.** A retroactive revision governs every file of its series. Any other leaves a file's schedule alone if its date for that schedule's trigger, or for the revision's, is before the effective date, and takes over every other file. It never gives a file a new due date that's before the effective date. Saving revisions, and reading them back in order, is only tested.
-- **A recount** counts each of its series' files once, wherever its batches end. That assumes that each batch has the series' next files in order of id, which is tested on Postgres. So is finding a file's holds.
-- **A series' line** equals a count, one by one, of the matching files that its stored counts were made from. That holds for any filter and horizon, and for every figure, including `overdue` and `awaiting_trigger`. So it has as many files as match, and with no filter all of them do. A held file counts as held, and in no month. Which files a given filter matches is only tested.
+- **Due dates.** A schedule's date is the same day of the target month, or that month's last day, and is never before the trigger. Unless a file is held or awaiting its trigger, it's due then, or on the date that it's kept until if that's later. Its action is its schedule's, or `review` if it's kept until its schedule's date or later. That a file stays kept through other changes is only tested.
+- **Revisions.** A retroactive revision takes over every file of its series. Any other leaves a file alone if the file's date for the old trigger, or for the new one, is before the effective date, and takes over the rest. Such a revision never gives a file a new due date that's before the effective date.
+- **Outcomes.** A file is recorded as destroyed or transferred only if it's unheld at the recording, and was due by its `done_on`. That covers both its schedule's date and any date that it's kept until.
+- **The register's entries.** An outcome makes one entry for each file. Its `done_on` is the date that was sent, or else the day of its `recorded_at`, and is never after that day. For a destruction or a transfer, it's never before the entry's `due_on`. The rest of what an entry says is only tested.
+- **A recount** counts each of its series' files once.
+- **A series' line.** Every figure equals a count, one by one, of the matching files in the series' stored counts. That holds for any filter and horizon. A held file counts as held, and in no month. Which files match is only tested, even when no filter is given.
 - **The sums.** In every line, the months plus held plus beyond the horizon equal its files, and no figure is negative. The total is the sum of the lines.
-- **The list of lines.** Each series that the database lists has one line, unless the filter rules out its code or each of its files. That no file matches once its series' code is ruled out is only tested.
-- **Stored counts.** What's given to the cache for a series is a recount of that series. It's looked up and forgotten under that series' key, and comes back from the cache's JSON unchanged. That a forecast is then given what the cache returned is only tested.
-- **Changes.** A route or job that writes to schedules, files or holds through a `Change` has taken the archive's lock in the same transaction, and forgotten there the stored counts of each series that the `Change` names. Only src/access.stet can hand out those tables, and today it has no other way to write them.
-- **An import's dates.** Merging a row into a file's dates sets or clears each that has a column, and keeps the others. Reading the sheet and saving the result are only tested.
+- **The list of lines.** Each series has one line, unless the filter rules out its code or each of its files. That a series which is ruled out by its code has no matching file is only tested.
+- **A due list.** Of the files that it reads, it picks just those that a forecast with the same filters counts in that month, and never a held one. That it reads them all, and that its pages skip and repeat none, is only tested.
+- **Stored counts, in part.** They must always equal a full recount, and two steps of that are proved. First, what's stored for a series is a recount of that series. Second, a change to schedules, files or holds waits for its turn, and tells the cache to forget its series' counts. That relies on src/access.stet offering no other way to write them, which is so today. That the cache then never gives out old counts, and that a forecast uses what it gives, is only tested.
+- **An import's dates.** A row sets or clears each date that has a column, and keeps the file's other dates.
 
 Checked at run time:
-- A write through a `Change` can only reach the series that it names.
+- A change can only write to the series whose stored counts it has forgotten.
 - The database refuses to delete a held file, or to move it to another series. Destroying or transferring a file deletes it, so that's refused too.
 - The database refuses to change or remove an entry of the register.
 
-Only tested:
-- The last link in "stored counts equal a full recount": that the cache never gives out counts from before a change that forgot them, on any copy, and that a forecast reads one moment of the archive.
+Also only tested:
+- That no copy's forecast uses counts from before a change, and that each reads one moment of the archive.
   - Generated changes, and four runs of 240, are compared with a plain model after each step, figure by figure and with a month's due list. They cover imports, revisions, holds, outcomes, moves, restarts, nights and new months, with generated filters and horizons.
   - Changes race with forecasts, and land in the middle of one.
   - test/two_copies.py recounts 100,000 files behind two copies of the server.
@@ -85,7 +90,7 @@ Only tested:
 - That the reference of a file that was destroyed or transferred can't be added, renamed to or imported.
 - test/work_through.py lists and destroys 100,000 files, a page at a time, and sends the largest outcome.
 - That each change waits for an import, while reads and changes to accounts and filters don't. test/costly_filter.py checks that a slow filter doesn't hold up other requests on its core.
-- Which months a forecast lists, reading its parameters, and writing its JSON and its spreadsheet.
+- Which months a forecast lists.
 - Who may reach what, that a waiting change isn't made once its token has been replaced, and that no reply tells anyone else what a manager's saved filter says.
 
 With a million files in 2,000 series on four cores, an import of 100,000 took 4 s, and a forecast took 4 s to recount and 0.3 s from stored counts. A due list's spreadsheet of all of them took 6 s, and a page of 1,000 from 0.05 s to 5 s, depending on how far apart its files were. Destroying 1,000 took 0.15 s.
