@@ -44,3 +44,34 @@ All of it was on the built server and Postgres 15.
 - Repeats of an `Idempotency-Key`, the same outcome sent 20 times at once, and 2,000 requests from up to 1,000 callers.
 - An import whose server is killed, whose database connection is ended, or whose upload is cut short. None saved anything.
 - 100,000 files with 32 dates each, a million files in 5,000 series, and the rebuild, which I brought forward by SQL.
+
+## 2027-01-07, second review, at bf982b0
+I looked where the first review didn't, and found one bug. I saw no wrong count or panic. The code hasn't changed since that review, so its two bugs are still open.
+
+### Bugs
+**1. The records can show a file destroyed after a hold was placed on its series.**
+- Input: two copies share a database. FIN keeps files for 7 years after `closure`, and its file F1 was closed on 2018-01-01. Send these without waiting for the answers:
+  1. To the first copy, an import of 100,000 files in another series.
+  2. To the first copy, 0.2 s later, `POST /outcomes` with F1 as `destroyed`.
+  3. To the second copy, 0.1 s after that, `POST /holds` with FIN's `series_id`.
+- Right answer: either the outcome gets 409, or the hold's `placed_at` isn't before the entry's `recorded_at`. README.md says that a hold which races with an outcome either stops it or comes after it, and rule 8 in NOTES.md that no file is recorded as destroyed while it's held. Those two times are all that an auditor has to go by.
+- What it did: both got 201. `GET /holds` shows `placed_at` 17:48:35.009, and `GET /outcomes` shows F1 destroyed with `recorded_at` 17:48:36.429. The hold really took effect after the outcome, and the counts are right. But the records say that F1 went 1.4 s into a legal hold, and the entry can never be changed.
+- It happened in all four tries. One copy with no import does it too, by up to 2 ms: I sent an outcome and a series' hold together 300 times, and 91 ended that way.
+
+### For the owner to decide
+I saw each of these. They follow NOTES.md, or it's silent, but each could hurt someone.
+1. **Can two agencies use the same reference?** If so, one's import overwrites the other's files. Water's 2018-001 was in HR, and due in 2093. Roads imported its own 2018-001, in FIN. That left one file, which was Roads' and overdue for destruction, and no trace of Water's. Roads' 2018-003 overwrote a file that was held, and its 2018-002 was left out because Water had destroyed one. The answer was just `updated` 2 and `skipped` 1.
+2. **Should a revision override one that has a later effective date?** I entered 10 years from 2018-01-01, and then an older law, of 6 years from 2012-01-01. A file that was closed on 2019-06-01 went from being due in 2029 to 2025, with no warning, and I could record it as destroyed.
+3. **How is a mistaken outcome put right?** After the wrong id is recorded as destroyed, the file is out of every forecast. Adding it again gets 409, an import skips it, and nothing can mark its entry as a mistake.
+4. **Should there be a list of accounts?** An entry has only an `account_id`, and no route says whose that is. An admin who didn't note a leaver's id can't look it up to replace their token.
+
+### What I tried
+All of it was on the built server and Postgres 15.
+- Filters' syntax and nesting, agencies with commas, quotes and backslashes, and parameters that are repeated, up to 2,001 of them.
+- Sheets with blank, short or empty rows, stray quotes, a second header or CR line endings, and codes that a spreadsheet would take for numbers.
+- One `Idempotency-Key` from two accounts, for another id or sheet, and after a refusal.
+- A recount that several callers share, when the first hangs up, and when a hold is placed and lifted during it.
+- The rebuild at a real 02:00, set by `TZ`, on two copies, during about 9,500 requests.
+- A restart of Postgres during an import, a copy that freezes during one, a stalled upload, and twelve imports of 15 MB at once.
+- An upgrade from the build before `done_on`, with both builds running. The old entry was unchanged, and a repeat across the upgrade was made once. Until the old copy stops, its new entries get a null `done_on`.
+- Three million files of 5,000 agencies in one series, 20,000 series, a huge series beside 2,000 small ones, 300 revisions in each of 1,000 series, and a register of 400,000 entries. No forecast or list took over 10 s. A due list's spreadsheet of about 200 MB got 507, as NOTES.md says.
