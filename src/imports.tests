@@ -39,3 +39,56 @@ test "an import whose last row is refused saves nothing" {
     expect total() == "[0,0,0] 1 0 1" and admin().get("/files").int_at("items.size") == 1
   })
 }
+
+// ## Another agency's reference
+
+fn add_fin_and_hr() {
+  _ = (add_series("FIN", keep(7 * 12, action: "destroy")), add_series("HR", keep(75 * 12)))
+}
+
+fn is_refused_at(reply: scenarios.Reply, row: Int) -> Bool {
+  reply.status() == 409 and reply.text_at("error").starts_with("Row {row}: ")
+}
+
+fn agency_and_due_date(id: Int) -> Text {
+  page = admin().get("/files/{id}")
+  "{page.text_at("file.agency")} {page.text_at("due_on")}"
+}
+
+test "an import doesn't overwrite another agency's file, unless it's told to" {
+  with_server(() => {
+    add_fin_and_hr()
+    _ = import_rows(["2018-001,HR,Water,2018-01-01"])
+    before = admin().get("/files/1").body
+    of_roads: List<Str> = ["2018-009,FIN,Roads,2018-01-01", "2018-001,FIN,Roads,2018-01-01"]
+    expect is_refused_at(import_rows(of_roads), 3)
+    expect is_refused_at(import_rows(["2018-001,HR,water,2018-01-01"]), 2)
+    expect admin().get("/files").int_at("items.size") == 1
+    expect admin().get("/files/1").body == before and agency_and_due_date(1) == "Water 2093-01-01"
+
+    expect outcome(import_rows(["2018-001,HR,Water,2019-01-01"])) == (0, 1)
+    for query in ["change_agency=false", "change_agency="] {
+      expect is_refused_at(import_rows(of_roads, query: query), 3)
+    }
+
+    expect import_rows(of_roads, query: "change_agency=maybe").status() == 400
+    expect agency_and_due_date(1) == "Water 2094-01-01"
+    expect outcome(import_rows(of_roads, query: "change_agency=true")) == (1, 1)
+    expect agency_and_due_date(1) == "Roads 2025-01-01"
+  })
+}
+
+test "an import doesn't pass over a row because another agency's file has gone" {
+  with_server(() => {
+    add_fin_and_hr()
+    _ = import_rows(["2018-002,FIN,Roads,2018-01-01"])
+    expect scene.post_outcome([1], "kept", "2027-03-01").status() == 201
+    _ = import_rows(["2018-002,FIN,Water,2018-01-01"], query: "change_agency=true")
+    expect scene.post_outcome([1], each("destroyed", "transferred")).status() == 201
+
+    of_roads: List<Str> = ["2018-002,FIN,Roads,2025-01-01"]
+    expect is_refused_at(import_rows(of_roads), 2)
+    expect import_rows(of_roads, query: "change_agency=true").int_at("skipped") == 1
+    expect import_rows(["2018-002,FIN,Water,2018-01-01"]).int_at("skipped") == 1
+  })
+}

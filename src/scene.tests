@@ -130,8 +130,8 @@ pub fn reopen_files_unnoticed() {
   }
 }
 
-pub fn import_rows(rows: [Str], triggers: Str = "closure") -> Reply {
-  admin().post("/imports", "reference,series,agency,{triggers}\n{rows.join("\n")}", :text)
+pub fn import_rows(rows: [Str], triggers: Str = "closure", query: Str = "") -> Reply {
+  admin().post("/imports?{query}", "reference,series,agency,{triggers}\n{rows.join("\n")}", :text)
 }
 
 // Runs `during` while another program has a lock, which keeps the server at one of its statements.
