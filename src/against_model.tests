@@ -39,6 +39,12 @@ fn file_id(reference: Reference) -> Int {
   admin().get("/files?reference={reference}").int_at("items.0.id")
 }
 
+// Every file that the server has, by its id.
+fn served_files() -> Map<Int, TestFile> {
+  listed = json.parse(admin().get("/files").body)
+  Map.of(listed.at("items").items().list(), item => (item.at("id").int(), item.decode<TestFile>()))
+}
+
 fn as_file(paper: Paper) -> TestFile {
   var dates = Map<Text, Text>()
   for event in model.Event.all {
@@ -78,15 +84,31 @@ fn import_sheet(edit archive: Archive, sheet: Sheet) {
 
   // A generated sheet often repeats a reference, so it's also sent without the repeats.
   mended = Sheet { ..sheet, papers: rows }
-  known = rows.count(row => archive.find(row.reference) is not none)
-  retired = rows.count(row => archive.is_retired(row.reference))
-  reply = admin().post("/imports", as_csv(mended), :text)
-  if archive.import_sheet(mended) {
-    expect reply.int_at("added") == rows.size - known - retired
+  before = served_files()
+  is_saved = send_sheet(edit archive, mended, change_agency: false)
+
+  // Whatever the model allows, no file has gone to another agency unasked.
+  after = served_files()
+  expect before.all((id, file) => after.get(id)?.agency == some(file.agency))
+
+  if not is_saved { _ = send_sheet(edit archive, mended, change_agency: true) }
+}
+
+// Returns whether the sheet was saved.
+fn send_sheet(edit archive: Archive, sheet: Sheet, change_agency: Bool) -> Bool {
+  known = sheet.papers.count(row => archive.find(row.reference) is not none)
+  retired = sheet.papers.count(row => archive.is_retired(row.reference))
+  path: Str = if change_agency { "/imports?change_agency=true" } else { "/imports" }
+  reply = admin().post(path, as_csv(sheet), :text)
+  is_saved = archive.import_sheet(sheet, change_agency)
+  if is_saved {
+    expect reply.int_at("added") == sheet.papers.size - known - retired
     expect reply.int_at("updated") == known and reply.int_at("skipped") == retired
   } else {
     expect reply.status() == 409
   }
+
+  is_saved
 }
 
 fn server_time() -> Moment { Moment.from_ms(scenarios.checkpoint().at) }

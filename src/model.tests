@@ -117,9 +117,22 @@ pub fn Archive.rename(edit self, from: Reference, to: Reference) -> Bool {
   true
 }
 
-pub fn Archive.import_sheet(edit self, sheet: Sheet) -> Bool {
+// The agency of the paper that has this reference, or that had it when it went.
+fn Archive.agency_of(self, reference: Reference) -> Agency? {
+  if @is_retired(reference) {
+    @register.last_where(entry => entry.paper.reference == reference)?.paper.agency
+  } else {
+    @find(reference)?.agency
+  }
+}
+
+pub fn Archive.import_sheet(edit self, sheet: Sheet, change_agency: Bool) -> Bool {
   var after = copy self
   for row in sheet.papers {
+    if not change_agency and (@agency_of(row.reference) else row.agency) != row.agency {
+      return false
+    }
+
     if @is_retired(row.reference) { continue }
     before = @find(row.reference)
     closed = if sheet.has_closed { row.closed } else { before?.closed }
