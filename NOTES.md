@@ -17,6 +17,7 @@
 10. An outcome is recorded for all of its files or none, with an entry in the register for each. Nothing ever changes or removes an entry, and each goes on showing all that it showed.
 11. The reference of a file that was destroyed or transferred is never used again.
 12. A new entry's `done_on` is the date that was sent, or else the day on which it was recorded. It's never after that day.
+13. An import never changes a file's agency unless it's told to.
 
 ## Other rules
 - A file that fell due before this month counts in the forecast's first month, since its review still has to be staffed. `overdue` says how many of those there are.
@@ -44,7 +45,7 @@
 - An entry's `until` is null unless its file was kept, and its `due_on` is null if the file was held or awaiting its trigger. The register's `reference` finds entries by the reference that the file had then.
 - Deleting a file is for one that was entered by mistake. It records nothing and frees the reference, even if the file had been kept.
 - An import checks a row whose file was destroyed or transferred like any other, and then passes over it and counts it in `skipped`.
-- An import matches files by reference. An empty cell clears that date, and a date that has no column is kept. A reference may appear only once in a sheet, and its series has to exist.
+- An import matches files by reference. Agencies have to match exactly, even in case, unless `change_agency` is true, and a blank one isn't. An empty cell clears that date, and a date that has no column is kept. A reference may appear only once in a sheet, and its series has to exist.
 - Changes to the archive take turns, so they wait for an import that's under way. One that isn't done in five minutes gets 503, and one whose client has hung up may still be made. Forecasts, other reads, and changes to accounts and filters don't wait.
 - Counts never lag behind an import. It shows at once, and the overnight rebuild counts its series again, ready for the morning.
 - An import that's under way at 02:00 has its series rebuilt as soon as it's saved. One that begins during a rebuild gets another the next night, or at once if its copy's clock hasn't reached 02:00.

@@ -41,7 +41,7 @@ Each takes a bearer token, apart from `GET /healthz`. A list is paged by `limit`
 | `GET /files` | Lists files, and takes `series_id` and `reference` |
 | `GET /files/:id`, `DELETE /files/:id` | Shows a file with its schedule, status, due date, `action` and any `kept_until`, or removes one that was entered by mistake |
 | `POST /holds`, `GET /holds`, `DELETE /holds/:id` | Places a hold, as `{reason}` with a `series_id` or a `file_id`, lists the holds, or lifts one |
-| `POST /imports` | Adds or updates files from a CSV. Its columns are `reference`, `series` (the code) and `agency`, and then one of dates for each trigger. It counts the rows as `added`, `updated` or `skipped`, and its series are rebuilt at the next 02:00 |
+| `POST /imports` | Adds or updates files from a CSV. Its columns are `reference`, `series` (the code) and `agency`, and then one of dates for each trigger. It counts the rows as `added`, `updated` or `skipped`, and its series are rebuilt at the next 02:00. It takes `change_agency` |
 | `POST /filters`, `GET /filters`, `DELETE /filters/:id` | The caller's own saved filters, as `{name, filter}` |
 | `GET /forecast`, `GET /forecast.csv` | The forecast from this month on, with a line for each series and a total |
 | `GET /due`, `GET /due.csv` | The files that the forecast counts in one `month`, such as 2027-03, in order of id. It's this month unless given, which includes overdue files |
@@ -49,6 +49,8 @@ Each takes a bearer token, apart from `GET /healthz`. A list is paged by `limit`
 | `GET /outcomes` | The register, in order of recording, with each file as it stood just before that. An entry has its `recorded_at` and its `done_on`, which is null if it's older than that field. It takes `reference` |
 
 The forecast takes `months` (36 unless given). It and the due list are narrowed by all of these that are given: `agency`, `series` and `trigger`, each of which may be repeated, an `action`, a `filter`, and the id of a `saved_filter`. A filter compares `agency`, `series` and `trigger` with quoted texts by `=`, `!=`, `<`, `>`, `in (…)`, `contains`, `starts_with` or `like`, and joins comparisons with `and`, `or` and `not`.
+
+**References must be unique across agencies.** An import gets 409, naming the row, if a row's agency isn't that of the file with its reference, even one that was destroyed or transferred. `POST /imports?change_agency=true` takes such rows as corrections, and so overwrites the other agency's files.
 
 In the spreadsheets, a code or a reference such as 1100-01 is written with a ' before it. One such as MAR12 is written as it is, and a spreadsheet program may show it as a date.
 

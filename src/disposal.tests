@@ -110,7 +110,8 @@ fn keep_two_until_march() {
   expect due("month=2027-03&action=review") == "F3 H1 H2"
   expect total().starts_with("[0,0,3] ")
   expect post_outcome([h1], "transferred").status() == 409
-  expect import_rows(["F3,FIN,Roads,2020-01-16"]).int_at("updated") == 1
+  expect import_rows(["F3,FIN,Roads,2020-01-16"], query: "change_agency=true").int_at("updated")
+    == 1
   expect due_and_action(f3) == "2027-03-01 review"
 }
 
@@ -234,7 +235,7 @@ test "of two managers and an import that race, one destroys the file and none br
   with_server(() => {
     id = add_overdue_file()
     statuses = simulate(only: [], () => tasks.map_index(3, n => match n {
-      0 => import_rows(["f,A,Roads,2020-01-01"]).status()
+      0 => import_rows(["f,A,Roads,2020-01-01"], query: "change_agency=true").status()
       else => post_outcome([id], "destroyed").status()
     }))
 

@@ -59,6 +59,11 @@ fn read_entry(row: Int, cells: [Text]) -> Entry {
 }
 
 fn read_name(row: Int, column: Literal, cell: Str) -> Name {
+  // The database would refuse this too, but doesn't see a row that's passed over.
+  if cell.contains("\u{0}") {
+    fail error.bad_request("Row {row}: the {column} can't have a NUL.")
+  }
+
   Name.of(cell) else fail error.bad_request(
     "Row {row}: the {column} must have 1 to 200 characters, with no space at either end."
   )

@@ -20,9 +20,10 @@ pub fn add_routes(edit router: http.Router<User>) {
 
 const batch_size = 2000
 
+data Options is http.Query { change_agency: Bool? }
 data Imported is Json { added: Int, updated: Int, skipped: Int, rebuild_at: Moment }
 
-fn import_files(editor: Editor, edit tx: Tx, body: http.Body) -> Imported {
+fn import_files(editor: Editor, edit tx: Tx, options: Options, body: http.Body) -> Imported {
   sheet = import_sheet.read(body.bytes)
   series_ids = find_series(edit tx, sheet.entries)
 
@@ -37,9 +38,12 @@ fn import_files(editor: Editor, edit tx: Tx, body: http.Body) -> Imported {
   change = editor.change(edit tx, changed_ids)
   var updated = 0, skipped = 0
   for batch in sheet.entries.chunks(batch_size) {
-    wanted = without_retired(edit tx, batch)
+    known = look_up(edit tx, batch)
+    if options.change_agency != some(true) { must_keep_agencies(batch, known) }
+    wanted = batch.filter(entry => not known.retired.has(entry.reference))
+    save_batch(edit tx, change, sheet, wanted, known.existing, series_ids)
     skipped += batch.size - wanted.size
-    updated += save_batch(edit tx, change, sheet, wanted, series_ids)
+    updated += known.existing.size
   }
 
   Imported { added: sheet.entries.size - updated - skipped, updated, skipped, rebuild_at }
@@ -59,34 +63,46 @@ fn find_series(edit tx: Tx, entries: [Entry]) -> Map<Text, Int> {
   ids
 }
 
-// Leaves out the rows whose files were destroyed or transferred.
-fn without_retired(edit tx: Tx, batch: [Entry]) -> List<Entry> {
-  retired = register.retired(edit tx, batch.map(entry => entry.reference))
+// The files that have a batch's references, and the last agencies of those that have gone.
+data Known { existing: Map<Text, Found>, retired: Map<Text, Text> }
+
+fn look_up(edit tx: Tx, batch: [Entry]) -> Known {
+  references = batch.map(entry => entry.reference)
+  found =
+    tx.all<Found>("select * from {files.with_holds()} as found where reference = any({references})")
+
+  Known {
+    existing: Map.of(found, one => (copy one.file.reference, copy one)),
+    retired: register.retired(edit tx, references),
+  }
+}
+
+// A sheet can't show whether a row corrects a file's agency, or is another agency's file.
+fn must_keep_agencies(batch: [Entry], known: Known) {
   for entry in batch {
-    // For a row that's saved, it's the database that checks this.
-    if retired.has(entry.reference) and entry.agency.contains("\u{0}") {
-      fail error.bad_request("Row {entry.row}: the agency can't have a NUL.")
+    agency = known.existing.get(entry.reference)?.file.agency
+      else known.retired.get(entry.reference)
+      else continue
+
+    if agency != entry.agency {
+      fail error.conflict(
+        "Row {entry.row}: that reference is another agency's. If this is a correction, send change_agency=true.",
+        code: "other_agency",
+      )
     }
   }
-
-  batch.filter(entry => not retired.has(entry.reference))
 }
 
 data FileRow is Row { reference: Text, series_id: Int, agency: Text, dates: json.AsText<Dates> }
 
-// Returns how many of the batch's files were there already.
 fn save_batch(
   edit tx: Tx,
   change: Change,
   sheet: Sheet,
   batch: [Entry],
+  existing: Map<Text, Found>,
   series_ids: Map<Text, Int>,
-) -> Int {
-  references = batch.map(entry => entry.reference)
-  found =
-    tx.all<Found>("select * from {files.with_holds()} as found where reference = any({references})")
-
-  existing = Map.of(found, one => (copy one.file.reference, copy one))
+) {
   rows = batch.map(entry => {
     series_id = series_ids[entry.series]
     var dates_before: Dates = Map()
@@ -107,6 +123,4 @@ fn save_batch(
     (reference) do update
     set series_id = excluded.series_id, agency = excluded.agency, dates = excluded.dates
     """)
-
-  existing.size
 }

@@ -17,7 +17,8 @@ test "an import adds, updates and moves files, and shows at once" {
     expect total() == "[1,0,0] 0 1 2"
 
     // This sheet doesn't name A or the closure dates.
-    again = import_rows(["f,B,Roads,2020-01-01", "h,B,Roads,"], triggers: "final_payment")
+    rows: List<Str> = ["f,B,Roads,2020-01-01", "h,B,Roads,"]
+    again = import_rows(rows, triggers: "final_payment", query: "change_agency=true")
     expect outcome(again) == (1, 1)
     expect total("series=A") == "[0,0,0] 0 1 1" and total("agency=Roads") == "[0,1,0] 0 1 2"
     expect outcome(import_rows([])) == (0, 0)
@@ -31,7 +32,12 @@ test "an import whose last row is refused saves nothing" {
     _ = scene.hold_file(admin().get("/files").int_at("items.0.id"))
 
     good = List.filled_by(batch_size, n => "{n},A,Water,2027-02-01")
-    for (last, status) in [("x,C,Water,", 400), ("x,A,Water,soon", 400), ("held,B,Water,", 409)] {
+    for (last, status) in [
+      ("x,C,Water,", 400),
+      ("x,A,Water,soon", 400),
+      ("held,B,Water,", 409),
+      ("held,A,Roads,", 409),
+    ] {
       reply = import_rows((good + [copy last]).map(row => row[..]))
       expect reply.status() == status and reply.contains("Row {batch_size + 2}")
     }

@@ -128,7 +128,8 @@ test "the reference of a file that has gone can't be used again, though a delete
 
     gone = TestFile { reference: "gone", series_id }
     expect scene.post_file(gone).status() == 409 and scene.put_file(3, gone).status() == 409
-    reply = scene.import_rows(["gone,A,Water,2020-01-01", "mistake,A,Water,", "other,A,Roads,"])
+    rows: List<Str> = ["gone,A,Water,2020-01-01", "mistake,A,Water,", "other,A,Roads,"]
+    reply = scene.import_rows(rows, query: "change_agency=true")
     expect ["added", "updated", "skipped"].map(figure => reply.int_at(figure)) == [1, 1, 1]
     expect scene.import_rows(["gone,A,Water,"]).int_at("skipped") == 1
     expect total() == "[0,0,0] 0 2 2"
@@ -198,7 +199,8 @@ test "`until` stays through corrections, moves and imports, and goes only with t
     moved = TestFile { reference: "g", series_id: b, dates: closed("2020-01-01") }
     expect scene.put_file(id, moved).status() == 200
     expect shown(id) == "2027-04-01 review 2027-04-01"
-    expect scene.import_rows(["g,A,Roads,2001-01-01"]).int_at("updated") == 1
+    imported = scene.import_rows(["g,A,Roads,2001-01-01"], query: "change_agency=true")
+    expect imported.int_at("updated") == 1
     expect shown(id) == "2027-04-01 review 2027-04-01"
     expect post_outcome([id], "destroyed").status() == 409
 

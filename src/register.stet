@@ -40,12 +40,17 @@ pub fn add(editor: Editor, edit tx: Tx, entries: [Entry]) {
   _ = tx.insert_all(editor.register(), entries)
 }
 
-// Returns those of the references whose files were destroyed or transferred.
-pub fn retired(edit tx: Tx, references: [Text]) -> Set<Text> {
-  Set.of(tx.all<Text>("""
-    select reference from {access.register()}
+data Retired is Row { reference: Text, agency: Text }
+
+// Returns those of the references whose files were destroyed or transferred, each with the file's
+// last agency.
+pub fn retired(edit tx: Tx, references: [Text]) -> Map<Text, Text> {
+  rows = tx.all<Retired>("""
+    select reference, agency from {access.register()}
     where reference = any({references}) and outcome in ('destroyed', 'transferred')
-    """))
+    """)
+
+  Map.of(rows, row => (copy row.reference, copy row.agency))
 }
 
 data Numbered is Row { id: Int, entry: Entry }
