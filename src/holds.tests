@@ -55,6 +55,25 @@ test "a held file can be corrected, but not deleted or moved" {
   })
 }
 
+test "a file keeps its reference until the last of its holds is lifted" {
+  with_server(() => {
+    series_id = add_series("FIN", keep(7 * 12))
+    file = TestFile { reference: "B", series_id, dates: closed("2018-01-01") }
+    renamed = TestFile { ..file, reference: "B2" }
+    id = add_file(file)
+    on_file = hold_file(id)
+    expect put_file(id, renamed).status() == 409
+    corrected = TestFile { ..file, agency: "Roads", dates: closed("2019-01-01") }
+    expect put_file(id, corrected).status() == 200
+
+    on_series = hold_series(series_id)
+    scene.lift(on_file)
+    expect put_file(id, renamed).status() == 409
+    scene.lift(on_series)
+    expect put_file(id, renamed).status() == 200
+  })
+}
+
 test "a hold is on one thing that exists" {
   with_server(() => {
     _ = add_file(TestFile { reference: "f", series_id: add_series("A", keep(1)) })

@@ -210,6 +210,39 @@ test "`until` stays through corrections, moves and imports, and goes only with t
   })
 }
 
+test "a file that's kept past today can't be deleted or renamed" {
+  with_server(() => {
+    scenarios.move_clock(24h * -45)
+    (fin, hr) = (add_series("FIN", keep(7 * 12)), add_series("HR", keep(75 * 12)))
+    file = TestFile { reference: "K", series_id: fin, dates: closed("2018-01-01") }
+    id = add_file(file)
+    expect post_outcome([id], "kept", "2040-01-01").status() == 201
+    expect admin().delete("/files/{id}").status() == 409
+    expect scene.put_file(id, TestFile { ..file, reference: "K2" }).status() == 409
+    expect shown(id) == "2040-01-01 review 2040-01-01"
+    expect scene.put_file(id, TestFile { ..file, series_id: hr }).status() == 200
+
+    expect post_outcome([id], "kept", "2027-01-16").status() == 201
+    expect admin().delete("/files/{id}").status() == 409
+    expect post_outcome([id], "kept", "2027-01-15").status() == 201
+    expect admin().delete("/files/{id}").status() == 204 and register_size() == 3
+  })
+}
+
+test "a kept file is protected until its date begins in the archive's time zone" {
+  scene.with_settings(["TZ=HST10"], () => {
+    file = TestFile { reference: "f", series_id: add_series("A", keep(1)) }
+    id = add_file(file)
+    expect post_outcome([id], "kept", "2027-03-01").status() == 201
+    renamed = TestFile { ..file, reference: "g" }
+    expect scene.put_file(id, renamed).status() == 409
+    expect admin().delete("/files/{id}").status() == 409
+    scenarios.wait(1h)
+    expect scene.put_file(id, renamed).status() == 200
+    expect admin().delete("/files/{id}").status() == 204
+  })
+}
+
 test "only `kept` takes `until`, and needs one from today in the archive's time zone" {
   scene.with_settings(["TZ=HST10"], () => {
     for until in ["2027-02-27", "9000-01-01", "2027-02-30", ""] {
