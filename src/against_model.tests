@@ -150,11 +150,11 @@ fn take_step(edit archive: Archive, step: Step) {
     :import_sheet(sheet) => import_sheet(edit archive, sheet)
     :rename(from, to) => if archive.find(from) is some(paper) {
       reply = scene.put_file(file_id(from), as_file(Paper { ..paper, reference: to }))
-      expect reply.status() == if archive.rename(from, to) { 200 } else { 409 }
+      expect reply.status() == if archive.rename(from, to, "{today()}") { 200 } else { 409 }
     }
     :delete(reference) => if archive.find(reference) is some(paper) {
       reply = admin().delete("/files/{file_id(reference)}")
-      expect reply.status() == if archive.delete(paper) { 204 } else { 409 }
+      expect reply.status() == if archive.delete(paper, "{today()}") { 204 } else { 409 }
     }
     :revise(rule) => {
       schedule = keep(rule.period, rule.event.name, rule.action.name)
@@ -184,6 +184,19 @@ fn take_step(edit archive: Archive, step: Step) {
     :next_night => move_to(edit archive, today().plus_days(1))
     :next_month => move_to(edit archive, today().with_day(1).plus_months(1))
     :restart => restart()
+  }
+}
+
+// Whatever the model allows, a file that's held or kept is still there under its own reference, so
+// no import can bring that back unprotected.
+fn take_harmless_step(edit archive: Archive, step: Step) {
+  protected = archive.papers.filter(paper => archive.is_protected(paper, "{today()}"))
+  references = protected.map(paper => "{paper.reference}")
+  before = served_files()
+  take_step(edit archive, step)
+  after = served_files()
+  for id, file in before {
+    if references.has(file.reference) { expect after.get(id)?.reference == some(file.reference) }
   }
 }
 
@@ -310,7 +323,7 @@ fn take_steps(steps: [(Step, Query)]) {
     for code in Code.all { expect add_series(code.name, keep(2)) == series_id(code) }
     var archive = Archive {}
     for turn, (step, query) in steps {
-      take_step(edit archive, step)
+      take_harmless_step(edit archive, step)
       compare_forecasts(archive, query)
       compare_due_lists(archive, query, turn)
     }

@@ -75,6 +75,10 @@ pub fn Archive.is_held(self, paper: Paper) -> Bool {
   @holds.has(:series(paper.series)) or @holds.has(:file(paper.reference))
 }
 
+pub fn Archive.is_protected(self, paper: Paper, today: Str) -> Bool {
+  @is_held(paper) or (@kept_until.get(paper.reference) is some(until) and until.text() > today)
+}
+
 pub fn Archive.is_retired(self, reference: Reference) -> Bool {
   @register.any(entry => entry.paper.reference == reference and entry.outcome is not :kept(_))
 }
@@ -98,22 +102,22 @@ pub fn Archive.put(edit self, paper: Paper) -> Bool {
   true
 }
 
-pub fn Archive.delete(edit self, paper: Paper) -> Bool {
-  if @is_held(paper) { return false }
+pub fn Archive.delete(edit self, paper: Paper, today: Str) -> Bool {
+  if @is_protected(paper, today) { return false }
   @papers.retain(other => other.reference != paper.reference)
   _ = @kept_until.swap_remove(paper.reference)
   true
 }
 
-// A paper's holds, and the date that it's kept until, follow it to its new reference.
-pub fn Archive.rename(edit self, from: Reference, to: Reference) -> Bool {
+// The date that a paper was kept until follows it to its new reference.
+pub fn Archive.rename(edit self, from: Reference, to: Reference, today: Str) -> Bool {
+  if to != from and @find(from) is some(paper) and @is_protected(paper, today) { return false }
   if @is_retired(to) or (to != from and @find(to) is not none) { return false }
   if @kept_until.swap_remove(from) is some(until) { @kept_until[to] = until }
   for edit paper in @papers {
     if paper.reference == from { paper.reference = to }
   }
 
-  @holds = @holds.map(target => if target == :file(from) { Target.file(to) } else { target })
   true
 }
 
@@ -168,7 +172,7 @@ pub fn Archive.record(
   } else {
     if not entries.all(entry => entry.status[0].is_digit() and entry.status <= today) { return 409 }
     if entries.any(entry => entry.done_on < entry.status) { return 409 }
-    for paper in papers { _ = @delete(paper) }
+    for paper in papers { _ = @delete(paper, today) }
   }
 
   @register.append(entries)
