@@ -18,6 +18,7 @@
 11. The reference of a file that was destroyed or transferred is never used again.
 12. A new entry's `done_on` is the date that was sent, or else the day on which it was recorded. It's never after that day.
 13. An import never changes a file's agency unless it's told to.
+14. A file that's held, or kept past today, keeps its reference and can't be deleted.
 
 ## Other rules
 - A file that fell due before this month counts in the forecast's first month, since its review still has to be staffed. `overdue` says how many of those there are.
@@ -43,7 +44,7 @@
 - A kept file's action is `review` when its schedule's date is on or before `until`, even while it's held. Every other file's action is its schedule's.
 - The register is in order of recording, whatever each `done_on`. That's null in an entry from before the register had it.
 - An entry's `until` is null unless its file was kept, and its `due_on` is null if the file was held or awaiting its trigger. The register's `reference` finds entries by the reference that the file had then.
-- Deleting a file is for one that was entered by mistake. It records nothing and frees the reference, even if the file had been kept.
+- Deleting a file is for one that was entered by mistake. It records nothing and frees the reference. A kept file can be deleted or renamed from the day of its `until`, so to undo a mistaken keep, keep the file until today.
 - An import checks a row whose file was destroyed or transferred like any other, and then passes over it and counts it in `skipped`.
 - An import matches files by reference. Agencies have to match exactly, even in case, unless `change_agency` is true, and a blank one isn't. An empty cell clears that date, and a date that has no column is kept. A reference may appear only once in a sheet, and its series has to exist.
 - Changes to the archive take turns, so they wait for an import that's under way. One that isn't done in five minutes gets 503, and one whose client has hung up may still be made. Forecasts, other reads, and changes to accounts and filters don't wait.

@@ -37,9 +37,9 @@ Each takes a bearer token, apart from `GET /healthz`. A list is paged by `limit`
 | `POST /series`, `GET /series` | Adds a series, as `{code, title, schedule}`, or lists them. A schedule's `action` is `review` or `destroy` |
 | `POST /series/:id/revisions` | Revises its schedule, as `{schedule, effective}` with a date, or `{schedule, retroactive: true}` |
 | `GET /series/:id/schedule` | Shows the original schedule and each revision |
-| `POST /files`, `PUT /files/:id` | Adds or replaces a file, as `{reference, series_id, agency, dates}`. `dates` is like `{"closure": "2027-01-31"}` |
+| `POST /files`, `PUT /files/:id` | Adds or replaces a file, as `{reference, series_id, agency, dates}`. `dates` is like `{"closure": "2027-01-31"}`. Renaming a file that's held, or kept past today, gets 409 |
 | `GET /files` | Lists files, and takes `series_id` and `reference` |
-| `GET /files/:id`, `DELETE /files/:id` | Shows a file with its schedule, status, due date, `action` and any `kept_until`, or removes one that was entered by mistake |
+| `GET /files/:id`, `DELETE /files/:id` | Shows a file with its schedule, status, due date, `action` and any `kept_until`, or removes one that was entered by mistake, unless it's held or kept past today |
 | `POST /holds`, `GET /holds`, `DELETE /holds/:id` | Places a hold, as `{reason}` with a `series_id` or a `file_id`, lists the holds, or lifts one |
 | `POST /imports` | Adds or updates files from a CSV. Its columns are `reference`, `series` (the code) and `agency`, and then one of dates for each trigger. It counts the rows as `added`, `updated` or `skipped`, and its series are rebuilt at the next 02:00. It takes `change_agency` |
 | `POST /filters`, `GET /filters`, `DELETE /filters/:id` | The caller's own saved filters, as `{name, filter}` |

@@ -211,6 +211,24 @@ test "an outcome that waits for its turn is judged by the change that was ahead 
   })
 }
 
+test "a rename that waits for its turn is stopped by a hold or a keep that was ahead of it" {
+  with_server(() => {
+    id = add_overdue_file()
+    rival = each(Rival.file_hold, Rival.series_hold, Rival.keeping)
+    _ = tasks.all(
+      () => scene.while_locked("hold, file in share mode", () => wait(2s)),
+      () => {
+        wait(500ms)
+        expect rival.send().status() == 201
+      },
+      () => {
+        wait(1s)
+        expect scene.put_file(id, TestFile { reference: "g", series_id: 1 }).status() == 409
+      },
+    )
+  })
+}
+
 test "an outcome that waits past midnight is judged and dated by the new day" {
   scene.with_settings(["TZ=HST10"], () => {
     series_id = add_series("A", keep(1))

@@ -9,6 +9,7 @@ import server/owned
 import server/row_ids { Id }
 import server/verbs { Verbs }
 import ./access { Editor, Files, User }
+import ./days { local_date }
 import ./names { Name }
 import ./register
 import ./retention { Action, Dates, History, Schedule }
@@ -124,10 +125,23 @@ fn show_file(_: SignedIn<User>, edit tx: Tx, id: Int) -> FileStatus {
   found.status(schedules.history(edit tx, found.file.series_id))
 }
 
+// If a held or kept file's reference were freed, an import could add it again with no protection.
+fn must_be_unprotected(found: Found, what: Literal) {
+  if found.is_held { fail error.conflict("A file under a hold can't be {what}.") }
+  if found.kept_until is some(until) and until > local_date(Clock.now()) {
+    fail error.conflict("A file that's kept past today can't be {what}.")
+  }
+}
+
 fn replace_file(editor: Editor, edit tx: Tx, id: Int, new: NewFile) -> File {
-  before = find(edit tx, id).file
+  found = find(edit tx, id)
+  before = found.file
   series.must_exist(edit tx, new.series_id)
-  if new.reference != before.reference { must_not_be_retired(edit tx, new.reference) }
+  if new.reference != before.reference {
+    must_not_be_retired(edit tx, new.reference)
+    must_be_unprotected(found, "renamed")
+  }
+
   NewFile { reference, series_id, agency, dates } = new
   after = File { id: before.id, reference, series_id, agency, dates }
   change = editor.change(edit tx, [before.series_id, after.series_id])
@@ -136,10 +150,8 @@ fn replace_file(editor: Editor, edit tx: Tx, id: Int, new: NewFile) -> File {
 }
 
 fn delete_file(editor: Editor, edit tx: Tx, id: Int) {
-  Found { file, is_held, .. } = find(edit tx, id)
-
-  // The database would refuse too, but wouldn't say why.
-  if is_held { fail error.conflict("A file under a hold can't be deleted.") }
-  change = editor.change(edit tx, [file.series_id])
-  tx.delete(change.files(), file)
+  found = find(edit tx, id)
+  must_be_unprotected(found, "deleted")
+  change = editor.change(edit tx, [found.file.series_id])
+  tx.delete(change.files(), found.file)
 }

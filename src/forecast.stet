@@ -3,16 +3,15 @@ import csv
 import error
 import format { Flat }
 import json { Json }
-import settings { Given }
 import tasks
 import time { YearMonth }
-import zone { Zone }
 import server/db { Tx }
 import server/http { SignedIn }
 import server/sheets
 import server/verbs { Verbs }
 import ./access { User }
 import ./counts { Counts, are_counts_of, group_of, standing_of }
+import ./days { local_date }
 import ./files { Found }
 import ./retention { Action, History }
 import ./saved_filters
@@ -51,7 +50,7 @@ pub fn Filters.selection(self, caller: SignedIn<User>, edit tx: Tx) -> Selection
   chosen
 }
 
-pub fn this_month() -> YearMonth { Given<Zone>.get().to_local(Clock.now()).date.year_month() }
+pub fn this_month() -> YearMonth { local_date(Clock.now()).year_month() }
 
 data SeriesLine is Json { series: Series, line: Flat<Line> }
 data Forecast is Json { months: List<YearMonth>, lines: List<SeriesLine>, total: Line }

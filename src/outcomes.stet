@@ -1,12 +1,11 @@
 // Records what became of some files: all of them, or none.
 import error
 import json { Json }
-import settings { Given }
 import time { Date }
-import zone { Zone }
 import server/db { Tx }
 import server/http { Created }
 import ./access { Editor, User }
+import ./days { local_date }
 import ./files { Found }
 import ./names { Description }
 import ./register { Entry, Outcome }
@@ -34,8 +33,6 @@ data NewOutcome is Json {
 }
 
 data Recorded is Json { recorded: Int }
-
-fn local_date(at: Moment) -> Date { Given<Zone>.get().to_local(at).date }
 
 // No hold covers the file, its retention period has run out by `day`, and it isn't kept past then.
 spec fn may_go(found: Found, history: History, day: Date) -> Bool {

@@ -196,16 +196,19 @@ test "`until` stays through corrections, moves and imports, and goes only with t
     (a, b) = (add_series("A", keep(1)), add_series("B", keep(2)))
     id = add_file(TestFile { reference: "f", series_id: a })
     expect post_outcome([id], "kept", "2027-04-01").status() == 201
-    moved = TestFile { reference: "g", series_id: b, dates: closed("2020-01-01") }
+    moved = TestFile { reference: "f", series_id: b, dates: closed("2020-01-01") }
     expect scene.put_file(id, moved).status() == 200
     expect shown(id) == "2027-04-01 review 2027-04-01"
-    imported = scene.import_rows(["g,A,Roads,2001-01-01"], query: "change_agency=true")
+    imported = scene.import_rows(["f,A,Roads,2001-01-01"], query: "change_agency=true")
     expect imported.int_at("updated") == 1
     expect shown(id) == "2027-04-01 review 2027-04-01"
     expect post_outcome([id], "destroyed").status() == 409
 
+    scenarios.move_clock(24h * 31)
+    expect scene.put_file(id, TestFile { ..moved, reference: "g" }).status() == 200
+    expect shown(id) == "2027-04-01 review 2027-04-01"
     expect admin().delete("/files/{id}").status() == 204
-    expect shown(add_file(TestFile { ..moved, reference: "f" })) == "2020-03-01 review -"
+    expect shown(add_file(moved)) == "2020-03-01 review -"
     expect admin().get("/outcomes?reference=f").text_at("items.0.until") == "2027-04-01"
   })
 }
