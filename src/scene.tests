@@ -8,6 +8,7 @@ import server/scenarios { Reply, TestClient, as_user, becomes_true, wait }
 import server/test_db
 import ./database
 import ./main
+import ./access
 
 const admin_token: Str = "the admin's token for tests"
 
@@ -168,6 +169,23 @@ pub fn slow_import(how_long: Duration) {
       sheet = "reference,series,agency"
       expect admin().with_timeout(1h).post("/imports", "{sheet}\nslow,A,Water", :text).status()
         == 200
+    },
+  )
+}
+
+// Takes a second to begin a change on another copy, which then has the archive for `how_long`. Two
+// of this copy's changes can wait for it in the database.
+pub fn slow_change_elsewhere(how_long: Duration) {
+  _ = tasks.all(
+    () => while_locked("saved_filter", () => wait(1s + how_long)),
+    () => {
+      wait(500ms)
+      with db.Db = test_db.of_scene() {
+        db.transaction(tx => {
+          _ = access.take_turn(edit tx, account_id: 1)
+          _ = tx.all<Int>(db.unchecked("select id from saved_filter"))
+        })
+      }
     },
   )
 }
