@@ -1,5 +1,7 @@
 // Tests that the records never show a file that went while it was under a hold.
+import json { Json }
 import keys
+import random { Rng }
 import tasks
 import time
 import server/db
@@ -47,5 +49,73 @@ test "a hold isn't dated before a destruction, even by a copy whose clock is beh
     move_clock(5s * -1)
     _ = scene.hold_series(1)
     expect first_time("/holds", "placed_at") == first_time("/outcomes", "recorded_at")
+  })
+}
+
+// ## Long runs
+// Holds, lifts and outcomes wait for their turns in pairs, as the clock jumps either way. Whatever
+// is taken or refused, an auditor then has to find no entry inside a hold.
+
+const file_count = 30
+
+data Hold is Json { id: Int, series_id: Int?, file_id: Int?, placed_at: Moment }
+data Entry is Json { file_id: Int, recorded_at: Moment }
+
+type Act = hold_series | hold_file(id: Int) | lift(id: Int) | dispose(id: Int, outcome: Text)
+
+fn listed<T: Json + Owned>(path: Str) -> List<T> {
+  json.decode<List<T>>(admin().get(path).json_at("items"))
+}
+
+fn random_act(edit rng: Rng, standing: [Hold]) -> Act {
+  if rng.choice(standing) is some(hold) and rng.chance(0.6) { return :lift(id: hold.id) }
+  id = 1 + rng.below(file_count)
+  match rng.below(6) {
+    0 | 1 => :hold_series
+    2 => :hold_file(id: id)
+    else => :dispose(id: id, outcome: if rng.chance(0.5) { "destroyed" } else { "transferred" })
+  }
+}
+
+fn Act.send(self) {
+  reply = match self {
+    :hold_series => admin().post("/holds", `{"series_id":1,"reason":"Suit"}`)
+    :hold_file(id) => admin().post("/holds", "\{\"file_id\":{id},\"reason\":\"Suit\"}")
+    :lift(id) => admin().delete("/holds/{id}")
+    :dispose(id, outcome) => post_outcome([id], outcome)
+  }
+
+  expect reply.status() is 201 | 204 | 404 | 409
+}
+
+fn race(acts: [Act]) {
+  _ = tasks.all(
+    () => scene.slow_change_elsewhere(1s),
+    () => tasks.map_index(acts.size, at => {
+      wait(1.2s + 100ms * at)
+      acts[at].send()
+    }),
+  )
+}
+
+fn Hold.is_on(self, entry: Entry) -> Bool { (@file_id else entry.file_id) == entry.file_id }
+
+test "whatever the order and the clocks, no entry shows a file that went under a hold" {
+  set_time_limit(5m)
+  var rng = random.new(each(0..3))
+  with_server(() => {
+    fill_fin(file_count)
+    for _ in 0..60 {
+      move_clock([0s, 0s, 10s, 10s * -1, 24h, 24h * -1, 72h][rng.below(7)])
+      standing = listed<Hold>("/holds")
+      race(List.filled_by(2, _ => random_act(edit rng, standing)))
+
+      entries = listed<Entry>("/outcomes")
+      for hold in listed<Hold>("/holds") {
+        expect not entries.any(entry => hold.is_on(entry) and entry.recorded_at > hold.placed_at)
+      }
+    }
+
+    expect listed<Entry>("/outcomes").size >= 5
   })
 }

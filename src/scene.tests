@@ -139,7 +139,7 @@ pub fn import_rows(rows: [Str], triggers: Str = "closure", query: Str = "") -> R
 pub fn while_locked(lock: Str, during: concurrent fn()) {
   with db.Db = test_db.of_scene() {
     _ = db.execute(db.unchecked("""
-      create function take_lock(what text) returns bigint language plpgsql
+      create or replace function take_lock(what text) returns bigint language plpgsql
       as $$ begin execute 'lock table ' || what; return 0; end $$
       """))
 
