@@ -37,6 +37,7 @@
 - In a filtered forecast, each line counts only the matching files. A series with none is left out, unless its code alone satisfies the filter and no `action` is given.
 - The spreadsheets mark only the codes, references and agencies that look like numbers or formulas with a ', and not every code that has a digit.
 - A held file's dates and agency can still be corrected. Its retention period keeps running, so it may be overdue as soon as the hold is lifted.
+- A hold's `placed_at` is when it gets its turn. If the copies' clocks disagree, a series' hold is dated no earlier than the last destruction or transfer in that series.
 - A hold on a series covers files that join it later. Lifting a hold deletes it.
 - Any outcome may follow either action. "Today" is the date in the archive's time zone when the outcome gets its turn, which is also its `recorded_at`.
 - A `done_on` after today gets 400, before any file is looked for. A destruction or a transfer gets 409 if its `done_on` is before any of its files' due dates. Holds and due dates are taken as they stand at the recording, so a hold stops an outcome even if it was placed after `done_on`.

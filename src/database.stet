@@ -138,5 +138,12 @@ pub Migrations is db.Schema {
     db_rules.on_delete("entry_is_never_removed", "outcome", "false"),
     db.step("add_kept_until", "alter table file add kept_until date"),
     db.step("add_done_on", "alter table outcome add done_on date"),
+    db.step(
+      "index_outcome_by_series",
+      """
+        create index concurrently if not exists outcome_by_series on outcome (series, recorded_at)
+        where outcome in ('destroyed', 'transferred')
+        """,
+    ),
   ]
 }

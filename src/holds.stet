@@ -12,6 +12,7 @@ import server/verbs { Verbs }
 import ./access { Editor, Holds, User }
 import ./files
 import ./names { Description }
+import ./register
 import ./series
 import ./turns
 
@@ -45,10 +46,18 @@ fn affected_series(edit tx: Tx, series_id: Int?, file_id: Int?) -> Int {
 
 fn place(editor: Editor, edit tx: Tx, new: NewHold) -> Created<Hold> {
   series_id = affected_series(edit tx, new.series_id, new.file_id)
+
+  // The database's `now()` is from before the wait for this turn. And this copy's clock may be
+  // behind that of one which has just recorded that a file of the series has gone.
+  var placed_at = Clock.now()
+  if new.series_id is some(id) and register.last_disposal(edit tx, id) is some(recorded_at) {
+    placed_at = max(placed_at, recorded_at)
+  }
+
   change = editor.change(edit tx, [series_id])
   Created(row.required(tx.execute_one<Hold>("""
-    insert into {change.holds()} (series_id, file_id, reason)
-    values ({new.series_id}, {new.file_id}, {new.reason}) returning *
+    insert into {change.holds()} (series_id, file_id, reason, placed_at)
+    values ({new.series_id}, {new.file_id}, {new.reason}, {placed_at}) returning *
     """)))
 }
 

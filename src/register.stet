@@ -53,6 +53,17 @@ pub fn retired(edit tx: Tx, references: [Text]) -> Map<Text, Text> {
   Map.of(rows, row => (copy row.reference, copy row.agency))
 }
 
+// Returns the latest time at which one of the series' files was recorded as destroyed or
+// transferred.
+pub fn last_disposal(edit tx: Tx, series_id: Int) -> Moment? {
+  tx.one<Moment>("""
+    select recorded_at from {access.register()}
+    where outcome.series = (select series.code from {access.series()} where series.id = {series_id})
+      and outcome in ('destroyed', 'transferred')
+    order by recorded_at desc limit 1
+    """)
+}
+
 data Numbered is Row { id: Int, entry: Entry }
 data Listed is Json { id: Int, entry: Flat<Entry> }
 data Search is http.Query { reference: Text? }

@@ -176,27 +176,58 @@ def check():
         assert listed == {code: line[at] for code, line in expected.items() if line[at]}
 
     hold_while_destroying()
+    hold_series_while_destroying(sheets[0])
+
+
+def status(copy, path, body):
+    try:
+        call(copy, "POST", path, body)
+        return 201
+    except urllib.error.HTTPError as refusal:
+        return refusal.code
+
+
+def destroy(file):
+    return status(0, "/outcomes", {"file_ids": [file["id"]], "outcome": "destroyed", "note": "Done"})
+
+
+def overdue_files():
+    today = datetime.date.today().isoformat()
+    items = call(0, "GET", "/due?limit=100")["items"]
+    files = [item["file"] for item in items if item["due_on"] < today]
+    assert files
+    return files
 
 
 def hold_while_destroying():
     """Sends a hold to one copy as the other is told to destroy its file, and only one may win."""
-    def status(copy, path, body):
-        try:
-            call(copy, "POST", path, body)
-            return 201
-        except urllib.error.HTTPError as refusal:
-            return refusal.code
-
-    today = datetime.date.today().isoformat()
-    items = call(0, "GET", "/due?limit=100")["items"]
-    ids = [item["file"]["id"] for item in items if item["due_on"] < today]
-    assert ids
     with ThreadPoolExecutor(2) as pool:
-        for file_id in ids:
-            outcome = {"file_ids": [file_id], "outcome": "destroyed", "note": "Done"}
-            destroyed = pool.submit(status, 0, "/outcomes", outcome)
-            held = pool.submit(status, 1, "/holds", {"file_id": file_id, "reason": "Suit"})
+        for file in overdue_files():
+            destroyed = pool.submit(destroy, file)
+            held = pool.submit(status, 1, "/holds", {"file_id": file["id"], "reason": "Suit"})
             assert (destroyed.result(), held.result()) in [(201, 404), (409, 201)]
+
+
+def hold_series_while_destroying(sheet):
+    """A hold on the series either stops the destruction, or isn't dated before it."""
+    with ThreadPoolExecutor(2) as pool:
+        def race(file, head_start):
+            destroyed = pool.submit(destroy, file)
+            time.sleep(head_start)
+            hold = call(1, "POST", "/holds", {"series_id": file["series_id"], "reason": "Suit"})
+            if destroyed.result() != 409:
+                [entry] = call(0, "GET", f"/outcomes?reference={file['reference']}")["items"]
+                moment = datetime.datetime.fromisoformat
+                assert moment(hold["placed_at"]) >= moment(entry["recorded_at"])
+            call(1, "DELETE", f"/holds/{hold['id']}")
+
+        first, *others = overdue_files()
+        importing = pool.submit(call, 0, "POST", "/imports", sheet)
+        time.sleep(0.2)
+        race(first, head_start=0.1)
+        importing.result()
+        for file in others:
+            race(file, head_start=0)
 
 
 def main():
