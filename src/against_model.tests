@@ -9,7 +9,7 @@ import ./model {
   Archive, Code, Condition, Day, Fact, Forecast, Line, Outcome, Paper, Papers, Query, Reference,
   References, Rule, Sheet, Target,
 }
-import ./scene { TestFile, add_series, admin, keep, test_keys, with_server }
+import ./scene { TestFile, add_series, admin, keep, server_time, test_keys, today, with_server }
 
 with scenarios
 with Keys, keys.KeyChecks = test_keys()
@@ -110,9 +110,6 @@ fn send_sheet(edit archive: Archive, sheet: Sheet, change_agency: Bool) -> Bool 
 
   is_saved
 }
-
-fn server_time() -> Moment { Moment.from_ms(scenarios.checkpoint().at) }
-fn today() -> Date { Date.from_day_number(server_time().seconds() / 86_400) }
 
 // Goes on to 02:00 on that day, and leaves time for any rebuild that's due.
 fn move_to(edit archive: Archive, day: Date?) {

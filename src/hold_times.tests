@@ -3,10 +3,12 @@ import json { Json }
 import keys
 import random { Rng }
 import tasks
-import time
+import time { Date }
 import server/db
 import server/scenarios { move_clock, wait }
-import ./scene { add_series, admin, import_rows, keep, post_outcome, test_keys, with_server }
+import ./scene {
+  TestFile, add_series, admin, closed, import_rows, keep, post_outcome, test_keys, with_server,
+}
 
 with scenarios
 with Keys, keys.KeyChecks = test_keys()
@@ -49,6 +51,85 @@ test "a hold isn't dated before a destruction, even by a copy whose clock is beh
     move_clock(5s * -1)
     _ = scene.hold_series(1)
     expect first_time("/holds", "placed_at") == first_time("/outcomes", "recorded_at")
+  })
+}
+
+// ## Lifted holds
+
+// Goes to just after 09:00 UTC on that day.
+fn move_to(day: Str) {
+  wanted = Date.parse(day) else panic("that's a date")
+  move_clock(24h * (wanted.day_number() - scene.today().day_number()))
+}
+
+fn destroy_on(id: Int, done_on: Str) -> Int {
+  post_outcome([id], "destroyed", done_on: copy done_on).status()
+}
+
+test "no file is recorded as having gone on a day inside a hold that has been lifted" {
+  with_server(() => {
+    move_to("2026-12-01")
+    fill_fin(5)
+    on_series = scene.hold_series(1)
+    move_to("2026-12-20")
+    scene.lift(on_series)
+    move_to("2027-01-04")
+    on_file = scene.hold_file(5)
+    move_to("2027-01-08")
+    scene.lift(on_file)
+    move_to("2027-01-15")
+
+    expect destroy_on(1, "2026-12-02") == 409
+    expect post_outcome([1], "transferred", done_on: "2026-12-19").status() == 409
+    expect destroy_on(1, "2026-12-01") == 201 and destroy_on(2, "2026-12-20") == 201
+    expect post_outcome([3], "destroyed").status() == 201
+
+    refused = post_outcome([4, 5], "destroyed", done_on: "2027-01-06")
+    expect refused.status() == 409 and refused.text_at("error").starts_with("File 5 ")
+    expect post_outcome([4], "kept", "2028-01-01", done_on: "2026-12-10").status() == 201
+    expect destroy_on(5, "2027-01-06") == 409 and admin().delete("/files/5").status() == 204
+    expect admin().get("/holds").int_at("items.size") == 0
+    expect admin().get("/outcomes").int_at("items.size") == 4
+  })
+}
+
+test "a lifted hold's days are those of the archive's time zone" {
+  scene.with_settings(["TZ=HST10"], () => {
+    fill_fin(2)
+    hold = scene.hold_series(1)
+    move_to("2027-03-03")
+    scene.lift(hold)
+    expect destroy_on(1, "2027-03-01") == 409
+    expect destroy_on(1, "2027-02-28") == 201 and destroy_on(2, "2027-03-02") == 201
+  })
+}
+
+test "a lifted hold counts for its own file, or for those that its series has at the recording" {
+  with_server(() => {
+    fill_fin(3)
+    other = add_series("B", keep(1))
+    hold_ids = [scene.hold_series(1), scene.hold_file(3)]
+    move_to("2027-03-03")
+    for id in hold_ids { scene.lift(id) }
+
+    _ = import_rows(["G1,B,Water,2018-01-01", "G4,FIN,Water,2018-01-01"])
+    renamed = TestFile { reference: "H3", series_id: other, dates: closed("2018-01-01") }
+    expect scene.put_file(3, renamed).status() == 200
+    joined = admin().get("/files?reference=G4").int_at("items.0.id")
+    expect [1, 2, 3, joined].map(id => destroy_on(id, "2027-03-02")) == [201, 409, 409, 409]
+  })
+}
+
+test "a copy whose clock is behind doesn't record a file as gone before its hold was lifted" {
+  with_server(() => {
+    fill_fin(1)
+    hold = scene.hold_file(1)
+    wait(1m)
+    scene.lift(hold)
+    move_clock(5s * -1)
+    expect post_outcome([1], "destroyed").status() == 409
+    wait(5s)
+    expect post_outcome([1], "destroyed").status() == 201
   })
 }
 

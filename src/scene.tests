@@ -3,6 +3,7 @@
 import json
 import keys { FakeKeys }
 import tasks
+import time { Date }
 import server/db { Schema }
 import server/scenarios { Reply, TestClient, as_user, becomes_true, wait }
 import server/test_db
@@ -22,6 +23,9 @@ pub fn with_server(scene: fn()) { with_settings([], scene) }
 pub fn with_settings(settings: [Str], scene: fn()) {
   test_db.run(main.main, database.Migrations.steps, settings: settings, scene)
 }
+
+pub fn server_time() -> Moment { Moment.from_ms(scenarios.checkpoint().at) }
+pub fn today() -> Date { Date.from_day_number(server_time().seconds() / 86_400) }
 
 fn with_token(name: Str, token: Str) -> TestClient {
   as_user(name).with_header("authorization", "Bearer {token}")
