@@ -165,12 +165,13 @@ fn take_step(edit archive: Archive, step: Step) {
         :file(reference) => scene.hold_file(file_id(reference))
       }
 
-      archive.holds.push(target)
+      archive.holds.push(model.Hold { target, placed_on: "{today()}" })
     }
     :lift(nth) => if not archive.holds.is_empty() {
       at = nth % archive.holds.size
       scene.lift(admin().get("/holds?limit=1000").int_at("items.{at}.id"))
-      _ = archive.holds.remove(at)
+      hold = archive.holds.remove(at)
+      archive.lifted.push(model.LiftedHold { hold, lifted_on: "{today()}" })
     }
     :record(references, outcome, ago) => record(edit archive, references, outcome, ago)
     :record_for_listed(nth, outcome, ago) => {

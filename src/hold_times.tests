@@ -140,9 +140,13 @@ test "a copy whose clock is behind doesn't record a file as gone before its hold
 const file_count = 30
 
 data Hold is Json { id: Int, series_id: Int?, file_id: Int?, placed_at: Moment }
-data Entry is Json { file_id: Int, recorded_at: Moment }
+data Entry is Json { file_id: Int, recorded_at: Moment, done_on: Date }
 
-type Act = hold_series | hold_file(id: Int) | lift(id: Int) | dispose(id: Int, outcome: Text)
+type Act =
+  | hold_series
+  | hold_file(id: Int)
+  | lift(id: Int)
+  | dispose(id: Int, outcome: Text, days_ago: Int)
 
 fn listed<T: Json + Owned>(path: Str) -> List<T> {
   json.decode<List<T>>(admin().get(path).json_at("items"))
@@ -154,7 +158,11 @@ fn random_act(edit rng: Rng, standing: [Hold]) -> Act {
   match rng.below(6) {
     0 | 1 => :hold_series
     2 => :hold_file(id: id)
-    else => :dispose(id: id, outcome: if rng.chance(0.5) { "destroyed" } else { "transferred" })
+    else => :dispose(
+      id: id,
+      outcome: if rng.chance(0.5) { "destroyed" } else { "transferred" },
+      days_ago: if rng.chance(0.5) { 0 } else { rng.below(10) },
+    )
   }
 }
 
@@ -163,7 +171,10 @@ fn Act.send(self) {
     :hold_series => admin().post("/holds", `{"series_id":1,"reason":"Suit"}`)
     :hold_file(id) => admin().post("/holds", "\{\"file_id\":{id},\"reason\":\"Suit\"}")
     :lift(id) => admin().delete("/holds/{id}")
-    :dispose(id, outcome) => post_outcome([id], outcome)
+    :dispose(id, outcome, days_ago) => {
+      done_on = Date.from_day_number(scene.today().day_number() - days_ago)
+      post_outcome([id], outcome, done_on: "{done_on}")
+    }
   }
 
   expect reply.status() is 201 | 204 | 404 | 409
@@ -179,21 +190,32 @@ fn race(acts: [Act]) {
   )
 }
 
-fn Hold.is_on(self, entry: Entry) -> Bool { (@file_id else entry.file_id) == entry.file_id }
+fn day_of(at: Moment) -> Date { Date.from_day_number(at.seconds() / 86_400) }
+
+fn Entry.is_inside(self, hold: Hold, until: Moment) -> Bool {
+  (hold.file_id else @file_id) == @file_id
+    and (hold.placed_at < @recorded_at < until or day_of(hold.placed_at) < @done_on < day_of(until))
+}
 
 test "whatever the order and the clocks, no entry shows a file that went under a hold" {
   set_time_limit(5m)
   var rng = random.new(each(0..3))
   with_server(() => {
     fill_fin(file_count)
+
+    // Each hold that there has been, and a time at which it still stood.
+    var known = Map<Int, (Hold, Moment)>()
+    far_off = scene.server_time() + 24h * 1000
     for _ in 0..60 {
       move_clock([0s, 0s, 10s, 10s * -1, 24h, 24h * -1, 72h][rng.below(7)])
       standing = listed<Hold>("/holds")
+      for hold in standing { known[hold.id] = (hold, scene.server_time()) }
       race(List.filled_by(2, _ => random_act(edit rng, standing)))
+      for hold in listed<Hold>("/holds") { known[hold.id] = (hold, far_off) }
 
       entries = listed<Entry>("/outcomes")
-      for hold in listed<Hold>("/holds") {
-        expect not entries.any(entry => hold.is_on(entry) and entry.recorded_at > hold.placed_at)
+      for (hold, until) in known.values() {
+        expect not entries.any(entry => entry.is_inside(hold, until))
       }
     }
 

@@ -38,6 +38,8 @@ pub data Paper { reference: Reference, series: Code, agency: Agency, closed: Day
 pub type Papers = List<Paper> where it.size <= 12
 pub data Rule { series: Code, event: Event, period: Period, action: Action, effective: Day? }
 pub type Target = series(Code) | file(Reference)
+pub data Hold { target: Target, placed_on: Text }
+pub data LiftedHold { hold: Hold, lifted_on: Text }
 
 pub type Outcome = destroyed | transferred | kept(until: Day)
 pub type References = List<Reference> where it.size <= 3
@@ -54,7 +56,8 @@ pub data Archive {
     action: :review,
     effective: none,
   }),
-  holds: List<Target> = [],
+  holds: List<Hold> = [],
+  lifted: List<LiftedHold> = [],
   kept_until: Map<Reference, Day> = Map(),
   register: List<Entry> = [],
   this_month: Int = 0,
@@ -71,8 +74,14 @@ pub fn Archive.find(self, reference: Reference) -> Paper? {
   @papers.first_where(paper => paper.reference == reference)
 }
 
-pub fn Archive.is_held(self, paper: Paper) -> Bool {
-  @holds.has(:series(paper.series)) or @holds.has(:file(paper.reference))
+fn Hold.is_on(self, paper: Paper) -> Bool {
+  @target == :series(paper.series) or @target == :file(paper.reference)
+}
+
+pub fn Archive.is_held(self, paper: Paper) -> Bool { @holds.any(hold => hold.is_on(paper)) }
+
+fn Archive.was_held(self, paper: Paper, day: Str) -> Bool {
+  @lifted.any(past => past.hold.is_on(paper) and past.hold.placed_on < day and day < past.lifted_on)
 }
 
 pub fn Archive.is_protected(self, paper: Paper, today: Str) -> Bool {
@@ -106,16 +115,21 @@ pub fn Archive.delete(edit self, paper: Paper, today: Str) -> Bool {
   if @is_protected(paper, today) { return false }
   @papers.retain(other => other.reference != paper.reference)
   _ = @kept_until.swap_remove(paper.reference)
+  @lifted.retain(past => past.hold.target != :file(paper.reference))
   true
 }
 
-// The date that a paper was kept until follows it to its new reference.
+// A paper's lifted holds, and the date that it was kept until, follow it to its new reference.
 pub fn Archive.rename(edit self, from: Reference, to: Reference, today: Str) -> Bool {
   if to != from and @find(from) is some(paper) and @is_protected(paper, today) { return false }
   if @is_retired(to) or (to != from and @find(to) is not none) { return false }
   if @kept_until.swap_remove(from) is some(until) { @kept_until[to] = until }
   for edit paper in @papers {
     if paper.reference == from { paper.reference = to }
+  }
+
+  for edit past in @lifted {
+    if past.hold.target == :file(from) { past.hold.target = :file(to) }
   }
 
   true
@@ -172,6 +186,7 @@ pub fn Archive.record(
   } else {
     if not entries.all(entry => entry.status[0].is_digit() and entry.status <= today) { return 409 }
     if entries.any(entry => entry.done_on < entry.status) { return 409 }
+    if papers.any(paper => @was_held(paper, done_on)) { return 409 }
     for paper in papers { _ = @delete(paper, today) }
   }
 
