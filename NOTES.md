@@ -2,7 +2,6 @@
 
 ## Open questions about the spec
 - Should the register take a destruction or a transfer that was done before the file's due date? The ticket for `done_on` allows "any earlier day", but rule 8 forbids such an entry, so it gets 409. A file that really was shredded early therefore can't be recorded with its true date.
-- Should a `done_on` be refused if the file was under a hold on that day, which has since been lifted? It's taken today, because lifting a hold deletes it, and nothing says when it applied.
 
 ## Rules that must always hold
 1. A file's schedule makes it due on the same day of the target month, or on that month's last day when that day doesn't exist. A kept file is due on the later of that date and its `until`, whatever revisions follow.
@@ -19,6 +18,7 @@
 12. A new entry's `done_on` is the date that was sent, or else the day on which it was recorded. It's never after that day.
 13. An import never changes a file's agency unless it's told to.
 14. A file that's held, or kept past today, keeps its reference and can't be deleted.
+15. No new entry shows a file destroyed or transferred between the placing and the lifting of a recorded hold on it, by `recorded_at` or by `done_on`.
 
 ## Other rules
 - A file that fell due before this month counts in the forecast's first month, since its review still has to be staffed. `overdue` says how many of those there are.
@@ -38,7 +38,8 @@
 - The spreadsheets mark only the codes, references and agencies that look like numbers or formulas with a ', and not every code that has a digit.
 - A held file's dates and agency can still be corrected. Its retention period keeps running, so it may be overdue as soon as the hold is lifted.
 - A hold's `placed_at` is when it gets its turn. If the copies' clocks disagree, a series' hold is dated no earlier than the last destruction or transfer in that series.
-- A hold on a series covers files that join it later. Lifting a hold deletes it.
+- A hold on a series covers files that join it later.
+- A lifted hold is no longer listed. It only stops a destruction or a transfer whose `done_on` is after the day of its placing and before that of its lifting, or whose `recorded_at` a slow clock would put inside it. A series' counts for the files that are in the series at the recording. A file's own follows it through renames and moves, but not to a new file that takes its reference.
 - Any outcome may follow either action. "Today" is the date in the archive's time zone when the outcome gets its turn, which is also its `recorded_at`.
 - A `done_on` after today gets 400, before any file is looked for. A destruction or a transfer gets 409 if its `done_on` is before any of its files' due dates. Holds and due dates are taken as they stand at the recording, so a hold stops an outcome even if it was placed after `done_on`.
 - Any file can be kept, with any `done_on` up to today, and `until` has to be today or later. The `until` that was recorded last replaces the one before, even if it or its `done_on` is earlier. It stays with the file through corrections, imports, moves and holds, and after it has passed. A kept file that's held or awaiting its trigger stays so.

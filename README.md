@@ -45,12 +45,14 @@ Each takes a bearer token, apart from `GET /healthz`. A list is paged by `limit`
 | `POST /filters`, `GET /filters`, `DELETE /filters/:id` | The caller's own saved filters, as `{name, filter}` |
 | `GET /forecast`, `GET /forecast.csv` | The forecast from this month on, with a line for each series and a total |
 | `GET /due`, `GET /due.csv` | The files that the forecast counts in one `month`, such as 2027-03, in order of id. It's this month unless given, which includes overdue files |
-| `POST /outcomes` | Records what became of up to 1,000 files, as `{file_ids, outcome, note}`. The outcome is `destroyed` or `transferred`, for files that are due and unheld, or `kept` with an `until` date. `done_on` is the day on which that was done or decided, which is today unless given. It can't be later, or before the due date of a file that goes |
+| `POST /outcomes` | Records what became of up to 1,000 files, as `{file_ids, outcome, note}`. The outcome is `destroyed` or `transferred`, for files that are due and unheld, or `kept` with an `until` date. `done_on` is the day on which that was done or decided, which is today unless given. It can't be later. For a file that goes, it can't be before the due date, or between the days on which a hold on it was placed and lifted |
 | `GET /outcomes` | The register, in order of recording, with each file as it stood just before that. An entry has its `recorded_at` and its `done_on`, which is null if it's older than that field. It takes `reference` |
 
 The forecast takes `months` (36 unless given). It and the due list are narrowed by all of these that are given: `agency`, `series` and `trigger`, each of which may be repeated, an `action`, a `filter`, and the id of a `saved_filter`. A filter compares `agency`, `series` and `trigger` with quoted texts by `=`, `!=`, `<`, `>`, `in (…)`, `contains`, `starts_with` or `like`, and joins comparisons with `and`, `or` and `not`.
 
 **References must be unique across agencies.** An import gets 409, naming the row, if a row's agency isn't that of the file with its reference, even one that was destroyed or transferred. `POST /imports?change_agency=true` takes such rows as corrections, and so overwrites the other agency's files.
+
+**Holds that were lifted before the program began to record liftings can't be checked** against a `done_on`, since nothing is left of them. That includes any that an older copy lifts during the upgrade.
 
 In the spreadsheets, a code or a reference such as 1100-01 is written with a ' before it. One such as MAR12 is written as it is, and a spreadsheet program may show it as a date.
 

@@ -159,6 +159,11 @@ pub Holds is row_ids.Table {
 
 pub fn holds() -> sql.Rows<Holds> { Holds.rows().read_only() }
 
+pub type LiftedHolds {}
+LiftedHolds is tables.Shared { name = "lifted_hold" }
+
+pub fn lifted_holds() -> sql.Rows<LiftedHolds> { LiftedHolds.rows().read_only() }
+
 pub type Register {}
 Register is tables.Shared { name = "outcome" }
 
@@ -195,6 +200,7 @@ pub fn take_turn(edit tx: Tx, account_id: Int) -> Editor {
 }
 
 pub fn Editor.register(self) -> sql.Writable<Register, sql.Everyone> { Register.rows() }
+pub fn Editor.lifted_holds(self) -> sql.Writable<LiftedHolds, sql.Everyone> { LiftedHolds.rows() }
 
 // It has forgotten the stored counts of these series, and reaches only their rows. So no write can
 // leave a count out of date.

@@ -29,6 +29,7 @@ fn saved_rows() -> List<List<Text?>> {
     union all select schedule::text from schedule
     union all select file::text from file where reference <> 'slow'
     union all select hold::text from hold
+    union all select lifted_hold::text from lifted_hold
     union all select outcome.*::text from outcome
     order by 1
     """)

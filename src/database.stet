@@ -145,5 +145,20 @@ pub Migrations is db.Schema {
         where outcome in ('destroyed', 'transferred')
         """,
     ),
+    // A hold moves here when it's lifted. It outlasts its file, so `file_id` isn't a foreign key.
+    db.step(
+      "create_lifted_hold",
+      """
+        create table lifted_hold (
+          id bigint primary key,
+          series_id bigint references series,
+          file_id bigint,
+          reason text not null,
+          placed_at timestamptz not null,
+          lifted_at timestamptz not null);
+        create index lifted_hold_by_series on lifted_hold (series_id);
+        create index lifted_hold_by_file on lifted_hold (file_id)
+        """,
+    ),
   ]
 }

@@ -3,6 +3,7 @@
 import error
 import json { Json }
 import sql { Row }
+import time { Date }
 import server/db { Page, Tx }
 import server/http { Created, SignedIn }
 import server/owned
@@ -10,7 +11,8 @@ import server/row
 import server/row_ids { Id }
 import server/verbs { Verbs }
 import ./access { Editor, Holds, User }
-import ./files
+import ./days { local_date }
+import ./files { File }
 import ./names { Description }
 import ./register
 import ./series
@@ -70,4 +72,38 @@ fn lift(editor: Editor, edit tx: Tx, id: Int) {
   series_id = affected_series(edit tx, hold.series_id, hold.file_id)
   change = editor.change(edit tx, [series_id])
   tx.delete(change.holds(), hold)
+  tx.execute("""
+    insert into {editor.lifted_holds()} (id, series_id, file_id, reason, placed_at, lifted_at)
+    values ({id}, {hold.series_id}, {hold.file_id}, {hold.reason}, {hold.placed_at}, {Clock.now()})
+    """)
+}
+
+// ## Lifted holds
+// These are only kept so that no file is later recorded as having gone while one stood.
+
+pub data Period is Row { series_id: Int?, file_id: Int?, placed_at: Moment, lifted_at: Moment }
+pub data Lifted { period: Period, placed_on: Date, lifted_on: Date }
+
+// Returns the lifted holds that were on any of these files or series.
+pub fn lifted(edit tx: Tx, file_ids: [Int], series_ids: [Int]) -> List<Lifted> {
+  periods = tx.all<Period>("""
+    select * from {access.lifted_holds()}
+    where file_id = any({file_ids}) or series_id = any({series_ids})
+    """)
+
+  periods.map(period => Lifted {
+    period,
+    placed_on: local_date(period.placed_at),
+    lifted_on: local_date(period.lifted_at),
+  })
+}
+
+pub fn Lifted.was_on(self, file: File) -> Bool {
+  @period.file_id == some(file.id.value) or @period.series_id == some(file.series_id)
+}
+
+// Whether either of an entry's dates would be inside the hold. On its first or last day, a file may
+// have gone before or after it. Only a clock that's behind can put `recorded_at` inside.
+pub fn Lifted.spans(self, done_on: Date, recorded_at: Moment) -> Bool {
+  @placed_on < done_on < @lifted_on or @period.placed_at <= recorded_at < @period.lifted_at
 }

@@ -7,6 +7,7 @@ import server/http { Created }
 import ./access { Editor, User }
 import ./days { local_date }
 import ./files { Found }
+import ./holds
 import ./names { Description }
 import ./register { Entry, Outcome }
 import ./retention { EventDate, History }
@@ -99,6 +100,8 @@ fn record(editor: Editor, edit tx: Tx, new: NewOutcome) -> Created<Recorded> {
   series_ids = Set.of(sent.map(found => found.file.series_id)).keys()
   histories = schedules.histories(edit tx, series_ids)
   if new.outcome != :kept {
+    spanning =
+      holds.lifted(edit tx, new.file_ids, series_ids).filter(hold => hold.spans(done_on, now))
     for done, found in sent {
       invariant every one in sent[..done] {
         histories.get(one.file.series_id) is some(history)
@@ -107,6 +110,12 @@ fn record(editor: Editor, edit tx: Tx, new: NewOutcome) -> Created<Recorded> {
       }
 
       must_be_free_to_go(found, histories[found.file.series_id], done_on, today)
+      if spanning.any(hold => hold.was_on(found.file)) {
+        fail error.conflict(
+          "File {found.file.id.value} was under a hold at that time.",
+          code: "held",
+        )
+      }
     }
   }
 
