@@ -1,8 +1,7 @@
 import keys
 import tasks
 import server/scenarios { wait }
-import server/test_db
-import ./scene { admin, archive_changes, other_changes, send, test_keys, with_server }
+import ./scene { admin, archive_changes, other_changes, saved_rows, send, test_keys, with_server }
 
 with scenarios
 with Keys, keys.KeyChecks = test_keys()
@@ -18,21 +17,6 @@ test "a replaced token can't get another by a request that it had already begun"
       expect admin().post("/accounts/2/token", "").status() == 201
     })
   })
-}
-
-// Leaves out what `slow_import` changes.
-fn saved_rows() -> List<List<Text?>> {
-  test_db.rows("""
-    select account::text from account
-    union all select saved_filter::text from saved_filter
-    union all select code from series
-    union all select schedule::text from schedule
-    union all select file::text from file where reference <> 'slow'
-    union all select hold::text from hold
-    union all select lifted_hold::text from lifted_hold
-    union all select outcome.*::text from outcome
-    order by 1
-    """)
 }
 
 test "whatever a change was waiting for, it isn't made once its token has been replaced" {

@@ -245,8 +245,10 @@ fn as_filter(condition: Condition) -> Text {
   }
 }
 
-fn as_text(query: Query) -> Text {
-  var text = "months={query.horizon}"
+fn as_text(query: Query) -> Text { "months={query.horizon}{filters_of(query)}" }
+
+fn filters_of(query: Query) -> Text {
+  var text = ""
   for fact in query.facts {
     (field, value) = fact.field_and_value()
     text.add("&{field}={value}")
@@ -272,7 +274,7 @@ fn compare_due_lists(archive: Archive, query: Query, turn: Int) {
   counts = archive.forecast(query).total.due
   month = if turn % 2 == 0 { 0 } else { counts.find_last_where(count => count > 0) else 0 }
   expected = archive.due_list(query, month)
-  asked = "{as_text(query)}&month={model.month_text(archive.this_month + month)}"
+  asked = "month={model.month_text(archive.this_month + month)}{filters_of(query)}"
   expect expected.size == counts[month]
   expect scene.due("{asked}&limit={turn % 5 + 1}")
     == expected.map(paper => "{paper.reference}").join(" ")

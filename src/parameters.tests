@@ -42,3 +42,56 @@ test "a stranger, a wrong path or method, and a health check get the same as wit
     expect anonymous().get("/healthz?probe=1").status() == 200
   })
 }
+
+const names: List<Str> = [
+  "action", "after", "agency", "change_agency", "filter", "limit", "month", "months", "reference",
+  "saved_filter", "series", "series_id", "trigger", "id", "unheard_of",
+]
+
+// This finds each route by itself. The value isn't UTF-8, so a route that reads it refuses it too.
+test "no route ignores any parameter" {
+  with_server(() => {
+    routes = scenarios.served_routes().filter(((_, pattern)) => pattern != "/healthz")
+    expect not routes.is_empty()
+    for (method, pattern) in routes {
+      for name in names {
+        reply = admin().call(method, "{pattern.replace(":id", "1")}?{name}=%FF", "", :text)
+        expect reply.status() == 400 and (method == "HEAD" or refuses(reply, name))
+      }
+    }
+  })
+}
+
+test "a change with a parameter that it doesn't take isn't made" {
+  with_server(() => {
+    scene.fill_archive()
+    eve = scene.admin_with_filter()
+    before = scene.saved_rows()
+    for write in scene.archive_changes() + scene.other_changes() {
+      reply = scene.send(eve, scene.Write { ..write, path: "{write.path}?dry_run=true" })
+      expect refuses(reply, "dry_run") and scene.saved_rows() == before
+    }
+  })
+}
+
+test "each list takes the parameters that README.md gives it" {
+  with_server(() => {
+    scene.fill_archive()
+    eve = scene.admin_with_filter()
+    paging = "limit=5&after="
+    filters = "agency=Water&series=A&trigger=closure&action=review&filter=true&saved_filter=1"
+    for path in [
+      "/series?{paging}",
+      "/files?series_id=1&reference=free&{paging}",
+      "/holds?{paging}",
+      "/filters?{paging}",
+      "/outcomes?reference=free&{paging}",
+      "/forecast?months=3&{filters}",
+      "/forecast.csv?months=3&{filters}",
+      "/due?month=2027-03&{filters}&{paging}",
+      "/due.csv?month=2027-03&{filters}",
+    ] {
+      expect eve.get(path).status() == 200 and eve.call("HEAD", path, "", :text).status() == 200
+    }
+  })
+}

@@ -196,6 +196,21 @@ pub fn slow_change_elsewhere(how_long: Duration) {
 
 // ## Every kind of change
 
+// Leaves out what `slow_import` changes.
+pub fn saved_rows() -> List<List<Text?>> {
+  test_db.rows("""
+    select account::text from account
+    union all select saved_filter::text from saved_filter
+    union all select code from series
+    union all select schedule::text from schedule
+    union all select file::text from file where reference <> 'slow'
+    union all select hold::text from hold
+    union all select lifted_hold::text from lifted_hold
+    union all select outcome.*::text from outcome
+    order by 1
+    """)
+}
+
 pub data Write { method: Text, path: Text, body: Text = "    " }
 
 pub fn send(client: TestClient, write: Write) -> Reply {
