@@ -31,7 +31,7 @@
 - A period's years and months are added in one go, so 29 February 2024 plus a year and a month is 29 March 2025.
 - A trigger is any name of lower-case letters, digits and underscores. A date starts a file's retention period only while the file's schedule names its trigger, and it may be in the future.
 - A filter's `trigger` is that of the schedule that governs each file. `=` and `in` match case, and `contains`, `starts_with` and `like` ignore it in ASCII.
-- A parameter of a forecast or a due list that's left blank is as good as left out.
+- A parameter of a forecast or a due list that's left blank is as good as left out, except that a blank `limit` gets 400. So does a parameter that a route doesn't take, even if it's blank, once the caller has signed in.
 - `action` takes one value, and isn't a field that a filter can compare. It picks held files and those awaiting their trigger too, by the action that their pages show.
 - This month's due list has the files that are due later in the month, which can't be destroyed or transferred yet. Each page shows the archive as it is when that page is asked for.
 - In a filtered forecast, each line counts only the matching files. A series with none is left out, unless its code alone satisfies the filter and no `action` is given.

@@ -29,7 +29,7 @@ In another shell that has the same `ADMIN_TOKEN`:
     api '/outcomes?reference=F-1'
 
 ## Routes
-Each takes a bearer token, apart from `GET /healthz`. A list is paged by `limit` and `after`, which takes the last page's `next`. A change that's sent again with the same `Idempotency-Key` header is made once.
+Each takes a bearer token, apart from `GET /healthz`. Each of those answers a query parameter that it doesn't take with 400, naming it, and changes nothing. A list is paged by `limit` and `after`, which takes the last page's `next`, but a spreadsheet isn't. A change that's sent again with the same `Idempotency-Key` header is made once.
 
 | Route | What it does |
 |-|-|

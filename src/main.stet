@@ -19,6 +19,7 @@ import ./forecast
 import ./holds
 import ./imports
 import ./outcomes
+import ./parameters
 import ./rebuild
 import ./register
 import ./saved_filters
@@ -95,6 +96,7 @@ pub fn main() {
         request => access.sign_in(request, admin_token),
         http.json_errors,
         add_routes,
+        order: parameters.Checked {},
       )
     }
   })
