@@ -39,11 +39,21 @@ data NewFile is Json { reference: Name, series_id: Int, agency: Name, dates: jso
 pub data Found is Row { file: File, is_held: Bool, kept_until: Date? }
 
 // Every file, with whether it's under any hold. Nothing else works that out.
+//
+// For a plain `exists`, Postgres reads all the holds for each batch of files. That's fastest while
+// few files are held. Past that, `offset 0` has it look up each file in the index, which it
+// wouldn't use for a few. And `is not null` keeps it from reading the files' holds for the series'.
 pub fn with_holds() -> sql.Rows<Found> {
   """
     select file.*,
-      exists (select 1 from {access.holds()} where hold.series_id = file.series_id)
-        or exists (select 1 from {access.holds()} where hold.file_id = file.id) as is_held
+      exists (
+        select 1 from {access.holds()}
+        where hold.series_id = file.series_id and hold.series_id is not null)
+      or case
+        when exists (select distinct hold.file_id from {access.holds()} offset 1000)
+        then exists (select 1 from {access.holds()} where hold.file_id = file.id offset 0)
+        else exists (select 1 from {access.holds()} where hold.file_id = file.id)
+      end as is_held
     from {access.files()}
     """
 }
