@@ -12,7 +12,7 @@ import server/row_ids { Id }
 import server/verbs { Verbs }
 import ./access { Editor, Holds, User }
 import ./days { local_date }
-import ./files { File }
+import ./files { File, Found }
 import ./names { Description }
 import ./register
 import ./series
@@ -84,8 +84,10 @@ fn lift(editor: Editor, edit tx: Tx, id: Int) {
 pub data Period is Row { series_id: Int?, file_id: Int?, placed_at: Moment, lifted_at: Moment }
 pub data Lifted { period: Period, placed_on: Date, lifted_on: Date }
 
-// Returns the lifted holds that were on any of these files or series.
-pub fn lifted(edit tx: Tx, file_ids: [Int], series_ids: [Int]) -> List<Lifted> {
+// Returns the lifted holds that were on any of these files, or on their series.
+pub fn lifted(edit tx: Tx, from_files: [Found]) -> List<Lifted> {
+  file_ids = from_files.map(found => found.file.id.value)
+  series_ids = Set.of(from_files.map(found => found.file.series_id)).keys()
   periods = tx.all<Period>("""
     select * from {access.lifted_holds()}
     where file_id = any({file_ids}) or series_id = any({series_ids})

@@ -44,6 +44,7 @@ claim before access.Change.schedules(_) inside db.change { access.take_turn retu
 
 // An outcome reads its files in its turn, so no hold or revision can come before its entries do.
 claim before files.find_all(_, _) inside db.change { access.take_turn returned _ }
+claim before holds.lifted(_, _) inside db.change { access.take_turn returned _ }
 claim before access.Editor.register(_) inside db.change { access.take_turn returned _ }
 
 fn add_routes(edit router: http.Router<User>) {

@@ -44,30 +44,41 @@ spec fn may_go(found: Found, history: History, day: Date) -> Bool {
     and (found.kept_until else day) <= day
 }
 
+spec fn shows_gone_under(entry: Entry, found: Found, hold: holds.Lifted) -> Bool {
+  period = hold.period
+  (period.file_id == some(entry.file_id) or period.series_id == some(found.file.series_id))
+    and ((entry.done_on is some(day) and hold.placed_on < day and day < hold.lifted_on)
+      or (period.placed_at <= entry.recorded_at and entry.recorded_at < period.lifted_at))
+}
+
 fn record(editor: Editor, edit tx: Tx, new: NewOutcome) -> Created<Recorded> {
   // There's an entry for each file, and none says that its file has gone unless it may go.
   claim before register.add(_, _, entries) {
     last files.find_all(_, new.file_ids) returned sent
       and last schedules.histories returned histories
-      and last local_date returned today
       and entries.size == sent.size
       and every at, found in sent {
         entries[at].file_id == found.file.id.value
           and entries[at].outcome == new.outcome
           and (new.outcome == :kept
             or (histories.get(found.file.series_id) is some(history)
-              and may_go(found, history, today)
-              and may_go(found, history, new.done_on else today)))
+              and any local_date(moment) returned today {
+                moment == entries[at].recorded_at
+                  and may_go(found, history, today)
+                  and may_go(found, history, new.done_on else today)
+              }))
       }
   }
 
   // Each entry has the date that was sent, or else the day of its recording, and never a later one.
   claim before register.add(_, _, entries) {
-    last local_date returned today and every entry in entries {
-      last local_date(entry.recorded_at) returned today
-        and entry.done_on is some(day)
-        and day == (new.done_on else today)
-        and day <= today
+    every entry in entries {
+      any local_date(moment) returned today {
+        moment == entry.recorded_at
+          and entry.done_on is some(day)
+          and day == (new.done_on else today)
+          and day <= today
+      }
     }
   }
 
@@ -76,6 +87,18 @@ fn record(editor: Editor, edit tx: Tx, new: NewOutcome) -> Created<Recorded> {
     every entry in entries {
       entry.outcome == :kept
         or (entry.due_on is some(due) and entry.done_on is some(day) and due <= day)
+    }
+  }
+
+  // Nor one that went, by either of its dates, while a hold stood that has since been lifted.
+  claim before register.add(_, _, entries) {
+    if new.outcome != :kept {
+      last files.find_all(_, new.file_ids) returned sent
+        and any holds.lifted(_, asked) returned past {
+          identical(asked, sent) and every at, found in sent {
+            every hold in past { not shows_gone_under(entries[at], found, hold) }
+          }
+        }
     }
   }
 
@@ -100,13 +123,17 @@ fn record(editor: Editor, edit tx: Tx, new: NewOutcome) -> Created<Recorded> {
   series_ids = Set.of(sent.map(found => found.file.series_id)).keys()
   histories = schedules.histories(edit tx, series_ids)
   if new.outcome != :kept {
-    spanning =
-      holds.lifted(edit tx, new.file_ids, series_ids).filter(hold => hold.spans(done_on, now))
+    lifted = holds.lifted(edit tx, sent)
+    spanning = lifted.filter(hold => hold.spans(done_on, now))
     for done, found in sent {
       invariant every one in sent[..done] {
         histories.get(one.file.series_id) is some(history)
           and may_go(one, history, today)
           and may_go(one, history, done_on)
+      }
+
+      invariant every one in sent[..done], hold in lifted {
+        not (hold.was_on(one.file) and hold.spans(done_on, now))
       }
 
       must_be_free_to_go(found, histories[found.file.series_id], done_on, today)
