@@ -1,7 +1,7 @@
 # Notes
 
 ## Open questions about the spec
-- Should the register take a destruction or a transfer that was done before the file's due date? The ticket for `done_on` allows "any earlier day", but rule 8 forbids such an entry, so it gets 409. A file that really was shredded early therefore can't be recorded with its true date.
+None. The owner has settled all that was asked here and in REVIEWS.md, and the rules below say how.
 
 ## Rules that must always hold
 1. A file's schedule makes it due on the same day of the target month, or on that month's last day when that day doesn't exist. A kept file is due on the later of that date and its `until`, whatever revisions follow.
@@ -39,16 +39,17 @@
 - A held file's dates and agency can still be corrected. Its retention period keeps running, so it may be overdue as soon as the hold is lifted.
 - A hold's `placed_at` is when it gets its turn. If the copies' clocks disagree, a series' hold is dated no earlier than the last destruction or transfer in that series.
 - A hold on a series covers files that join it later.
-- A lifted hold is no longer listed. It only stops a destruction or a transfer whose `done_on` is after the day of its placing and before that of its lifting, or whose `recorded_at` a slow clock would put inside it. A series' counts for the files that are in the series at the recording. A file's own follows it through renames and moves, but not to a new file that takes its reference.
+- A lifted hold is no longer listed. It only stops a destruction or a transfer whose `done_on` is after the day of its placing and before that of its lifting, or whose `recorded_at` a slow clock would put inside it. One on a series covers the files that are in it at the recording. One on a file follows it through renames and moves, but not to a new file that takes its reference.
 - Any outcome may follow either action. "Today" is the date in the archive's time zone when the outcome gets its turn, which is also its `recorded_at`.
-- A `done_on` after today gets 400, before any file is looked for. A destruction or a transfer gets 409 if its `done_on` is before any of its files' due dates. Holds and due dates are taken as they stand at the recording, so a hold stops an outcome even if it was placed after `done_on`.
+- A `done_on` after today gets 400, before any file is looked for. A destruction or a transfer gets 409 if its `done_on` is before any of its files' due dates, even if the file really was shredded early. Holds and due dates are taken as they stand at the recording, so a hold stops an outcome even if it was placed after `done_on`.
 - Any file can be kept, with any `done_on` up to today, and `until` has to be today or later. The `until` that was recorded last replaces the one before, even if it or its `done_on` is earlier. It stays with the file through corrections, imports, moves and holds, and after it has passed. A kept file that's held or awaiting its trigger stays so.
 - A kept file's action is `review` when its schedule's date is on or before `until`, even while it's held. Every other file's action is its schedule's.
 - The register is in order of recording, whatever each `done_on`. That's null in an entry from before the register had it.
+- A mistaken outcome can't be corrected, or marked as a mistake. No route lists the accounts, or says whose an entry's `account_id` is.
 - An entry's `until` is null unless its file was kept, and its `due_on` is null if the file was held or awaiting its trigger. The register's `reference` finds entries by the reference that the file had then.
 - Deleting a file is for one that was entered by mistake. It records nothing and frees the reference. A kept file can be deleted or renamed from the day of its `until`, so to undo a mistaken keep, keep the file until today.
 - An import checks a row whose file was destroyed or transferred like any other, and then passes over it and counts it in `skipped`.
-- An import matches files by reference. Agencies have to match exactly, even in case, unless `change_agency` is true, and a blank one isn't. An empty cell clears that date, and a date that has no column is kept. A reference may appear only once in a sheet, and its series has to exist.
+- An import matches files by reference. Agencies have to match exactly, even in case, unless `change_agency` is true, and a blank one isn't. An empty cell clears that date, and a date that has no column is kept. A reference may appear only once in a sheet, and its series has to exist. A misspelt column is taken for another trigger, and a sheet that was cut off after a row's last comma clears that date, both with no warning.
 - Changes to the archive take turns, so they wait for an import that's under way. One that isn't done in five minutes gets 503, and one whose client has hung up may still be made. Forecasts, other reads, and changes to accounts and filters don't wait.
 - Counts never lag behind an import. It shows at once, and the overnight rebuild counts its series again, ready for the morning.
 - An import that's under way at 02:00 has its series rebuilt as soon as it's saved. One that begins during a rebuild gets another the next night, or at once if its copy's clock hasn't reached 02:00.

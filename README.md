@@ -52,6 +52,8 @@ The forecast takes `months` (36 unless given). It and the due list are narrowed 
 
 **References must be unique across agencies.** An import gets 409, naming the row, if a row's agency isn't that of the file with its reference, even one that was destroyed or transferred. `POST /imports?change_agency=true` takes such rows as corrections, and so overwrites the other agency's files.
 
+**Enter revisions oldest law first.** The last one that's entered wins for every file that it covers, whatever the effective dates. So an older law that's entered late overrides a newer one, and can make files due early.
+
 **Holds that were lifted before the program began to record liftings can't be checked** against a `done_on`, since nothing is left of them. That includes any that an older copy lifts during the upgrade.
 
 In the spreadsheets, a code or a reference such as 1100-01 is written with a ' before it. One such as MAR12 is written as it is, and a spreadsheet program may show it as a date.
@@ -67,7 +69,7 @@ The proofs cover the calculations, but not what goes into them or comes out. So 
 Proved, for all inputs:
 - **Due dates.** A schedule's date is the same day of the target month, or that month's last day, and is never before the trigger. Unless a file is held or awaiting its trigger, it's due then, or on the date that it's kept until if that's later. Its action is its schedule's, or `review` if it's kept until its schedule's date or later. That a file stays kept through other changes is only tested.
 - **Revisions.** A retroactive revision takes over every file of its series. Any other leaves a file alone if the file's date for the old trigger, or for the new one, is before the effective date, and takes over the rest. Such a revision never gives a file a new due date that's before the effective date.
-- **Outcomes.** A file is recorded as destroyed or transferred only if it's unheld at the recording, and was due by its `done_on`. That covers both its schedule's date and any date that it's kept until.
+- **Outcomes.** A file is recorded as destroyed or transferred only if it's unheld at the recording, and was due by its `done_on`. That covers both its schedule's date and any date that it's kept until. Nor is it recorded so if its `done_on` or its `recorded_at` is inside one of the lifted holds that were found for it or its series. Saving and finding those, and the days on which each began and ended, is only tested.
 - **The register's entries.** An outcome makes one entry for each file. Its `done_on` is the date that was sent, or else the day of its `recorded_at`, and is never after that day. For a destruction or a transfer, it's never before the entry's `due_on`. The rest of what an entry says is only tested.
 - **A recount** counts each of its series' files once.
 - **A series' line.** Every figure equals a count, one by one, of the matching files in the series' stored counts. That holds for any filter and horizon. A held file counts as held, and in no month. Which files match is only tested, even when no filter is given.
@@ -90,6 +92,10 @@ Also only tested:
 - The overnight rebuild, including an import or a crash in the middle of one, an import that's under way at 02:00, and one whose clock is wrong.
 - That an import or an outcome is whole or absent through crashes.
 - That a hold, a revision or a correction which races with an outcome either stops it or comes after it. test/two_copies.py races holds with outcomes on two copies.
+- That a hold isn't dated before a destruction or a transfer that it came after. Random holds, lifts and backdated outcomes race while the clock jumps, and no entry may then be inside a hold.
+- That an import changes no file's agency unless it's told to, and that a file which is held, or kept past today, keeps its reference and isn't deleted. The generated changes check both.
+- That no route ignores a query parameter. The test asks the server for its routes.
+- That a batch of files reads only a few holds for each file, with up to 40,000 holds. slow/many_holds.py times 100,000 on a million files, and is run by hand.
 - That an entry from before `done_on` shows null there, and all else as it was.
 - That the reference of a file that was destroyed or transferred can't be added, renamed to or imported.
 - test/work_through.py lists and destroys 100,000 files, a page at a time, and sends the largest outcome.
@@ -97,4 +103,4 @@ Also only tested:
 - Which months a forecast lists.
 - Who may reach what, that a waiting change isn't made once its token has been replaced, and that no reply tells anyone else what a manager's saved filter says.
 
-With a million files in 2,000 series on four cores, an import of 100,000 took 4 s, and a forecast took 4 s to recount and 0.3 s from stored counts. A due list's spreadsheet of all of them took 6 s, and a page of 1,000 from 0.05 s to 5 s, depending on how far apart its files were. Destroying 1,000 took 0.15 s.
+With a million files in 2,000 series on four cores, an import of 100,000 took 4 s, and a forecast took 4 s to recount and 0.3 s from stored counts. A due list's spreadsheet of all of them took 6 s, and a page of 1,000 from 0.05 s to 5 s, depending on how far apart its files were. Destroying 1,000 took 0.15 s. With a million files in 50 series, holds on 100,000 of them took a month's spreadsheet from 1.7 s to 2.5 s, and a recount from 6.8 s to 7.7 s.
