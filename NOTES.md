@@ -1,24 +1,17 @@
 # Notes
 
-## Open questions about the spec
-None. The owner has settled all that was asked here and in REVIEWS.md, and the rules below say how.
-
 ## Rules that must always hold
 1. A file's schedule makes it due on the same day of the target month, or on that month's last day when that day doesn't exist. A kept file is due on the later of that date and its `until`, whatever revisions follow.
-2. A file under any hold is never counted as due, and can't be deleted or moved out from under the hold.
-3. No file is lost or counted twice: for each series, the monthly counts plus held files plus files beyond the horizon equal its file count.
+2. A held file is never counted as due, and can't be moved to another series. A file that's held, or kept past today, keeps its reference and can't be deleted.
+3. No file is lost or counted twice: for each series, the monthly counts plus held files plus files beyond the horizon equal its file count. A month's due list has exactly the files that the forecast counts there, under the same filters.
 4. Stored counts always equal a full recount, including after a retroactive revision, or a hold that is placed or lifted.
 5. A retroactive revision reaches every file of its series. Any other never gives a file a new due date that's before its effective date, and never moves the due date of a file whose retention period began before that date.
-6. An import is saved whole or not at all.
+6. An import is saved whole or not at all, and never changes a file's agency unless it's told to.
 7. Once a token is replaced, no change that was sent with it begins, even if its request had already arrived.
-8. No file is recorded as destroyed or transferred while it's held or before its due date, even if a hold or a revision arrives at the same moment. So its entry's `done_on` is never before its `due_on`.
-9. A month's due list has exactly the files that the forecast counts there, under the same filters.
+8. No file is recorded as destroyed or transferred while it's held or before its due date, even if a hold or a revision arrives at the same moment. Nor does a new entry show a file gone between the placing and the lifting of a recorded hold on it, by `recorded_at` or by `done_on`.
+9. A new entry's `done_on` is the date that was sent, or else the day on which it was recorded. It's never after that day, and for a destruction or a transfer it's never before the entry's `due_on`.
 10. An outcome is recorded for all of its files or none, with an entry in the register for each. Nothing ever changes or removes an entry, and each goes on showing all that it showed.
 11. The reference of a file that was destroyed or transferred is never used again.
-12. A new entry's `done_on` is the date that was sent, or else the day on which it was recorded. It's never after that day.
-13. An import never changes a file's agency unless it's told to.
-14. A file that's held, or kept past today, keeps its reference and can't be deleted.
-15. No new entry shows a file destroyed or transferred between the placing and the lifting of a recorded hold on it, by `recorded_at` or by `done_on`.
 
 ## Other rules
 - A file that fell due before this month counts in the forecast's first month, since its review still has to be staffed. `overdue` says how many of those there are.
