@@ -9,7 +9,10 @@ import ./model {
   Archive, Code, Condition, Day, Fact, Forecast, Line, Outcome, Paper, Papers, Query, Reference,
   References, Rule, Sheet, Target,
 }
-import ./scene { TestFile, add_series, admin, keep, server_time, test_keys, today, with_server }
+import ./scene {
+  TestFile, add_series, admin, lift, revise, schedule_of, server_time, test_keys, today,
+  with_server,
+}
 
 with scenarios
 with Keys, keys.KeyChecks = test_keys()
@@ -154,7 +157,7 @@ fn take_step(edit archive: Archive, step: Step) {
       expect reply.status() == if archive.delete(paper, "{today()}") { 204 } else { 409 }
     }
     :revise(rule) => {
-      schedule = keep(rule.period, rule.event.name, rule.action.name)
+      schedule = schedule_of(rule.period, rule.event.name, rule.action.name)
       expect scene.revise(series_id(rule.series), schedule, rule.effective?.text()).status() == 204
       archive.rules.push(rule)
     }
@@ -292,7 +295,7 @@ fn compare_files(archive: Archive) {
     shown = admin().get("/files/{file_id(paper.reference)}")
     expect json.decode<TestFile>(shown.json_at("file")) == as_file(paper)
     rule = archive.rule_for(paper)
-    expect shown.json_at("schedule") == keep(rule.period, rule.event.name, rule.action.name)
+    expect shown.json_at("schedule") == schedule_of(rule.period, rule.event.name, rule.action.name)
     expect shown.text_at("action") == archive.action(paper).name
     expect json.parse(shown.body).at("kept_until").opt_text()
       == archive.kept_until.get(paper.reference)?.text()
@@ -313,14 +316,18 @@ fn compare_registers(archive: Archive) {
     expect ["reference", "series", "agency"].map(field => shown.at(field).text())
       == ["{paper.reference}", paper.series.name, paper.agency.name]
     expect shown.at("dates").decode<Map<Text, Text>>() == as_file(paper).dates
-    expect shown.at("schedule").json() == keep(rule.period, rule.event.name, rule.action.name)
+    expect shown.at("schedule").json()
+      == schedule_of(rule.period, rule.event.name, rule.action.name)
     expect shown.at("due_on").opt_text() == if status[0].is_digit() { some(status) } else { none }
   }
 }
 
 fn take_steps(steps: [(Step, Query)]) {
   with_server(() => {
-    for code in Code.all { expect add_series(code.name, keep(2)) == series_id(code) }
+    for code in Code.all {
+      expect add_series(code.name, schedule_of(2)) == series_id(code)
+    }
+
     var archive = Archive {}
     for turn, (step, query) in steps {
       take_harmless_step(edit archive, step)

@@ -3,7 +3,9 @@ import keys
 import tasks
 import server/scenarios { becomes_true, wait }
 import server/test_db
-import ./scene { TestFile, add_file, add_series, closed, keep, total, test_keys, with_server }
+import ./scene {
+  TestFile, add_file, add_series, closed, schedule_of, test_keys, total, with_server,
+}
 import ./access
 
 with scenarios
@@ -12,7 +14,7 @@ with db.Pool = db.new_pool()
 
 test "a recount sees each file once, wherever its batches end" {
   with_server(() => {
-    (ours, other) = (add_series("A", keep(1)), add_series("B", keep(1)))
+    (ours, other) = (add_series("A", schedule_of(1)), add_series("B", schedule_of(1)))
     for n in 0..6 {
       series_id = if n % 3 == 1 { other } else { ours }
       _ = add_file(TestFile { reference: "{n}", series_id, dates: closed("2027-01-31") })
@@ -30,7 +32,7 @@ test "a recount sees each file once, wherever its batches end" {
 // The proof of `recount` assumes this.
 test "a batch has the series' next files in order of id, even if they joined it in another" {
   with_server(() => {
-    (ours, other) = (add_series("A", keep(1)), add_series("B", keep(1)))
+    (ours, other) = (add_series("A", schedule_of(1)), add_series("B", schedule_of(1)))
     for id in 1..=7 {
       expect add_file(TestFile { reference: "{9 - id}", series_id: other }) == id
     }
@@ -56,7 +58,7 @@ test "a batch has the series' next files in order of id, even if they joined it 
 
 test "counts are stored, and a change forgets only its own series'" {
   with_server(() => {
-    ids = [add_series("A", keep(1)), add_series("B", keep(2))]
+    ids = [add_series("A", schedule_of(1)), add_series("B", schedule_of(2))]
     for series_id in ids {
       _ = add_file(TestFile { reference: "{series_id}", series_id, dates: closed("2027-02-01") })
     }
@@ -71,12 +73,12 @@ test "counts are stored, and a change forgets only its own series'" {
 
 test "each kind of change shows in the next forecast" {
   with_server(() => {
-    (short, long) = (add_series("A", keep(1)), add_series("B", keep(2)))
+    (short, long) = (add_series("A", schedule_of(1)), add_series("B", schedule_of(2)))
     expect total() == "[0,0,0] 0 0 0"
     file = TestFile { reference: "f", series_id: short, dates: closed("2027-02-01") }
     id = add_file(file)
     expect total() == "[1,0,0] 0 0 1"
-    _ = scene.revise(short, keep(3))
+    _ = scene.revise(short, schedule_of(3))
     expect total() == "[0,0,1] 0 0 1"
 
     hold = if each(true, false) { scene.hold_file(id) } else { scene.hold_series(short) }
@@ -93,7 +95,7 @@ test "each kind of change shows in the next forecast" {
 
 test "stored counts stay right when a new month begins" {
   scene.with_settings(["TZ=HST10"], () => {
-    series_id = add_series("A", keep(3))
+    series_id = add_series("A", schedule_of(3))
     _ = add_file(TestFile { reference: "f", series_id, dates: closed("2027-02-01") })
     expect total() == "[0,0,0] 0 1 1"
     scenarios.wait(1h)
@@ -103,7 +105,7 @@ test "stored counts stay right when a new month begins" {
 
 test "a change can't write to a series whose counts it didn't forget" {
   with_server(() => {
-    (ours, other) = (add_series("A", keep(1)), add_series("B", keep(1)))
+    (ours, other) = (add_series("A", schedule_of(1)), add_series("B", schedule_of(1)))
     _ = add_file(TestFile { reference: "f", series_id: ours })
     file_id = add_file(TestFile { reference: "g", series_id: other })
     hold_id = scene.hold_file(add_file(TestFile { reference: "h", series_id: other }))
@@ -138,7 +140,7 @@ test "a change can't write to a series whose counts it didn't forget" {
 
 test "a change in the middle of a forecast shows in each later one, and not at all in that one" {
   with_server(() => {
-    (first, second) = (add_series("A", keep(1)), add_series("B", keep(2)))
+    (first, second) = (add_series("A", schedule_of(1)), add_series("B", schedule_of(2)))
     file = TestFile { reference: "f", series_id: first, dates: closed("2027-02-01") }
     id = add_file(file)
     other = add_file(TestFile { ..file, reference: "g", series_id: second })

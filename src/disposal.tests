@@ -5,8 +5,8 @@ import tasks
 import server/db
 import server/scenarios { Reply, move_clock, wait }
 import ./scene {
-  TestFile, add_file, add_series, admin, closed, due, import_rows, keep, post_outcome, test_keys,
-  total, with_server,
+  TestFile, add_file, add_series, admin, closed, due, import_counts, import_rows, post_outcome,
+  schedule_of, test_keys, total, with_server,
 }
 
 with scenarios
@@ -25,7 +25,10 @@ const h1 = 6
 // Goes back to 2027-01-15.
 fn fill_january() {
   move_clock(24h * -45)
-  _ = (add_series("FIN", keep(7 * 12, action: "destroy")), add_series("HR", keep(5 * 12)))
+  _ = (
+    add_series("FIN", schedule_of(7 * 12, action: "destroy")),
+    add_series("HR", schedule_of(5 * 12)),
+  )
   _ = import_rows([
     "F1,FIN,Water,2018-03-31",
     "F2,FIN,Roads,2020-01-15",
@@ -88,12 +91,12 @@ fn destroy_two() {
   expect [0, 1].all(at => register.int_at("items.{at}.account_id") == 2)
   expect ["series", "agency", "due_on", "note"].map(field => register.text_at("items.1.{field}"))
     == ["FIN", "Water", "2025-03-31", "Certificate 12"]
-  expect register.json_at("items.1.schedule") == keep(7 * 12, action: "destroy")
+  expect register.json_at("items.1.schedule") == schedule_of(7 * 12, action: "destroy")
 }
 
 fn try_to_bring_them_back() {
   reply = import_rows(["F1,FIN,Water,2018-03-31", "F6,FIN,Water,"])
-  expect ["added", "updated", "skipped"].map(figure => reply.int_at(figure)) == [1, 0, 1]
+  expect import_counts(reply) == (1, 0, 1)
   expect admin().get("/files?reference=F1").int_at("items.size") == 0
   as_f2 = TestFile { reference: "F2", series_id: fin }
   expect scene.post_file(as_f2).status() == 409 and scene.put_file(f5, as_f2).status() == 409
@@ -117,11 +120,11 @@ fn keep_two_until_march() {
 
 fn revise_under_a_kept_file() {
   entry = admin().get("/outcomes?reference=F1").json_at("items.0")
-  _ = scene.revise(fin, keep(12, action: "destroy"))
+  _ = scene.revise(fin, schedule_of(12, action: "destroy"))
   expect due_and_action(f3) == "2027-03-01 review"
-  _ = scene.revise(fin, keep(10 * 12, action: "destroy"))
+  _ = scene.revise(fin, schedule_of(10 * 12, action: "destroy"))
   expect due_and_action(f3) == "2030-01-16 destroy"
-  _ = scene.revise(fin, keep(10 * 12, "final_payment", "destroy"))
+  _ = scene.revise(fin, schedule_of(10 * 12, "final_payment", "destroy"))
   page = admin().get("/files/{f3}")
   expect page.text_at("status") == "awaiting_trigger" and page.text_at("kept_until") == "2027-03-01"
   expect admin().get("/outcomes?reference=F1").json_at("items.0") == entry
@@ -155,7 +158,7 @@ test "managers work through January's files, and account for each" {
 // ## Races and failures
 
 fn add_overdue_file() -> Int {
-  series_id = add_series("A", keep(1))
+  series_id = add_series("A", schedule_of(1))
   add_file(TestFile { reference: "f", series_id, dates: closed("2020-01-01") })
 }
 
@@ -166,7 +169,7 @@ fn Rival.send(self) -> Reply {
   match self {
     :file_hold => admin().post("/holds", `{"file_id":1,"reason":"Suit"}`)
     :series_hold => admin().post("/holds", `{"series_id":1,"reason":"Suit"}`)
-    :revision => scene.revise(1, keep(600))
+    :revision => scene.revise(1, schedule_of(600))
     :keeping => post_outcome([1], "kept", "2030-01-01")
     :correction => scene.put_file(1, TestFile { reference: "f", series_id: 1 })
   }
@@ -231,7 +234,7 @@ test "a rename that waits for its turn is stopped by a hold or a keep that was a
 
 test "an outcome that waits past midnight is judged and dated by the new day" {
   scene.with_settings(["TZ=HST10"], () => {
-    series_id = add_series("A", keep(1))
+    series_id = add_series("A", schedule_of(1))
     id = add_file(TestFile { reference: "f", series_id, dates: closed("2027-02-01") })
     move_clock(58m)
     _ = tasks.all(
@@ -265,7 +268,7 @@ test "of two managers and an import that race, one destroys the file and none br
 test "whatever fails, an outcome is whole or absent, and one that's sent again is recorded once" {
   set_time_limit(10m)
   with_server(() => {
-    _ = (add_series("A", keep(1)), add_series("B", keep(2)))
+    _ = (add_series("A", schedule_of(1)), add_series("B", schedule_of(2)))
     _ = import_rows(["f,A,Water,2020-01-01", "g,B,Water,2020-01-01"])
     expect total() == "[2,0,0] 0 0 2"
     client = admin().with_header("idempotency-key", "k")

@@ -1,13 +1,15 @@
 import keys
 import server/scenarios
-import ./scene { TestFile, add_file, add_series, admin, closed, due, keep, test_keys, with_server }
+import ./scene {
+  TestFile, add_file, add_series, admin, closed, due, schedule_of, test_keys, with_server,
+}
 
 with scenarios
 with Keys, keys.KeyChecks = test_keys()
 
 test "this month's list has the overdue files, and no list has a held or an open one" {
   with_server(() => {
-    (a, b) = (add_series("A", keep(1)), add_series("B", keep(2)))
+    (a, b) = (add_series("A", schedule_of(1)), add_series("B", schedule_of(2)))
     for (reference, series_id, day) in [
       ("late", b, "2001-01-01"),
       ("april", b, "2027-02-01"),
@@ -45,7 +47,7 @@ test "a month outside the longest forecast is refused, as is any other bad param
 
 test "the list's month is that of the archive's time zone" {
   scene.with_settings(["TZ=HST10"], () => {
-    series_id = add_series("A", keep(1))
+    series_id = add_series("A", schedule_of(1))
     _ = add_file(TestFile { reference: "march", series_id, dates: closed("2027-02-01") })
     expect due() == "" and due("month=2027-02") == ""
     scenarios.wait(1h)
@@ -55,7 +57,7 @@ test "the list's month is that of the archive's time zone" {
 
 test "a list takes its caller's saved filters, and nobody else's" {
   with_server(() => {
-    _ = add_series("A", keep(1))
+    _ = add_series("A", schedule_of(1))
     _ = scene.import_rows(["w,A,Water,2020-01-01", "r,A,Roads,2020-01-01"])
     ann = scene.add_manager("ann")
     id = ann.post("/filters", `{"name":"Mine","filter":"agency = 'Roads'"}`).int_at("id")
@@ -66,7 +68,7 @@ test "a list takes its caller's saved filters, and nobody else's" {
 
 test "pages are full and miss no file, however far apart the due files are" {
   with_server(() => {
-    _ = add_series("A", keep(1))
+    _ = add_series("A", schedule_of(1))
     due_ids = [1, batch_size, batch_size + 1, 3 * batch_size + 1]
     rows = List.filled_by(3 * batch_size + 2, n => {
       "{n + 1},A,Water,{if due_ids.has(n + 1) { "2020-01-01" } else { "" }}"
@@ -87,7 +89,7 @@ test "pages are full and miss no file, however far apart the due files are" {
 
 test "the spreadsheet has the filtered list, and no cell that could run as a formula" {
   with_server(() => {
-    _ = (add_series("007", keep(1, action: "destroy")), add_series("B", keep(2)))
+    _ = (add_series("007", schedule_of(1, action: "destroy")), add_series("B", schedule_of(2)))
     _ = scene.import_rows([
       "=1+1,007,@Water,2020-01-31",
       "other,B,Roads,2020-01-31",

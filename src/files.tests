@@ -3,7 +3,7 @@ import server/row
 import server/scenarios
 import server/test_db
 import ./scene {
-  TestFile, add_series, admin, closed, keep, post_file, put_file, test_keys, with_server,
+  TestFile, add_series, admin, closed, post_file, put_file, schedule_of, test_keys, with_server,
 }
 
 with scenarios
@@ -11,7 +11,7 @@ with Keys, keys.KeyChecks = test_keys()
 
 test "a file's due date follows its dates, its series and that series' revisions" {
   with_server(() => {
-    (short, long) = (add_series("A", keep(1)), add_series("B", keep(120)))
+    (short, long) = (add_series("A", schedule_of(1)), add_series("B", schedule_of(120)))
     open = TestFile { reference: "f", series_id: short }
     id = scene.add_file(open)
     expect admin().get("/files/{id}").text_at("status") == "awaiting_trigger"
@@ -19,9 +19,9 @@ test "a file's due date follows its dates, its series and that series' revisions
     expect put_file(id, TestFile { ..open, dates: closed("2027-01-31") }).status() == 200
     expect admin().get("/files/{id}").text_at("due_on") == "2027-02-28"
 
-    _ = scene.revise(short, keep(3), "2027-02-01")
+    _ = scene.revise(short, schedule_of(3), "2027-02-01")
     expect admin().get("/files/{id}").text_at("due_on") == "2027-02-28"
-    _ = scene.revise(short, keep(3))
+    _ = scene.revise(short, schedule_of(3))
     expect admin().get("/files/{id}").text_at("due_on") == "2027-04-30"
 
     _ = put_file(id, TestFile { ..open, series_id: long, dates: closed("2027-01-31") })
@@ -36,7 +36,7 @@ test "a file's due date follows its dates, its series and that series' revisions
 
 test "a file needs a series, real dates and a reference of its own" {
   with_server(() => {
-    file = TestFile { reference: "f", series_id: add_series("A", keep(1)) }
+    file = TestFile { reference: "f", series_id: add_series("A", schedule_of(1)) }
     expect post_file(TestFile { ..file, series_id: 99 }).status() == 404
     for day in ["2027-02-29", "9999-12-31", "0000-01-01", ""] {
       expect post_file(TestFile { ..file, dates: closed(day) }).status() == 400
@@ -72,7 +72,7 @@ test "however many holds there are, a batch of files reads only a few for each f
   set_time_limit(5m)
   (held, holds_each) = each((0, 1), (200, 1), (300, 4), (1000, 1), (1001, 1), (archive_size, 2))
   with_server(() => {
-    _ = (add_series("A", keep(1)), add_series("B", keep(1)))
+    _ = (add_series("A", schedule_of(1)), add_series("B", schedule_of(1)))
     _ = scene.hold_series(2)
     with db.Pool = db.new_pool(), db.Db = test_db.of_scene() {
       _ = db.execute(db.unchecked("""

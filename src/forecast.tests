@@ -1,7 +1,7 @@
 import keys
 import server/scenarios
 import ./scene {
-  TestFile, add_file, add_series, admin, closed, keep, total, test_keys, with_server,
+  TestFile, add_file, add_series, admin, closed, schedule_of, test_keys, total, with_server,
 }
 
 with scenarios
@@ -9,8 +9,8 @@ with Keys, keys.KeyChecks = test_keys()
 
 test "each series has a line, in which every file has one place" {
   with_server(() => {
-    series_id = add_series("B", keep(1))
-    _ = add_series("A", keep(1))
+    series_id = add_series("B", schedule_of(1))
+    _ = add_series("A", schedule_of(1))
     for day in ["2001-01-01", "2027-02-28", "2027-03-31", "2027-04-30", "2027-05-01"] {
       _ = add_file(TestFile { reference: day, series_id, dates: closed(day) })
     }
@@ -67,14 +67,14 @@ test "the forecast begins with this month in the archive's time zone" {
 
 test "filters pick files by agency, series and the trigger that governs them" {
   with_server(() => {
-    (a, b) = (add_series("A", keep(1)), add_series("B", keep(2)))
-    _ = add_series("Empty", keep(1))
+    (a, b) = (add_series("A", schedule_of(1)), add_series("B", schedule_of(2)))
+    _ = add_series("Empty", schedule_of(1))
     dates = closed("2027-02-01")
     _ = add_file(TestFile { reference: "1", series_id: a, dates })
     _ = add_file(TestFile { reference: "2", series_id: a, dates, agency: "Roads" })
     _ = add_file(TestFile { reference: "3", series_id: b, dates })
     _ = add_file(TestFile { reference: "4", series_id: b })
-    _ = scene.revise(b, keep(2, "final_payment"), "2027-03-01")
+    _ = scene.revise(b, schedule_of(2, "final_payment"), "2027-03-01")
 
     expect total("agency=&series=&trigger=&filter=") == total()
     expect total("agency=Water") == "[1,1,0] 0 1 3"
@@ -91,13 +91,13 @@ test "filters pick files by agency, series and the trigger that governs them" {
 
 test "an action picks files by the schedule that governs each, whether or not they're due" {
   with_server(() => {
-    series_id = add_series("A", keep(1, action: "destroy"))
-    _ = add_series("Empty", keep(1))
+    series_id = add_series("A", schedule_of(1, action: "destroy"))
+    _ = add_series("Empty", schedule_of(1))
     _ = add_file(TestFile { reference: "spared", series_id, dates: closed("2027-02-01") })
     _ = add_file(TestFile { reference: "revised", series_id, dates: closed("2027-03-01") })
     _ = add_file(TestFile { reference: "open", series_id })
     _ = scene.hold_file(add_file(TestFile { reference: "held", series_id }))
-    _ = scene.revise(series_id, keep(1), "2027-03-01")
+    _ = scene.revise(series_id, schedule_of(1), "2027-03-01")
 
     expect total("action=destroy") == "[1,0,0] 0 0 1"
     expect total("action=review") == "[0,1,0] 1 1 3"
@@ -112,7 +112,7 @@ test "an action picks files by the schedule that governs each, whether or not th
 
 test "the spreadsheet has the filtered forecast, and no cell that could run as a formula" {
   with_server(() => {
-    (a, b) = (add_series("=1+1", keep(1)), add_series("007", keep(2)))
+    (a, b) = (add_series("=1+1", schedule_of(1)), add_series("007", schedule_of(2)))
     for n in 0..3 {
       _ = add_file(TestFile { reference: "open {n}", series_id: a })
     }
@@ -141,7 +141,7 @@ test "the spreadsheet has the filtered forecast, and no cell that could run as a
 
 test "the spreadsheet marks a code that looks like a number, and not one with letters" {
   with_server(() => {
-    for code in ["1100-01", "GS-1", "MAR12"] { _ = add_series(code, keep(1)) }
+    for code in ["1100-01", "GS-1", "MAR12"] { _ = add_series(code, schedule_of(1)) }
     rows = csv.rows(admin().get("/forecast.csv").body, ',')
     expect rows[1..4].map(cells => copy cells[0]) == ["'1100-01", "GS-1", "MAR12"]
   })
@@ -149,7 +149,7 @@ test "the spreadsheet marks a code that looks like a number, and not one with le
 
 test "the earliest and the latest dates are counted, and come back from stored counts" {
   with_server(() => {
-    (short, long) = (add_series("A", keep(0)), add_series("B", keep(500 * 12 + 11)))
+    (short, long) = (add_series("A", schedule_of(0)), add_series("B", schedule_of(500 * 12 + 11)))
     for series_id in [short, long] {
       for day in ["0001-01-01", "0999-12-31", "8999-12-31"] {
         _ = add_file(TestFile { reference: "{series_id} {day}", series_id, dates: closed(day) })
@@ -167,7 +167,7 @@ test "the earliest and the latest dates are counted, and come back from stored c
 
 test "an agency is told from others by its exact name, whatever characters that has" {
   with_server(() => {
-    series_id = add_series("A", keep(1))
+    series_id = add_series("A", schedule_of(1))
     agencies = [
       "Water",
       "water",

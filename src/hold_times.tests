@@ -7,7 +7,8 @@ import time { Date }
 import server/db
 import server/scenarios { move_clock, wait }
 import ./scene {
-  TestFile, add_series, admin, closed, import_rows, keep, post_outcome, test_keys, with_server,
+  TestFile, add_series, admin, closed, hold_file, import_rows, lift, post_outcome, schedule_of,
+  test_keys, with_server,
 }
 
 with scenarios
@@ -16,7 +17,7 @@ with db.Pool = db.new_pool()
 
 // Adds the series FIN, with files that were due on 2025-01-01. Each has its id in its reference.
 fn fill_fin(files: Size) {
-  _ = add_series("FIN", keep(7 * 12, action: "destroy"))
+  _ = add_series("FIN", schedule_of(7 * 12, action: "destroy"))
   rows = List.filled_by(files, n => "G{n + 1},FIN,Water,2018-01-01")
   expect import_rows(rows.map(row => row[..])).status() == 200
 }
@@ -107,7 +108,7 @@ test "a lifted hold's days are those of the archive's time zone" {
 test "a lifted hold counts for its own file, or for those that its series has at the recording" {
   with_server(() => {
     fill_fin(3)
-    other = add_series("B", keep(1))
+    other = add_series("B", schedule_of(1))
     hold_ids = [scene.hold_series(1), scene.hold_file(3)]
     move_to("2027-03-03")
     for id in hold_ids { scene.lift(id) }

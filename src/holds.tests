@@ -2,8 +2,8 @@ import keys
 import server/scenarios
 import server/test_db
 import ./scene {
-  TestFile, add_file, add_series, admin, closed, hold_file, hold_series, keep, put_file, test_keys,
-  with_server,
+  TestFile, add_file, add_series, admin, closed, hold_file, hold_series, put_file, schedule_of,
+  test_keys, with_server,
 }
 
 with scenarios
@@ -13,7 +13,7 @@ fn status_of(file_id: Int) -> Text { admin().get("/files/{file_id}").text_at("st
 
 test "a file is held until the last of its holds is lifted" {
   with_server(() => {
-    series_id = add_series("A", keep(1))
+    series_id = add_series("A", schedule_of(1))
     first = add_file(TestFile { reference: "f", series_id, dates: closed("2020-01-01") })
     on_file = hold_file(first)
     on_series = hold_series(series_id)
@@ -31,8 +31,8 @@ test "a file is held until the last of its holds is lifted" {
 
 test "a held file can be corrected, but not deleted or moved" {
   with_server(() => {
-    file = TestFile { reference: "f", series_id: add_series("A", keep(1)) }
-    moved = TestFile { ..file, series_id: add_series("B", keep(1)) }
+    file = TestFile { reference: "f", series_id: add_series("A", schedule_of(1)) }
+    moved = TestFile { ..file, series_id: add_series("B", schedule_of(1)) }
     id = add_file(file)
     hold = if each(true, false) { hold_file(id) } else { hold_series(file.series_id) }
 
@@ -57,7 +57,7 @@ test "a held file can be corrected, but not deleted or moved" {
 
 test "a file keeps its reference until the last of its holds is lifted" {
   with_server(() => {
-    series_id = add_series("FIN", keep(7 * 12))
+    series_id = add_series("FIN", schedule_of(7 * 12))
     file = TestFile { reference: "B", series_id, dates: closed("2018-01-01") }
     renamed = TestFile { ..file, reference: "B2" }
     id = add_file(file)
@@ -76,7 +76,7 @@ test "a file keeps its reference until the last of its holds is lifted" {
 
 test "a hold is on one thing that exists" {
   with_server(() => {
-    _ = add_file(TestFile { reference: "f", series_id: add_series("A", keep(1)) })
+    _ = add_file(TestFile { reference: "f", series_id: add_series("A", schedule_of(1)) })
     for (body, status) in [
       (`{"reason":"Suit"}`, 400),
       (`{"reason":"Suit","series_id":1,"file_id":1}`, 400),

@@ -1,33 +1,31 @@
 import keys
 import server/scenarios
-import ./scene { add_series, admin, import_rows, keep, total, test_keys, with_server }
+import ./scene {
+  add_series, admin, import_counts, import_rows, schedule_of, test_keys, total, with_server,
+}
 
 with scenarios
 with Keys, keys.KeyChecks = test_keys()
 
-fn outcome(reply: scenarios.Reply) -> (Int, Int) {
-  (reply.int_at("added"), reply.int_at("updated"))
-}
-
 test "an import adds, updates and moves files, and shows at once" {
   with_server(() => {
-    _ = (add_series("A", keep(1)), add_series("B", keep(2)))
+    _ = (add_series("A", schedule_of(1)), add_series("B", schedule_of(2)))
     expect total() == "[0,0,0] 0 0 0"
-    expect outcome(import_rows(["f,A,Water,2027-02-01", "g,A,Water,"])) == (2, 0)
+    expect import_counts(import_rows(["f,A,Water,2027-02-01", "g,A,Water,"])) == (2, 0, 0)
     expect total() == "[1,0,0] 0 1 2"
 
     // This sheet doesn't name A or the closure dates.
     rows: List<Str> = ["f,B,Roads,2020-01-01", "h,B,Roads,"]
     again = import_rows(rows, triggers: "final_payment", query: "change_agency=true")
-    expect outcome(again) == (1, 1)
+    expect import_counts(again) == (1, 1, 0)
     expect total("series=A") == "[0,0,0] 0 1 1" and total("agency=Roads") == "[0,1,0] 0 1 2"
-    expect outcome(import_rows([])) == (0, 0)
+    expect import_counts(import_rows([])) == (0, 0, 0)
   })
 }
 
 test "an import whose last row is refused saves nothing" {
   with_server(() => {
-    _ = (add_series("A", keep(1)), add_series("B", keep(2)))
+    _ = (add_series("A", schedule_of(1)), add_series("B", schedule_of(2)))
     _ = import_rows(["held,A,Water,"])
     _ = scene.hold_file(admin().get("/files").int_at("items.0.id"))
 
@@ -49,7 +47,10 @@ test "an import whose last row is refused saves nothing" {
 // ## Another agency's reference
 
 fn add_fin_and_hr() {
-  _ = (add_series("FIN", keep(7 * 12, action: "destroy")), add_series("HR", keep(75 * 12)))
+  _ = (
+    add_series("FIN", schedule_of(7 * 12, action: "destroy")),
+    add_series("HR", schedule_of(75 * 12)),
+  )
 }
 
 fn is_refused_at(reply: scenarios.Reply, row: Int) -> Bool {
@@ -72,14 +73,14 @@ test "an import doesn't overwrite another agency's file, unless it's told to" {
     expect admin().get("/files").int_at("items.size") == 1
     expect admin().get("/files/1").body == before and agency_and_due_date(1) == "Water 2093-01-01"
 
-    expect outcome(import_rows(["2018-001,HR,Water,2019-01-01"])) == (0, 1)
+    expect import_counts(import_rows(["2018-001,HR,Water,2019-01-01"])) == (0, 1, 0)
     for query in ["change_agency=false", "change_agency="] {
       expect is_refused_at(import_rows(of_roads, query: query), 3)
     }
 
     expect import_rows(of_roads, query: "change_agency=maybe").status() == 400
     expect agency_and_due_date(1) == "Water 2094-01-01"
-    expect outcome(import_rows(of_roads, query: "change_agency=true")) == (1, 1)
+    expect import_counts(import_rows(of_roads, query: "change_agency=true")) == (1, 1, 0)
     expect agency_and_due_date(1) == "Roads 2025-01-01"
   })
 }

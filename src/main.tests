@@ -4,7 +4,8 @@ import tasks
 import server/access_test { Customer }
 import server/scenarios { anonymous }
 import ./scene {
-  TestFile, add_file, add_manager, add_series, admin, closed, keep, test_keys, total, with_server,
+  TestFile, add_file, add_manager, add_series, admin, closed, schedule_of, test_keys, total,
+  with_server,
 }
 
 with scenarios
@@ -53,7 +54,7 @@ test "managers share the archive, and nothing else" {
 test "forecasts that race with changes leave no stale counts" {
   set_time_limit(120s)
   with_server(() => {
-    series_id = add_series("A", keep(1))
+    series_id = add_series("A", schedule_of(1))
     held = add_file(TestFile { reference: "f", series_id, dates: closed("2027-02-01") })
 
     // A forecast may see any of the three changes, but sees each for every file or for none.
@@ -68,7 +69,7 @@ test "forecasts that race with changes leave no stale counts" {
           _ = scene.hold_file(held)
           expect admin().get("/forecast").int_at("total.held") == 1
         }
-        1 => expect scene.revise(series_id, keep(2)).status() == 204
+        1 => expect scene.revise(series_id, schedule_of(2)).status() == 204
         2 => expect scene.import_rows(["g,A,Water,2027-02-01"]).status() == 200
         else => expect possible.has(total())
       })
@@ -81,7 +82,7 @@ test "forecasts that race with changes leave no stale counts" {
 test "a file that's deleted or moved as its series is held is either gone first or kept" {
   set_time_limit(120s)
   with_server(() => {
-    (series_id, other) = (add_series("A", keep(1)), add_series("B", keep(1)))
+    (series_id, other) = (add_series("A", schedule_of(1)), add_series("B", schedule_of(1)))
     id = add_file(TestFile { reference: "f", series_id })
     is_moved = each(true, false)
     statuses = simulate(only: [], () => tasks.map_index(3, n => match n {
@@ -103,7 +104,7 @@ test "a file that's deleted or moved as its series is held is either gone first 
 test "whatever fails, an import is whole or absent, and the counts agree with the files" {
   set_time_limit(10m)
   with_server(() => {
-    _ = (add_series("A", keep(1)), add_series("B", keep(2)))
+    _ = (add_series("A", schedule_of(1)), add_series("B", schedule_of(2)))
     expect total() == "[0,0,0] 0 0 0"
     reply = simulate(() => scene.import_rows(["f,A,Water,2027-02-01", "g,B,Water,2027-02-01"]))
     saved = admin().get("/files").int_at("items.size")
@@ -114,7 +115,7 @@ test "whatever fails, an import is whole or absent, and the counts agree with th
 
 test "a hold whose reply is lost is placed once, so lifting it frees the file" {
   with_server(() => {
-    _ = add_file(TestFile { reference: "f", series_id: add_series("A", keep(1)) })
+    _ = add_file(TestFile { reference: "f", series_id: add_series("A", schedule_of(1)) })
     expect total() == "[0,0,0] 0 1 1"
     client = admin().with_header("idempotency-key", "k")
     body = `{"file_id":1,"reason":"Suit"}`

@@ -5,8 +5,8 @@ import server/db
 import server/scenarios
 import server/test_db
 import ./scene {
-  TestFile, add_file, add_series, admin, closed, due, keep, post_outcome, test_keys, total,
-  with_server,
+  TestFile, add_file, add_series, admin, closed, due, import_counts, post_outcome, schedule_of,
+  test_keys, total, with_server,
 }
 
 with scenarios
@@ -17,7 +17,7 @@ fn register_size() -> Int { admin().get("/outcomes").int_at("items.size") }
 
 test "files that go leave every list and count, and each has an entry, in the order sent" {
   with_server(() => {
-    _ = (add_series("A", keep(1)), add_series("B", keep(14, action: "destroy")))
+    _ = (add_series("A", schedule_of(1)), add_series("B", schedule_of(14, action: "destroy")))
     _ = scene.import_rows(["f,A,Water,2027-02-01", "g,B,Roads,2020-01-31", "h,A,Water,2001-01-01"])
     expect total() == "[3,0,0] 0 0 3"
 
@@ -48,7 +48,7 @@ test "files that go leave every list and count, and each has an entry, in the or
 
 test "one file that can't go stops them all, and the first that was sent is named" {
   with_server(() => {
-    _ = (add_series("A", keep(1)), add_series("B", keep(1)))
+    _ = (add_series("A", schedule_of(1)), add_series("B", schedule_of(1)))
     _ = scene.import_rows([
       "today,A,Water,2027-02-01",
       "tomorrow,A,Water,2027-02-02",
@@ -76,7 +76,7 @@ test "one file that can't go stops them all, and the first that was sent is name
 
 test "a file can go once its due date has begun in the archive's time zone" {
   scene.with_settings(["TZ=HST10"], () => {
-    series_id = add_series("A", keep(1))
+    series_id = add_series("A", schedule_of(1))
     id = add_file(TestFile { reference: "f", series_id, dates: closed("2027-02-01") })
     expect post_outcome([id], "destroyed").status() == 409
     scenarios.wait(1h)
@@ -121,7 +121,7 @@ test "the database refuses to change or remove an entry" {
 
 test "the reference of a file that has gone can't be used again, though a deleted one's can" {
   with_server(() => {
-    series_id = add_series("A", keep(1))
+    series_id = add_series("A", schedule_of(1))
     _ = scene.import_rows(["gone,A,Water,2020-01-01", "mistake,A,Water,", "other,A,Water,"])
     expect post_outcome([1], each("destroyed", "transferred")).status() == 201
     expect admin().delete("/files/2").status() == 204 and register_size() == 1
@@ -130,7 +130,7 @@ test "the reference of a file that has gone can't be used again, though a delete
     expect scene.post_file(gone).status() == 409 and scene.put_file(3, gone).status() == 409
     rows: List<Str> = ["gone,A,Water,2020-01-01", "mistake,A,Water,", "other,A,Roads,"]
     reply = scene.import_rows(rows, query: "change_agency=true")
-    expect ["added", "updated", "skipped"].map(figure => reply.int_at(figure)) == [1, 1, 1]
+    expect import_counts(reply) == (1, 1, 1)
     expect scene.import_rows(["gone,A,Water,"]).int_at("skipped") == 1
     expect total() == "[0,0,0] 0 2 2"
   })
@@ -160,7 +160,7 @@ fn shown(id: Int) -> Text {
 
 test "a kept file is due on the later date, and is reviewed unless that's its schedule's alone" {
   with_server(() => {
-    series_id = add_series("A", keep(2, action: "destroy"))
+    series_id = add_series("A", schedule_of(2, action: "destroy"))
     id = add_file(TestFile { reference: "f", series_id, dates: closed("2027-02-10") })
     expect shown(id) == "2027-04-10 destroy -"
     for (until, expected, reviews) in [
@@ -177,7 +177,7 @@ test "a kept file is due on the later date, and is reviewed unless that's its sc
 
 test "a file that's held or awaiting its trigger can be kept, and stays so" {
   with_server(() => {
-    _ = add_series("A", keep(1, action: "destroy"))
+    _ = add_series("A", schedule_of(1, action: "destroy"))
     _ = scene.import_rows(["held,A,Water,2020-01-01", "open,A,Water,"])
     hold = scene.hold_file(1)
     expect post_outcome([1, 2], "kept", "2027-04-01").status() == 201
@@ -193,7 +193,7 @@ test "a file that's held or awaiting its trigger can be kept, and stays so" {
 
 test "`until` stays through corrections, moves and imports, and goes only with the file" {
   with_server(() => {
-    (a, b) = (add_series("A", keep(1)), add_series("B", keep(2)))
+    (a, b) = (add_series("A", schedule_of(1)), add_series("B", schedule_of(2)))
     id = add_file(TestFile { reference: "f", series_id: a })
     expect post_outcome([id], "kept", "2027-04-01").status() == 201
     moved = TestFile { reference: "f", series_id: b, dates: closed("2020-01-01") }
@@ -216,7 +216,7 @@ test "`until` stays through corrections, moves and imports, and goes only with t
 test "a file that's kept past today can't be deleted or renamed" {
   with_server(() => {
     scenarios.move_clock(24h * -45)
-    (fin, hr) = (add_series("FIN", keep(7 * 12)), add_series("HR", keep(75 * 12)))
+    (fin, hr) = (add_series("FIN", schedule_of(7 * 12)), add_series("HR", schedule_of(75 * 12)))
     file = TestFile { reference: "K", series_id: fin, dates: closed("2018-01-01") }
     id = add_file(file)
     expect post_outcome([id], "kept", "2040-01-01").status() == 201
@@ -234,7 +234,7 @@ test "a file that's kept past today can't be deleted or renamed" {
 
 test "a kept file is protected until its date begins in the archive's time zone" {
   scene.with_settings(["TZ=HST10"], () => {
-    file = TestFile { reference: "f", series_id: add_series("A", keep(1)) }
+    file = TestFile { reference: "f", series_id: add_series("A", schedule_of(1)) }
     id = add_file(file)
     expect post_outcome([id], "kept", "2027-03-01").status() == 201
     renamed = TestFile { ..file, reference: "g" }
@@ -271,7 +271,7 @@ fn registered(field: Str) -> Text {
 // Goes back to 2027-01-15, just after 09:00 UTC. Each file's id is the number in its reference.
 fn fill_january() {
   scenarios.move_clock(24h * -45)
-  _ = add_series("FIN", keep(7 * 12, action: "destroy"))
+  _ = add_series("FIN", schedule_of(7 * 12, action: "destroy"))
   _ = scene.import_rows([
     "F1,FIN,Water,2018-03-31",
     "F2,FIN,Water,2019-06-30",
@@ -363,7 +363,12 @@ test "no file is recorded as having gone before its due date, though it's due by
 test "an earlier `done_on` doesn't get a file past a hold or a revision that came since" {
   with_server(() => {
     fill_january()
-    _ = if each(true, false) { scene.hold_file(1) } else { scene.revise(1, keep(600)).status() }
+    _ = if each(true, false) {
+      scene.hold_file(1)
+    } else {
+      scene.revise(1, schedule_of(600)).status()
+    }
+
     expect post_outcome([1], "destroyed", done_on: "2026-12-18").status() == 409
   })
 }

@@ -4,7 +4,8 @@ import time
 import server/scenarios { becomes_true, checkpoint, kill, move_clock, start, wait }
 import server/test_db
 import ./scene {
-  add_series, import_rows, keep, total, test_keys, waiting_for_locks, while_locked, with_server,
+  add_series, import_rows, schedule_of, test_keys, total, waiting_for_locks, while_locked,
+  with_server,
 }
 
 with scenarios
@@ -42,7 +43,7 @@ fn expect_stored(counts: Str) {
 
 test "the night after an import, only its series are counted afresh" {
   with_server(() => {
-    (_, other) = (add_series("A", keep(1)), add_series("B", keep(2)))
+    (_, other) = (add_series("A", schedule_of(1)), add_series("B", schedule_of(2)))
     _ = scene.add_file(scene.TestFile {
       reference: "g",
       series_id: other,
@@ -63,7 +64,7 @@ test "the night after an import, only its series are counted afresh" {
 
 test "a rebuild that was missed is made up, and leaves its counts stored" {
   with_server(() => {
-    _ = add_series("A", keep(1))
+    _ = add_series("A", schedule_of(1))
     _ = import_rows(["f,A,Water,2027-02-01"])
     skip(48h)
     expect becomes_true(1m, () => waiting_series() == 0)
@@ -75,7 +76,7 @@ test "a rebuild that was missed is made up, and leaves its counts stored" {
 
 test "an import in the middle of a rebuild shows at once, and gets a rebuild of its own" {
   with_server(() => {
-    _ = add_series("A", keep(1))
+    _ = add_series("A", schedule_of(1))
     _ = import_rows(["f,A,Water,2027-02-01"])
     since = checkpoint()
 
@@ -98,7 +99,7 @@ test "an import in the middle of a rebuild shows at once, and gets a rebuild of 
 
 test "an import that's under way at 02:00 is followed by a rebuild" {
   with_server(() => {
-    _ = add_series("A", keep(1))
+    _ = add_series("A", schedule_of(1))
     if each(true, false) { _ = import_rows(["f,A,Water,2027-01-01"]) }
     move_clock(17h - 30s)
 
@@ -123,7 +124,7 @@ test "an import that's under way at 02:00 is followed by a rebuild" {
 
 test "an import in the middle of a rebuild gets its own, even if its clock says that it's earlier" {
   with_server(() => {
-    _ = add_series("A", keep(1))
+    _ = add_series("A", schedule_of(1))
     _ = import_rows(["f,A,Water,2027-02-01"])
     while_locked("schedule", () => {
       move_clock(17h)
@@ -152,7 +153,7 @@ type Stage = before_rebuild | during_rebuild | after_rebuild
 test "whenever an import comes, and whatever its clock says, it gets the rebuild that it's promised" {
   set_time_limit(5m)
   with_server(() => {
-    _ = add_series("A", keep(1))
+    _ = add_series("A", schedule_of(1))
     _ = import_rows(["f,A,Water,2027-02-01"])
     off_by = each(-25h, -1m, 0s, 1m, 25h)
     promised = match each(Stage.all) {
@@ -185,7 +186,7 @@ test "whenever an import comes, and whatever its clock says, it gets the rebuild
 
 test "a rebuild that's cut off by a crash is made again" {
   with_server(() => {
-    _ = add_series("A", keep(1))
+    _ = add_series("A", schedule_of(1))
     _ = import_rows(["f,A,Water,2027-02-01"])
     while_locked("schedule", () => {
       move_clock(17h)

@@ -1,11 +1,11 @@
 fn date(text: Str) -> EventDate { Date.parse(text) else panic("that's a date") }
 
-fn keep(years: Years, months: Months, trigger: Str = "closure") -> Schedule {
+fn schedule_of(years: Years, months: Months, trigger: Str = "closure") -> Schedule {
   Schedule { trigger, years, months, action: :review }
 }
 
 fn due(start: Str, years: Years, months: Months) -> Text {
-  "{keep(years, months).due_date(date(start))}"
+  "{schedule_of(years, months).due_date(date(start))}"
 }
 
 test due {
@@ -26,17 +26,17 @@ fn standing_of(history: History, events: [(Str, Str)]) -> Standing {
 }
 
 fn revised(take revisions: List<Revision>) -> History {
-  History { original: keep(5, 0), revisions }
+  History { original: schedule_of(5, 0), revisions }
 }
 
 test "a revision takes over from its effective date on" {
-  history = revised([Revision { schedule: keep(7, 0), effective: date("2026-01-01") }])
+  history = revised([Revision { schedule: schedule_of(7, 0), effective: date("2026-01-01") }])
   expect standing_of(history, [("closure", "2025-12-31")]) == :due(date("2030-12-31"))
   expect standing_of(history, [("closure", "2026-01-01")]) == :due(date("2033-01-01"))
 }
 
 test "a new trigger spares only the files with an earlier date for it or for the old one" {
-  paid = keep(7, 0, "final_payment")
+  paid = schedule_of(7, 0, "final_payment")
   history = revised([Revision { schedule: paid, effective: date("2026-01-01") }])
   expect standing_of(history, [("closure", "2020-06-01")]) == :due(date("2025-06-01"))
   expect standing_of(history, [("closure", "2026-06-01")]) == :awaiting_trigger
@@ -48,8 +48,8 @@ test "a new trigger spares only the files with an earlier date for it or for the
 
 test "a later revision wins, whatever the order of the effective dates" {
   history = revised([
-    Revision { schedule: keep(7, 0), effective: date("2026-01-01") },
-    Revision { schedule: keep(1, 0), effective: each([none, some(date("2020-01-01"))]) },
+    Revision { schedule: schedule_of(7, 0), effective: date("2026-01-01") },
+    Revision { schedule: schedule_of(1, 0), effective: each([none, some(date("2020-01-01"))]) },
   ])
 
   expect standing_of(history, [("closure", "2021-01-01")]) == :due(date("2022-01-01"))

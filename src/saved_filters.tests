@@ -2,7 +2,7 @@ import keys
 import server/scenarios
 import server/two_worlds
 import ./scene {
-  TestFile, add_file, add_manager, add_series, closed, keep, total, test_keys, with_server,
+  TestFile, add_file, add_manager, add_series, closed, schedule_of, test_keys, total, with_server,
 }
 
 with scenarios
@@ -17,7 +17,7 @@ test "a saved filter narrows its owner's forecast, and nobody else can use it" {
     (ann, bo) = (add_manager("ann"), add_manager("bo"))
     file = TestFile {
       reference: "1",
-      series_id: add_series("A", keep(1)),
+      series_id: add_series("A", schedule_of(1)),
       dates: closed("2027-02-01"),
     }
 
@@ -52,7 +52,7 @@ test "no reply tells another manager or an admin what a saved filter says" {
   set_time_limit(5m)
   two_worlds.run(with_server, worlds => {
     (ann, bo) = (add_manager("ann"), add_manager("bo"))
-    series_id = add_series("A", keep(1))
+    series_id = add_series("A", schedule_of(1))
     _ = add_file(TestFile { reference: "f", series_id })
     _ = add_file(TestFile { reference: "due", series_id, dates: scene.closed("2020-01-01") })
     saved = worlds.secretly_either(
@@ -68,7 +68,10 @@ test "no reply tells another manager or an admin what a saved filter says" {
     _ = save(bo, "Inquiry", `agency = "Water"`)
     for outsider in [bo, scene.admin()] {
       _ = outsider.post("/imports", "reference,series,agency\nInquiry,A,Water", :text)
-      _ = outsider.post("/series/1/revisions", `{"retroactive":true,"schedule":` + keep(2) + "}")
+      _ = outsider.post(
+        "/series/1/revisions",
+        `{"retroactive":true,"schedule":` + schedule_of(2) + "}",
+      )
       _ = outsider.put("/files/1", json.encode(TestFile { reference: "Audit", series_id }))
       _ = scene.post_outcome([2], "destroyed", note: "Inquiry", client: outsider)
     }

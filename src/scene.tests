@@ -41,7 +41,8 @@ pub fn add_account(name: Str, role: Str) -> TestClient {
   with_token(name, admin().post("/accounts/{id}/token", "").text_at("token"))
 }
 
-pub fn keep(months: Int, after: Str = "closure", action: Str = "review") -> Text {
+// A schedule, as JSON.
+pub fn schedule_of(months: Int, after: Str = "closure", action: Str = "review") -> Text {
   json.object()
     .put("trigger", after)
     .put("years", months / 12)
@@ -139,6 +140,11 @@ pub fn import_rows(rows: [Str], triggers: Str = "closure", query: Str = "") -> R
   admin().post("/imports?{query}", "reference,series,agency,{triggers}\n{rows.join("\n")}", :text)
 }
 
+// How many rows an import added, updated and skipped.
+pub fn import_counts(reply: Reply) -> (Int, Int, Int) {
+  (reply.int_at("added"), reply.int_at("updated"), reply.int_at("skipped"))
+}
+
 // Runs `during` while another program has a lock, which keeps the server at one of its statements.
 pub fn while_locked(lock: Str, during: concurrent fn()) {
   with db.Db = test_db.of_scene() {
@@ -219,7 +225,7 @@ pub fn send(client: TestClient, write: Write) -> Reply {
 
 // Adds what `archive_changes` need: the series A, with one free file that's overdue, and one held.
 pub fn fill_archive() {
-  series_id = add_series("A", keep(1))
+  series_id = add_series("A", schedule_of(1))
   _ = add_file(TestFile { reference: "free", series_id, dates: closed("2020-01-01") })
   _ = hold_file(add_file(TestFile { reference: "held", series_id }))
 }
@@ -231,12 +237,12 @@ pub fn archive_changes() -> List<Write> {
     Write {
       method: "POST",
       path: "/series",
-      body: `{"code":"B","title":"B","schedule":` + keep(1) + "}",
+      body: `{"code":"B","title":"B","schedule":` + schedule_of(1) + "}",
     },
     Write {
       method: "POST",
       path: "/series/1/revisions",
-      body: `{"retroactive":true,"schedule":` + keep(2) + "}",
+      body: `{"retroactive":true,"schedule":` + schedule_of(2) + "}",
     },
     Write { method: "POST", path: "/files", body: file },
     Write { method: "PUT", path: "/files/1", body: file },
