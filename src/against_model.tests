@@ -10,8 +10,8 @@ import ./model {
   References, Rule, Sheet, Target,
 }
 import ./scene {
-  TestFile, add_series, admin, lift, revise, schedule_of, server_time, test_keys, today,
-  with_server,
+  FilePage, TestFile, add_series, admin, file_page, lift, list_size, revise, schedule_of,
+  server_time, test_keys, today, with_server,
 }
 
 with scenarios
@@ -38,9 +38,7 @@ type Steps = List<(Step, Query)> where it.size <= 20
 
 fn series_id(code: Code) -> Int { Int(code) + 1 }
 
-fn file_id(reference: Reference) -> Int {
-  admin().get("/files?reference={reference}").int_at("items.0.id")
-}
+fn file_id(reference: Reference) -> Int { scene.file_id("{reference}") }
 
 // Every file that the server has, by its id.
 fn served_files() -> Map<Int, TestFile> {
@@ -115,7 +113,7 @@ fn send_sheet(edit archive: Archive, sheet: Sheet, change_agency: Bool) -> Bool 
 }
 
 // Goes on to 02:00 on that day, and leaves time for any rebuild that's due.
-fn move_to(edit archive: Archive, day: Date?) {
+fn move_to_night(edit archive: Archive, day: Date?) {
   night = (day else panic("it's long before 9999")).start_of_day() + 2h
   move_clock(night - server_time())
   wait(3s)
@@ -182,8 +180,8 @@ fn take_step(edit archive: Archive, step: Step) {
       if listed.is_empty() { return }
       record(edit archive, [listed[nth % listed.size].reference], outcome, ago)
     }
-    :next_night => move_to(edit archive, today().plus_days(1))
-    :next_month => move_to(edit archive, today().with_day(1).plus_months(1))
+    :next_night => move_to_night(edit archive, today().plus_days(1))
+    :next_month => move_to_night(edit archive, today().with_day(1).plus_months(1))
     :restart => restart()
   }
 }
@@ -290,18 +288,16 @@ fn compare_due_lists(archive: Archive, query: Query, turn: Int) {
 }
 
 fn compare_files(archive: Archive) {
-  expect admin().get("/files").int_at("items.size") == archive.papers.size
+  expect list_size("/files") == archive.papers.size
   for paper in archive.papers {
-    shown = admin().get("/files/{file_id(paper.reference)}")
-    expect json.decode<TestFile>(shown.json_at("file")) == as_file(paper)
     rule = archive.rule_for(paper)
-    expect shown.json_at("schedule") == schedule_of(rule.period, rule.event.name, rule.action.name)
-    expect shown.text_at("action") == archive.action(paper).name
-    expect json.parse(shown.body).at("kept_until").opt_text()
-      == archive.kept_until.get(paper.reference)?.text()
-    status = shown.text_at("status")
-    expect archive.status(paper)
-      == if status == "scheduled" { shown.text_at("due_on") } else { status }
+    expect file_page(file_id(paper.reference)) == FilePage {
+      file: as_file(paper),
+      schedule: schedule_of(rule.period, rule.event.name, rule.action.name),
+      standing: archive.status(paper),
+      action: archive.action(paper).name,
+      kept_until: archive.kept_until.get(paper.reference)?.text(),
+    }
   }
 }
 

@@ -5,15 +5,16 @@ import tasks
 import server/db
 import server/scenarios { Reply, move_clock, wait }
 import ./scene {
-  TestFile, add_file, add_series, admin, closed, due, import_counts, import_rows, post_outcome,
-  schedule_of, test_keys, total, with_server,
+  TestFile, add_file, add_fin, add_series, admin, closed, due, file_id, file_page, fill_fin_overdue,
+  import_counts, import_rows, list_size, move_to, post_outcome, schedule_of, test_keys, total,
+  with_server,
 }
 
 with scenarios
 with Keys, keys.KeyChecks = test_keys()
 with db.Pool = db.new_pool()
 
-// The ids that `fill_january` gives them.
+// The ids that `take_in_the_files` gives them.
 const fin = 1
 const f1 = 1
 const f2 = 2
@@ -22,13 +23,8 @@ const f4 = 4
 const f5 = 5
 const h1 = 6
 
-// Goes back to 2027-01-15.
-fn fill_january() {
-  move_clock(24h * -45)
-  _ = (
-    add_series("FIN", schedule_of(7 * 12, action: "destroy")),
-    add_series("HR", schedule_of(5 * 12)),
-  )
+fn take_in_the_files() {
+  _ = (add_fin(), add_series("HR", schedule_of(5 * 12)))
   _ = import_rows([
     "F1,FIN,Water,2018-03-31",
     "F2,FIN,Roads,2020-01-15",
@@ -42,15 +38,10 @@ fn fill_january() {
   _ = scene.hold_file(f4)
 }
 
-fn first_line(forecast: Reply) -> List<Int> {
+fn figures_of_fin(forecast: Reply) -> List<Int> {
   ["due.0", "overdue", "held", "beyond_horizon", "files"].map(
     figure => forecast.int_at("lines.0.{figure}")
   )
-}
-
-fn due_and_action(id: Int) -> Text {
-  page = admin().get("/files/{id}")
-  "{page.text_at("due_on")} {page.text_at("action")}"
 }
 
 fn list_what_is_due() {
@@ -64,7 +55,7 @@ fn list_what_is_due() {
 
   forecast = admin().get("/forecast?action=destroy")
   expect forecast.int_at("lines.size") == 1 and forecast.text_at("lines.0.series.code") == "FIN"
-  expect first_line(forecast) == [3, 1, 1, 1, 5]
+  expect figures_of_fin(forecast) == [3, 1, 1, 1, 5]
 }
 
 fn refuse_what_cannot_go() {
@@ -76,7 +67,7 @@ fn refuse_what_cannot_go() {
   expect post_outcome([f1, f1], "destroyed").status() == 400
   expect post_outcome([f1, 99], "destroyed").status() == 404
   expect admin().get("/files/{f1}").status() == 200
-  expect admin().get("/outcomes").int_at("items.size") == 0
+  expect list_size("/outcomes") == 0
 }
 
 fn destroy_two() {
@@ -84,7 +75,7 @@ fn destroy_two() {
   reply = post_outcome([f2, f1], "destroyed", note: "Certificate 12", client: ann)
   expect reply.status() == 201 and reply.int_at("recorded") == 2
   expect [f1, f2].all(id => admin().get("/files/{id}").status() == 404)
-  expect first_line(admin().get("/forecast")) == [1, 0, 1, 1, 3]
+  expect figures_of_fin(admin().get("/forecast")) == [1, 0, 1, 1, 3]
 
   register = admin().get("/outcomes")
   expect [0, 1].map(at => register.text_at("items.{at}.reference")) == ["F2", "F1"]
@@ -97,13 +88,13 @@ fn destroy_two() {
 fn try_to_bring_them_back() {
   reply = import_rows(["F1,FIN,Water,2018-03-31", "F6,FIN,Water,"])
   expect import_counts(reply) == (1, 0, 1)
-  expect admin().get("/files?reference=F1").int_at("items.size") == 0
+  expect list_size("/files?reference=F1") == 0
   as_f2 = TestFile { reference: "F2", series_id: fin }
   expect scene.post_file(as_f2).status() == 409 and scene.put_file(f5, as_f2).status() == 409
 
-  f6 = admin().get("/files?reference=F6").int_at("items.0.id")
+  f6 = file_id("F6")
   expect admin().delete("/files/{f6}").status() == 204
-  expect admin().get("/outcomes").int_at("items.size") == 2
+  expect list_size("/outcomes") == 2
   expect scene.post_file(TestFile { reference: "F6", series_id: fin }).status() == 201
 }
 
@@ -115,18 +106,17 @@ fn keep_two_until_march() {
   expect post_outcome([h1], "transferred").status() == 409
   expect import_rows(["F3,FIN,Roads,2020-01-16"], query: "change_agency=true").int_at("updated")
     == 1
-  expect due_and_action(f3) == "2027-03-01 review"
+  expect file_page(f3).summary() == "2027-03-01 review 2027-03-01"
 }
 
 fn revise_under_a_kept_file() {
   entry = admin().get("/outcomes?reference=F1").json_at("items.0")
   _ = scene.revise(fin, schedule_of(12, action: "destroy"))
-  expect due_and_action(f3) == "2027-03-01 review"
+  expect file_page(f3).summary() == "2027-03-01 review 2027-03-01"
   _ = scene.revise(fin, schedule_of(10 * 12, action: "destroy"))
-  expect due_and_action(f3) == "2030-01-16 destroy"
+  expect file_page(f3).summary() == "2030-01-16 destroy 2027-03-01"
   _ = scene.revise(fin, schedule_of(10 * 12, "final_payment", "destroy"))
-  page = admin().get("/files/{f3}")
-  expect page.text_at("status") == "awaiting_trigger" and page.text_at("kept_until") == "2027-03-01"
+  expect file_page(f3).summary() == "awaiting_trigger destroy 2027-03-01"
   expect admin().get("/outcomes?reference=F1").json_at("items.0") == entry
 }
 
@@ -144,7 +134,8 @@ fn keep_until_today_and_transfer() {
 
 test "managers work through January's files, and account for each" {
   with_server(() => {
-    fill_january()
+    move_to("2027-01-15")
+    take_in_the_files()
     list_what_is_due()
     refuse_what_cannot_go()
     destroy_two()
@@ -157,11 +148,6 @@ test "managers work through January's files, and account for each" {
 
 // ## Races and failures
 
-fn add_overdue_file() -> Int {
-  series_id = add_series("A", schedule_of(1))
-  add_file(TestFile { reference: "f", series_id, dates: closed("2020-01-01") })
-}
-
 // Each of these stops the first file from going.
 type Rival = file_hold | series_hold | revision | keeping | correction
 
@@ -171,20 +157,20 @@ fn Rival.send(self) -> Reply {
     :series_hold => admin().post("/holds", `{"series_id":1,"reason":"Suit"}`)
     :revision => scene.revise(1, schedule_of(600))
     :keeping => post_outcome([1], "kept", "2030-01-01")
-    :correction => scene.put_file(1, TestFile { reference: "f", series_id: 1 })
+    :correction => scene.put_file(1, TestFile { reference: "F1", series_id: 1 })
   }
 }
 
 test "a file that's destroyed as a change would stop that is either gone first or stays" {
   set_time_limit(120s)
   with_server(() => {
-    id = add_overdue_file()
+    fill_fin_overdue(1)
     rival = each(Rival.all)
     (outcome, (status, is_there_afterward)) = simulate(
       only: [],
       () => tasks.all(
-        () => post_outcome([id], "destroyed").status(),
-        () => (rival.send().status(), admin().get("/files/{id}").status() == 200),
+        () => post_outcome([1], "destroyed").status(),
+        () => (rival.send().status(), admin().get("/files/1").status() == 200),
       ),
     )
 
@@ -198,7 +184,7 @@ test "a file that's destroyed as a change would stop that is either gone first o
 
 test "an outcome that waits for its turn is judged by the change that was ahead of it" {
   with_server(() => {
-    id = add_overdue_file()
+    fill_fin_overdue(1)
     rival = each(Rival.all)
     _ = tasks.all(
       () => scene.while_locked("hold, schedule, file in share mode", () => wait(2s)),
@@ -208,7 +194,7 @@ test "an outcome that waits for its turn is judged by the change that was ahead 
       },
       () => {
         wait(1s)
-        expect post_outcome([id], "destroyed").status() == 409
+        expect post_outcome([1], "destroyed").status() == 409
       },
     )
   })
@@ -216,7 +202,7 @@ test "an outcome that waits for its turn is judged by the change that was ahead 
 
 test "a rename that waits for its turn is stopped by a hold or a keep that was ahead of it" {
   with_server(() => {
-    id = add_overdue_file()
+    fill_fin_overdue(1)
     rival = each(Rival.file_hold, Rival.series_hold, Rival.keeping)
     _ = tasks.all(
       () => scene.while_locked("hold, file in share mode", () => wait(2s)),
@@ -226,7 +212,7 @@ test "a rename that waits for its turn is stopped by a hold or a keep that was a
       },
       () => {
         wait(1s)
-        expect scene.put_file(id, TestFile { reference: "g", series_id: 1 }).status() == 409
+        expect scene.put_file(1, TestFile { reference: "g", series_id: 1 }).status() == 409
       },
     )
   })
@@ -254,14 +240,14 @@ test "an outcome that waits past midnight is judged and dated by the new day" {
 test "of two managers and an import that race, one destroys the file and none brings it back" {
   set_time_limit(120s)
   with_server(() => {
-    id = add_overdue_file()
+    fill_fin_overdue(1)
     statuses = simulate(only: [], () => tasks.map_index(3, n => match n {
-      0 => import_rows(["f,A,Roads,2020-01-01"], query: "change_agency=true").status()
-      else => post_outcome([id], "destroyed").status()
+      0 => import_rows(["F1,FIN,Roads,2018-01-01"], query: "change_agency=true").status()
+      else => post_outcome([1], "destroyed").status()
     }))
 
     expect statuses.sorted() == [200, 201, 404]
-    expect total() == "[0,0,0] 0 0 0" and admin().get("/outcomes").int_at("items.size") == 1
+    expect total() == "[0,0,0] 0 0 0" and list_size("/outcomes") == 1
   })
 }
 
@@ -273,11 +259,11 @@ test "whatever fails, an outcome is whole or absent, and one that's sent again i
     expect total() == "[2,0,0] 0 0 2"
     client = admin().with_header("idempotency-key", "k")
     reply = simulate(() => post_outcome([1, 2], "destroyed", client: client))
-    recorded = admin().get("/outcomes").int_at("items.size")
+    recorded = list_size("/outcomes")
     expect recorded == 2 or (recorded == 0 and reply.end is not :status(201))
     expect total() == if recorded == 2 { "[0,0,0] 0 0 0" } else { "[2,0,0] 0 0 2" }
 
     expect post_outcome([1, 2], "destroyed", client: client).int_at("recorded") == 2
-    expect admin().get("/outcomes").int_at("items.size") == 2 and due() == ""
+    expect list_size("/outcomes") == 2 and due() == ""
   })
 }

@@ -3,7 +3,8 @@ import server/row
 import server/scenarios
 import server/test_db
 import ./scene {
-  TestFile, add_series, admin, closed, post_file, put_file, schedule_of, test_keys, with_server,
+  TestFile, add_series, admin, closed, file_page, list_size, post_file, put_file, schedule_of,
+  test_keys, with_server,
 }
 
 with scenarios
@@ -14,19 +15,19 @@ test "a file's due date follows its dates, its series and that series' revisions
     (short, long) = (add_series("A", schedule_of(1)), add_series("B", schedule_of(120)))
     open = TestFile { reference: "f", series_id: short }
     id = scene.add_file(open)
-    expect admin().get("/files/{id}").text_at("status") == "awaiting_trigger"
+    expect file_page(id).standing == "awaiting_trigger"
 
     expect put_file(id, TestFile { ..open, dates: closed("2027-01-31") }).status() == 200
-    expect admin().get("/files/{id}").text_at("due_on") == "2027-02-28"
+    expect file_page(id).standing == "2027-02-28"
 
     _ = scene.revise(short, schedule_of(3), "2027-02-01")
-    expect admin().get("/files/{id}").text_at("due_on") == "2027-02-28"
+    expect file_page(id).standing == "2027-02-28"
     _ = scene.revise(short, schedule_of(3))
-    expect admin().get("/files/{id}").text_at("due_on") == "2027-04-30"
+    expect file_page(id).standing == "2027-04-30"
 
     _ = put_file(id, TestFile { ..open, series_id: long, dates: closed("2027-01-31") })
-    expect admin().get("/files/{id}").text_at("due_on") == "2037-01-31"
-    expect admin().get("/files?series_id={short}").int_at("items.size") == 0
+    expect file_page(id).standing == "2037-01-31"
+    expect list_size("/files?series_id={short}") == 0
     expect admin().get("/files?reference=f").int_at("items.0.id") == id
 
     expect admin().delete("/files/{id}").status() == 204

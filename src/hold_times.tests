@@ -7,20 +7,13 @@ import time { Date }
 import server/db
 import server/scenarios { move_clock, wait }
 import ./scene {
-  TestFile, add_series, admin, closed, hold_file, import_rows, lift, post_outcome, schedule_of,
-  test_keys, with_server,
+  TestFile, add_series, admin, closed, file_id, fill_fin_overdue, hold_file, import_rows, lift,
+  list_size, move_to, post_outcome, schedule_of, test_keys, with_server,
 }
 
 with scenarios
 with Keys, keys.KeyChecks = test_keys()
 with db.Pool = db.new_pool()
-
-// Adds the series FIN, with files that were due on 2025-01-01. Each has its id in its reference.
-fn fill_fin(files: Size) {
-  _ = add_series("FIN", schedule_of(7 * 12, action: "destroy"))
-  rows = List.filled_by(files, n => "G{n + 1},FIN,Water,2018-01-01")
-  expect import_rows(rows.map(row => row[..])).status() == 200
-}
 
 fn first_time(path: Str, field: Str) -> Moment {
   time.parse(admin().get(path).text_at("items.0.{field}")) else panic("that's a time")
@@ -28,7 +21,7 @@ fn first_time(path: Str, field: Str) -> Moment {
 
 test "a hold that waits behind a destruction isn't dated before it" {
   with_server(() => {
-    fill_fin(1)
+    fill_fin_overdue(1)
     _ = tasks.all(
       () => scene.slow_change_elsewhere(2s),
       () => {
@@ -47,7 +40,7 @@ test "a hold that waits behind a destruction isn't dated before it" {
 
 test "a hold isn't dated before a destruction, even by a copy whose clock is behind" {
   with_server(() => {
-    fill_fin(1)
+    fill_fin_overdue(1)
     expect post_outcome([1], "destroyed").status() == 201
     move_clock(5s * -1)
     _ = scene.hold_series(1)
@@ -57,12 +50,6 @@ test "a hold isn't dated before a destruction, even by a copy whose clock is beh
 
 // ## Lifted holds
 
-// Goes to just after 09:00 UTC on that day.
-fn move_to(day: Str) {
-  wanted = Date.parse(day) else panic("that's a date")
-  move_clock(24h * (wanted.day_number() - scene.today().day_number()))
-}
-
 fn destroy_on(id: Int, done_on: Str) -> Int {
   post_outcome([id], "destroyed", done_on: copy done_on).status()
 }
@@ -70,7 +57,7 @@ fn destroy_on(id: Int, done_on: Str) -> Int {
 test "no file is recorded as having gone on a day inside a hold that has been lifted" {
   with_server(() => {
     move_to("2026-12-01")
-    fill_fin(5)
+    fill_fin_overdue(5)
     on_series = scene.hold_series(1)
     move_to("2026-12-20")
     scene.lift(on_series)
@@ -89,14 +76,14 @@ test "no file is recorded as having gone on a day inside a hold that has been li
     expect refused.status() == 409 and refused.text_at("error").starts_with("File 5 ")
     expect post_outcome([4], "kept", "2028-01-01", done_on: "2026-12-10").status() == 201
     expect destroy_on(5, "2027-01-06") == 409 and admin().delete("/files/5").status() == 204
-    expect admin().get("/holds").int_at("items.size") == 0
-    expect admin().get("/outcomes").int_at("items.size") == 4
+    expect list_size("/holds") == 0
+    expect list_size("/outcomes") == 4
   })
 }
 
 test "a lifted hold's days are those of the archive's time zone" {
   scene.with_settings(["TZ=HST10"], () => {
-    fill_fin(2)
+    fill_fin_overdue(2)
     hold = scene.hold_series(1)
     move_to("2027-03-03")
     scene.lift(hold)
@@ -107,23 +94,23 @@ test "a lifted hold's days are those of the archive's time zone" {
 
 test "a lifted hold counts for its own file, or for those that its series has at the recording" {
   with_server(() => {
-    fill_fin(3)
+    fill_fin_overdue(3)
     other = add_series("B", schedule_of(1))
     hold_ids = [scene.hold_series(1), scene.hold_file(3)]
     move_to("2027-03-03")
     for id in hold_ids { scene.lift(id) }
 
-    _ = import_rows(["G1,B,Water,2018-01-01", "G4,FIN,Water,2018-01-01"])
+    _ = import_rows(["F1,B,Water,2018-01-01", "F4,FIN,Water,2018-01-01"])
     renamed = TestFile { reference: "H3", series_id: other, dates: closed("2018-01-01") }
     expect scene.put_file(3, renamed).status() == 200
-    joined = admin().get("/files?reference=G4").int_at("items.0.id")
+    joined = file_id("F4")
     expect [1, 2, 3, joined].map(id => destroy_on(id, "2027-03-02")) == [201, 409, 409, 409]
   })
 }
 
 test "a copy whose clock is behind doesn't record a file as gone before its hold was lifted" {
   with_server(() => {
-    fill_fin(1)
+    fill_fin_overdue(1)
     hold = scene.hold_file(1)
     wait(1m)
     scene.lift(hold)
@@ -202,7 +189,7 @@ test "whatever the order and the clocks, no entry shows a file that went under a
   set_time_limit(5m)
   var rng = random.new(each(0..3))
   with_server(() => {
-    fill_fin(file_count)
+    fill_fin_overdue(file_count)
 
     // Each hold that there has been, and a time at which it still stood.
     var known = Map<Int, (Hold, Moment)>()

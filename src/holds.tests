@@ -2,14 +2,12 @@ import keys
 import server/scenarios
 import server/test_db
 import ./scene {
-  TestFile, add_file, add_series, admin, closed, hold_file, hold_series, put_file, schedule_of,
-  test_keys, with_server,
+  TestFile, add_file, add_fin, add_series, admin, closed, file_page, hold_file, hold_series,
+  list_size, put_file, schedule_of, test_keys, with_server,
 }
 
 with scenarios
 with Keys, keys.KeyChecks = test_keys()
-
-fn status_of(file_id: Int) -> Text { admin().get("/files/{file_id}").text_at("status") }
 
 test "a file is held until the last of its holds is lifted" {
   with_server(() => {
@@ -18,13 +16,13 @@ test "a file is held until the last of its holds is lifted" {
     on_file = hold_file(first)
     on_series = hold_series(series_id)
     later = add_file(TestFile { reference: "g", series_id })
-    expect status_of(first) == "held" and status_of(later) == "held"
-    expect admin().get("/holds").int_at("items.size") == 2
+    expect file_page(first).standing == "held" and file_page(later).standing == "held"
+    expect list_size("/holds") == 2
 
     scene.lift(on_series)
-    expect status_of(first) == "held" and status_of(later) == "awaiting_trigger"
+    expect file_page(first).standing == "held" and file_page(later).standing == "awaiting_trigger"
     scene.lift(on_file)
-    expect status_of(first) == "scheduled"
+    expect file_page(first).standing == "2020-02-01"
     expect admin().delete("/holds/{on_file}").status() == 404
   })
 }
@@ -57,7 +55,7 @@ test "a held file can be corrected, but not deleted or moved" {
 
 test "a file keeps its reference until the last of its holds is lifted" {
   with_server(() => {
-    series_id = add_series("FIN", schedule_of(7 * 12))
+    series_id = add_fin()
     file = TestFile { reference: "B", series_id, dates: closed("2018-01-01") }
     renamed = TestFile { ..file, reference: "B2" }
     id = add_file(file)

@@ -1,7 +1,8 @@
 import keys
 import server/scenarios
 import ./scene {
-  add_series, admin, import_counts, import_rows, schedule_of, test_keys, total, with_server,
+  add_fin, add_series, admin, file_page, import_counts, import_rows, list_size, schedule_of,
+  test_keys, total, with_server,
 }
 
 with scenarios
@@ -40,38 +41,27 @@ test "an import whose last row is refused saves nothing" {
       expect reply.status() == status and reply.contains("Row {batch_size + 2}")
     }
 
-    expect total() == "[0,0,0] 1 0 1" and admin().get("/files").int_at("items.size") == 1
+    expect total() == "[0,0,0] 1 0 1" and list_size("/files") == 1
   })
 }
 
 // ## Another agency's reference
 
-fn add_fin_and_hr() {
-  _ = (
-    add_series("FIN", schedule_of(7 * 12, action: "destroy")),
-    add_series("HR", schedule_of(75 * 12)),
-  )
-}
-
 fn is_refused_at(reply: scenarios.Reply, row: Int) -> Bool {
   reply.status() == 409 and reply.text_at("error").starts_with("Row {row}: ")
 }
 
-fn agency_and_due_date(id: Int) -> Text {
-  page = admin().get("/files/{id}")
-  "{page.text_at("file.agency")} {page.text_at("due_on")}"
-}
-
 test "an import doesn't overwrite another agency's file, unless it's told to" {
   with_server(() => {
-    add_fin_and_hr()
+    _ = (add_fin(), add_series("HR", schedule_of(75 * 12)))
     _ = import_rows(["2018-001,HR,Water,2018-01-01"])
     before = admin().get("/files/1").body
     of_roads: List<Str> = ["2018-009,FIN,Roads,2018-01-01", "2018-001,FIN,Roads,2018-01-01"]
     expect is_refused_at(import_rows(of_roads), 3)
     expect is_refused_at(import_rows(["2018-001,HR,water,2018-01-01"]), 2)
-    expect admin().get("/files").int_at("items.size") == 1
-    expect admin().get("/files/1").body == before and agency_and_due_date(1) == "Water 2093-01-01"
+    expect list_size("/files") == 1
+    expect admin().get("/files/1").body == before
+    expect file_page(1).file.agency == "Water" and file_page(1).standing == "2093-01-01"
 
     expect import_counts(import_rows(["2018-001,HR,Water,2019-01-01"])) == (0, 1, 0)
     for query in ["change_agency=false", "change_agency="] {
@@ -79,15 +69,15 @@ test "an import doesn't overwrite another agency's file, unless it's told to" {
     }
 
     expect import_rows(of_roads, query: "change_agency=maybe").status() == 400
-    expect agency_and_due_date(1) == "Water 2094-01-01"
+    expect file_page(1).file.agency == "Water" and file_page(1).standing == "2094-01-01"
     expect import_counts(import_rows(of_roads, query: "change_agency=true")) == (1, 1, 0)
-    expect agency_and_due_date(1) == "Roads 2025-01-01"
+    expect file_page(1).file.agency == "Roads" and file_page(1).standing == "2025-01-01"
   })
 }
 
 test "an import doesn't pass over a row because another agency's file has gone" {
   with_server(() => {
-    add_fin_and_hr()
+    _ = (add_fin(), add_series("HR", schedule_of(75 * 12)))
     _ = import_rows(["2018-002,FIN,Roads,2018-01-01"])
     expect scene.post_outcome([1], "kept", "2027-03-01").status() == 201
     _ = import_rows(["2018-002,FIN,Water,2018-01-01"], query: "change_agency=true")

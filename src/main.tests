@@ -4,8 +4,8 @@ import tasks
 import server/access_test { Customer }
 import server/scenarios { anonymous }
 import ./scene {
-  TestFile, add_file, add_manager, add_series, admin, closed, schedule_of, test_keys, total,
-  with_server,
+  TestFile, add_file, add_manager, add_series, admin, closed, list_size, schedule_of, test_keys,
+  total, with_server,
 }
 
 with scenarios
@@ -107,7 +107,7 @@ test "whatever fails, an import is whole or absent, and the counts agree with th
     _ = (add_series("A", schedule_of(1)), add_series("B", schedule_of(2)))
     expect total() == "[0,0,0] 0 0 0"
     reply = simulate(() => scene.import_rows(["f,A,Water,2027-02-01", "g,B,Water,2027-02-01"]))
-    saved = admin().get("/files").int_at("items.size")
+    saved = list_size("/files")
     expect saved == 2 or (saved == 0 and reply.end is not :status(200))
     expect total() == if saved == 2 { "[1,1,0] 0 0 2" } else { "[0,0,0] 0 0 0" }
   })

@@ -5,15 +5,13 @@ import server/db
 import server/scenarios
 import server/test_db
 import ./scene {
-  TestFile, add_file, add_series, admin, closed, due, import_counts, post_outcome, schedule_of,
-  test_keys, total, with_server,
+  TestFile, add_file, add_fin, add_series, admin, closed, due, file_page, fill_fin, import_counts,
+  list_size, move_to, post_outcome, schedule_of, test_keys, total, with_server,
 }
 
 with scenarios
 with Keys, keys.KeyChecks = test_keys()
 with db.Pool = db.new_pool()
-
-fn register_size() -> Int { admin().get("/outcomes").int_at("items.size") }
 
 test "files that go leave every list and count, and each has an entry, in the order sent" {
   with_server(() => {
@@ -25,7 +23,7 @@ test "files that go leave every list and count, and each has an entry, in the or
     reply = post_outcome([2, 1], outcome, client: scene.add_manager("ann"))
     expect reply.status() == 201 and reply.int_at("recorded") == 2
     expect total() == "[1,0,0] 0 0 1" and due() == "h"
-    expect admin().get("/files").int_at("items.size") == 1
+    expect list_size("/files") == 1
     expect admin().get("/files/1").status() == 404
 
     listed = admin().get("/outcomes")
@@ -70,7 +68,7 @@ test "one file that can't go stops them all, and the first that was sent is name
     }
 
     expect post_outcome([4, 1, 99], outcome).status() == 404
-    expect total() == "[2,0,0] 2 1 5" and register_size() == 0
+    expect total() == "[2,0,0] 2 1 5" and list_size("/outcomes") == 0
   })
 }
 
@@ -124,7 +122,7 @@ test "the reference of a file that has gone can't be used again, though a delete
     series_id = add_series("A", schedule_of(1))
     _ = scene.import_rows(["gone,A,Water,2020-01-01", "mistake,A,Water,", "other,A,Water,"])
     expect post_outcome([1], each("destroyed", "transferred")).status() == 201
-    expect admin().delete("/files/2").status() == 204 and register_size() == 1
+    expect admin().delete("/files/2").status() == 204 and list_size("/outcomes") == 1
 
     gone = TestFile { reference: "gone", series_id }
     expect scene.post_file(gone).status() == 409 and scene.put_file(3, gone).status() == 409
@@ -151,18 +149,11 @@ test "a row that an import would pass over is still checked" {
 
 // ## Kept files
 
-// A file's due date or else its status, then its action and the date that it's kept until.
-fn shown(id: Int) -> Text {
-  page = json.parse(admin().get("/files/{id}").body)
-  when = page.at("due_on").opt_text() else page.at("status").text()
-  "{when} {page.at("action").text()} {page.at("kept_until").opt_text() else "-"}"
-}
-
 test "a kept file is due on the later date, and is reviewed unless that's its schedule's alone" {
   with_server(() => {
     series_id = add_series("A", schedule_of(2, action: "destroy"))
     id = add_file(TestFile { reference: "f", series_id, dates: closed("2027-02-10") })
-    expect shown(id) == "2027-04-10 destroy -"
+    expect file_page(id).summary() == "2027-04-10 destroy -"
     for (until, expected, reviews) in [
       ("8999-12-31", "8999-12-31 review", "[0,0,0] 0 1 1"),
       ("2027-05-01", "2027-05-01 review", "[0,0,1] 0 0 1"),
@@ -170,7 +161,7 @@ test "a kept file is due on the later date, and is reviewed unless that's its sc
       ("2027-04-09", "2027-04-10 destroy", "[0,0,0] 0 0 0"),
     ] {
       expect post_outcome([id], "kept", until).int_at("recorded") == 1
-      expect shown(id) == "{expected} {until}" and total("action=review") == reviews
+      expect file_page(id).summary() == "{expected} {until}" and total("action=review") == reviews
     }
   })
 }
@@ -181,13 +172,13 @@ test "a file that's held or awaiting its trigger can be kept, and stays so" {
     _ = scene.import_rows(["held,A,Water,2020-01-01", "open,A,Water,"])
     hold = scene.hold_file(1)
     expect post_outcome([1, 2], "kept", "2027-04-01").status() == 201
-    expect shown(1) == "held review 2027-04-01"
-    expect shown(2) == "awaiting_trigger destroy 2027-04-01"
+    expect file_page(1).summary() == "held review 2027-04-01"
+    expect file_page(2).summary() == "awaiting_trigger destroy 2027-04-01"
     expect total() == "[0,0,0] 1 1 2"
       and admin().get("/outcomes").json_at("items.0.due_on") == "null"
 
     scene.lift(hold)
-    expect shown(1) == "2027-04-01 review 2027-04-01"
+    expect file_page(1).summary() == "2027-04-01 review 2027-04-01"
   })
 }
 
@@ -198,37 +189,37 @@ test "`until` stays through corrections, moves and imports, and goes only with t
     expect post_outcome([id], "kept", "2027-04-01").status() == 201
     moved = TestFile { reference: "f", series_id: b, dates: closed("2020-01-01") }
     expect scene.put_file(id, moved).status() == 200
-    expect shown(id) == "2027-04-01 review 2027-04-01"
+    expect file_page(id).summary() == "2027-04-01 review 2027-04-01"
     imported = scene.import_rows(["f,A,Roads,2001-01-01"], query: "change_agency=true")
     expect imported.int_at("updated") == 1
-    expect shown(id) == "2027-04-01 review 2027-04-01"
+    expect file_page(id).summary() == "2027-04-01 review 2027-04-01"
     expect post_outcome([id], "destroyed").status() == 409
 
-    scenarios.move_clock(24h * 31)
+    move_to("2027-04-01")
     expect scene.put_file(id, TestFile { ..moved, reference: "g" }).status() == 200
-    expect shown(id) == "2027-04-01 review 2027-04-01"
+    expect file_page(id).summary() == "2027-04-01 review 2027-04-01"
     expect admin().delete("/files/{id}").status() == 204
-    expect shown(add_file(moved)) == "2020-03-01 review -"
+    expect file_page(add_file(moved)).summary() == "2020-03-01 review -"
     expect admin().get("/outcomes?reference=f").text_at("items.0.until") == "2027-04-01"
   })
 }
 
 test "a file that's kept past today can't be deleted or renamed" {
   with_server(() => {
-    scenarios.move_clock(24h * -45)
-    (fin, hr) = (add_series("FIN", schedule_of(7 * 12)), add_series("HR", schedule_of(75 * 12)))
+    move_to("2027-01-15")
+    (fin, hr) = (add_fin(), add_series("HR", schedule_of(75 * 12)))
     file = TestFile { reference: "K", series_id: fin, dates: closed("2018-01-01") }
     id = add_file(file)
     expect post_outcome([id], "kept", "2040-01-01").status() == 201
     expect admin().delete("/files/{id}").status() == 409
     expect scene.put_file(id, TestFile { ..file, reference: "K2" }).status() == 409
-    expect shown(id) == "2040-01-01 review 2040-01-01"
+    expect file_page(id).summary() == "2040-01-01 review 2040-01-01"
     expect scene.put_file(id, TestFile { ..file, series_id: hr }).status() == 200
 
     expect post_outcome([id], "kept", "2027-01-16").status() == 201
     expect admin().delete("/files/{id}").status() == 409
     expect post_outcome([id], "kept", "2027-01-15").status() == 201
-    expect admin().delete("/files/{id}").status() == 204 and register_size() == 3
+    expect admin().delete("/files/{id}").status() == 204 and list_size("/outcomes") == 3
   })
 }
 
@@ -268,22 +259,13 @@ fn registered(field: Str) -> Text {
   List.filled_by(listed.int_at("items.size"), at => listed.text_at("items.{at}.{field}")).join(" ")
 }
 
-// Goes back to 2027-01-15, just after 09:00 UTC. Each file's id is the number in its reference.
-fn fill_january() {
-  scenarios.move_clock(24h * -45)
-  _ = add_series("FIN", schedule_of(7 * 12, action: "destroy"))
-  _ = scene.import_rows([
-    "F1,FIN,Water,2018-03-31",
-    "F2,FIN,Water,2019-06-30",
-    "F3,FIN,Water,2019-11-02",
-    "F4,FIN,Water,2017-05-05",
-    "F5,FIN,Water,2016-08-20",
-  ])
-}
+// In FIN, these files all fell due before 2027.
+const closures: List<Str> = ["2018-03-31", "2019-06-30", "2019-11-02", "2017-05-05", "2016-08-20"]
 
 test "certificates arrive late, and the register has both dates, in order of recording" {
   with_server(() => {
-    fill_january()
+    move_to("2027-01-15")
+    fill_fin(closures)
     reply = post_outcome([2, 1], "destroyed", done_on: "2026-12-18")
     expect reply.status() == 201 and reply.json_at("recorded") == "2"
     expect registered("reference") == "F2 F1" and registered("done_on") == "2026-12-18 2026-12-18"
@@ -294,14 +276,14 @@ test "certificates arrive late, and the register has both dates, in order of rec
     }
 
     expect post_outcome([99], "transferred", done_on: "2027-01-16").status() == 400
-    expect admin().get("/files/3").status() == 200 and register_size() == 2
+    expect admin().get("/files/3").status() == 200 and list_size("/outcomes") == 2
 
     expect post_outcome([3], "transferred").status() == 201
     expect post_outcome([4], "destroyed", done_on: "2026-10-01").status() == 201
     expect post_outcome([5], "kept", "2028-01-01", done_on: "2027-01-15").status() == 201
     expect post_outcome([5], "kept", "2027-06-01", done_on: "2027-01-04").status() == 201
     expect post_outcome([5], "kept", "2027-01-10", done_on: "2027-01-04").status() == 400
-    expect shown(5) == "2027-06-01 review 2027-06-01"
+    expect file_page(5).summary() == "2027-06-01 review 2027-06-01"
 
     expect registered("reference") == "F2 F1 F3 F4 F5 F5"
     expect registered("done_on")
@@ -320,7 +302,8 @@ fn post_destroyed(id: Int, done_on: Str) -> Int {
 test "`done_on` is at most today in the archive's time zone, and is today if it's null" {
   // This is the rule for Pacific/Auckland, where 12:30 UTC is 01:30 on the next day.
   scene.with_settings(["TZ=NZST-12NZDT,M9.5.0,M4.1.0/3"], () => {
-    fill_january()
+    move_to("2027-01-15")
+    fill_fin(closures)
     scenarios.move_clock(3h + 30m)
     expect post_destroyed(1, `"2027-01-17"`) == 400 and post_destroyed(1, `"2027-01-16"`) == 201
     expect post_destroyed(2, "null") == 201
@@ -331,7 +314,8 @@ test "`done_on` is at most today in the archive's time zone, and is today if it'
 
 test "`done_on` has to be a date, which may be long ago" {
   with_server(() => {
-    fill_january()
+    move_to("2027-01-15")
+    fill_fin(closures)
     for day in ["", "2026-1-5", "2026-12-18T00:00:00Z", " 2026-12-18", "0000-12-31", "9999-12-31"] {
       expect post_destroyed(1, json.quote(day)) == 400
     }
@@ -345,16 +329,17 @@ test "`done_on` has to be a date, which may be long ago" {
 
 test "no file is recorded as having gone before its due date, though it's due by now" {
   with_server(() => {
-    fill_january()
+    move_to("2027-01-15")
+    fill_fin(closures)
     outcome = each("destroyed", "transferred")
     reply = post_outcome([1, 3], outcome, done_on: "2026-11-01")
     expect reply.status() == 409
     expect reply.text_at("error") == `File 3 wasn't due yet on the "done_on" date.`
-    expect total() == "[5,0,0] 0 0 5" and register_size() == 0
+    expect total() == "[5,0,0] 0 0 5" and list_size("/outcomes") == 0
     expect post_outcome([1, 3], outcome, done_on: "2026-11-02").status() == 201
 
     expect post_outcome([5], "kept", "2027-01-20").status() == 201
-    scenarios.move_clock(24h * 10)
+    move_to("2027-01-25")
     expect post_outcome([5], outcome, done_on: "2027-01-19").status() == 409
     expect post_outcome([5], outcome, done_on: "2027-01-20").status() == 201
   })
@@ -362,7 +347,8 @@ test "no file is recorded as having gone before its due date, though it's due by
 
 test "an earlier `done_on` doesn't get a file past a hold or a revision that came since" {
   with_server(() => {
-    fill_january()
+    move_to("2027-01-15")
+    fill_fin(closures)
     _ = if each(true, false) {
       scene.hold_file(1)
     } else {

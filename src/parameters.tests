@@ -1,6 +1,6 @@
 import keys
 import server/scenarios { Reply, anonymous }
-import ./scene { admin, import_rows, test_keys, with_server }
+import ./scene { admin, import_rows, list_size, test_keys, with_server }
 
 with scenarios
 with Keys, keys.KeyChecks = test_keys()
@@ -28,7 +28,7 @@ test "a parameter that's misspelt, or is another route's, is refused by name" {
     }
 
     expect refuses(import_rows(["new,A,Water,"], query: "change_agancy=true"), "change_agancy")
-    expect admin().get("/files").int_at("items.size") == 2
+    expect list_size("/files") == 2
     expect admin().get("/due?month=&agency=Water&agency=Roads&limit=5").status() == 200
     expect scene.due("&%61gency=Roads&") == "" and admin().get("/due?limit=").status() == 400
   })

@@ -178,7 +178,7 @@ test "whenever an import comes, and whatever its clock says, it gets the rebuild
       }
     }
 
-    move_clock(max(promised - Moment.from_ms(checkpoint().at), 0s))
+    move_clock(max(promised - scene.server_time(), 0s))
     expect becomes_true(1m, () => waiting_series() == 0)
     expect_stored("[1,1,0] 0 0 2")
   })

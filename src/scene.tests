@@ -5,7 +5,7 @@ import keys { FakeKeys }
 import tasks
 import time { Date }
 import server/db { Schema }
-import server/scenarios { Reply, TestClient, as_user, becomes_true, wait }
+import server/scenarios { Reply, TestClient, as_user, becomes_true, move_clock, wait }
 import server/test_db
 import ./database
 import ./main
@@ -24,8 +24,18 @@ pub fn with_settings(settings: [Str], scene: fn()) {
   test_db.run(main.main, database.Migrations.steps, settings: settings, scene)
 }
 
+// ## The clock
+
 pub fn server_time() -> Moment { Moment.from_ms(scenarios.checkpoint().at) }
 pub fn today() -> Date { Date.from_day_number(server_time().seconds() / 86_400) }
+
+// Sets the clock to that day in UTC, and leaves the time of day as it is.
+pub fn move_to(day: Str) {
+  wanted = Date.parse(day) else panic("that's a date")
+  move_clock(24h * (wanted.day_number() - today().day_number()))
+}
+
+// ## Callers
 
 fn with_token(name: Str, token: Str) -> TestClient {
   as_user(name).with_header("authorization", "Bearer {token}")
@@ -40,6 +50,8 @@ pub fn add_account(name: Str, role: Str) -> TestClient {
   id = admin().post("/accounts", body).int_at("id")
   with_token(name, admin().post("/accounts/{id}/token", "").text_at("token"))
 }
+
+// ## Changing the archive
 
 // A schedule, as JSON.
 pub fn schedule_of(months: Int, after: Str = "closure", action: Str = "review") -> Text {
@@ -104,6 +116,62 @@ pub fn post_outcome(
   client.post("/outcomes", json.encode(TestOutcome { file_ids, outcome, note, until, done_on }))
 }
 
+pub fn import_rows(rows: [Str], triggers: Str = "closure", query: Str = "") -> Reply {
+  admin().post("/imports?{query}", "reference,series,agency,{triggers}\n{rows.join("\n")}", :text)
+}
+
+// How many rows an import added, updated and skipped.
+pub fn import_counts(reply: Reply) -> (Int, Int, Int) {
+  (reply.int_at("added"), reply.int_at("updated"), reply.int_at("skipped"))
+}
+
+// Adds the series FIN, which destroys a file 7 years after its closure.
+pub fn add_fin() -> Int { add_series("FIN", schedule_of(7 * 12, action: "destroy")) }
+
+// Adds FIN, and a file of Water's in it for each closure date, which may be blank. In an empty
+// archive, FIN gets the id 1, the file F1 the id 1, F2 the id 2, and so on.
+pub fn fill_fin(closures: [Str]) {
+  _ = add_fin()
+  rows = List.filled_by(closures.size, at => "F{at + 1},FIN,Water,{closures[at]}")
+  expect import_rows(rows.map(row => row[..])).status() == 200
+}
+
+// Like `fill_fin`, with files that were all closed on 2018-01-01, and so were due on 2025-01-01.
+pub fn fill_fin_overdue(files: Size) { fill_fin(List.filled(files, "2018-01-01")) }
+
+// ## Reading the archive
+
+// How many items a list has on its first page.
+pub fn list_size(path: Str) -> Int { admin().get(path).int_at("items.size") }
+
+pub fn file_id(reference: Str) -> Int {
+  admin().get("/files?reference={reference}").int_at("items.0.id")
+}
+
+pub data FilePage {
+  file: TestFile,
+  schedule: Text,  // as `schedule_of` writes it
+  standing: Text,  // the due date, or else "held" or "awaiting_trigger"
+  action: Text,
+  kept_until: Text?,
+}
+
+pub fn file_page(id: Int) -> FilePage {
+  page = json.parse(admin().get("/files/{id}").body)
+  (status, due_on) = (page.at("status").text(), page.at("due_on").opt_text())
+  expect (status == "scheduled") == (due_on is not none)
+  FilePage {
+    file: page.at("file").decode<TestFile>(),
+    schedule: page.at("schedule").json(),
+    standing: due_on else status,
+    action: page.at("action").text(),
+    kept_until: page.at("kept_until").opt_text(),
+  }
+}
+
+// The page as "standing action kept_until", with a dash if the file has never been kept.
+pub fn FilePage.summary(self) -> Text { "{@standing} {@action} {@kept_until else "-"}" }
+
 // The total of a forecast for March to May, as "[due] held beyond_horizon files".
 pub fn total(query: Str = "", client: TestClient = admin()) -> Text {
   reply = client.get("/forecast?months=3&{query}")
@@ -129,20 +197,13 @@ pub fn due(query: Str = "", client: TestClient = admin()) -> Text {
     .join(" ")
 }
 
+// ## Other programs on the same database
+
 // Changes every file's dates as another program would, so that only a recount notices.
 pub fn reopen_files_unnoticed() {
   with db.Pool = db.new_pool(), db.Db = test_db.of_scene() {
     _ = db.execute(db.unchecked("update file set dates = '\{}'"))
   }
-}
-
-pub fn import_rows(rows: [Str], triggers: Str = "closure", query: Str = "") -> Reply {
-  admin().post("/imports?{query}", "reference,series,agency,{triggers}\n{rows.join("\n")}", :text)
-}
-
-// How many rows an import added, updated and skipped.
-pub fn import_counts(reply: Reply) -> (Int, Int, Int) {
-  (reply.int_at("added"), reply.int_at("updated"), reply.int_at("skipped"))
 }
 
 // Runs `during` while another program has a lock, which keeps the server at one of its statements.

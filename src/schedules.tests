@@ -3,7 +3,9 @@ import json
 import keys
 import server/scenarios
 import ./model { Line }
-import ./scene { add_series, admin, import_rows, schedule_of, test_keys, with_server }
+import ./scene {
+  add_series, admin, file_id, file_page, import_rows, schedule_of, test_keys, with_server,
+}
 
 with scenarios
 with Keys, keys.KeyChecks = test_keys()
@@ -52,12 +54,9 @@ fn import_files(rows: [(Str, Str, Str)]) {
   expect import_rows([lines.join("\n")], "closure,final_payment").status() == 200
 }
 
-// The schedule on a file's own page, and its due date or else its status.
-fn page_of(reference: Str) -> (Text, Text) {
-  id = admin().get("/files?reference={reference}").int_at("items.0.id")
-  shown = admin().get("/files/{id}")
-  status = shown.text_at("status")
-  (shown.json_at("schedule"), if status == "scheduled" { shown.text_at("due_on") } else { status })
+fn expect_governed(reference: Str, schedule: Str, standing: Str) {
+  page = file_page(file_id(reference))
+  expect page.schedule == schedule and page.standing == standing
 }
 
 // The first series' line in the forecast, which its spreadsheet has to match.
@@ -72,13 +71,12 @@ fn first_line() -> Line {
 
 test "a revision that isn't retroactive doesn't reach into the past" {
   with_server(() => {
-    awaiting_closure = (after_closure(), copy "awaiting_trigger")
     id = add_series("PAY", after_closure())
     import_files([("A", "", "2020-03-01")])
     before = first_line()
     expect scene.revise(id, after_payment(), "2030-01-01").status() == 204
 
-    expect page_of("A") == awaiting_closure
+    expect_governed("A", after_closure(), "awaiting_trigger")
     expect first_line() == before
       and before == Line {
         due: List.filled(36, 0),
@@ -100,22 +98,23 @@ test "a revision that isn't retroactive doesn't reach into the past" {
       ("E", "", ""),
     ])
 
-    expect page_of("A") == (after_closure(), "2036-06-30")
-    expect page_of("B") == awaiting_closure
-    expect page_of("C") == (after_payment(), "2032-01-01")
-    expect page_of("D") == (after_closure(), "2034-12-31")
-    expect page_of("E") == (after_payment(), "awaiting_trigger")
+    expect_governed("A", after_closure(), "2036-06-30")
+    expect_governed("B", after_closure(), "awaiting_trigger")
+    expect_governed("C", after_payment(), "2032-01-01")
+    expect_governed("D", after_closure(), "2034-12-31")
+    expect_governed("E", after_payment(), "awaiting_trigger")
     expect scene.total("trigger=final_payment") == "[0,0,0] 0 2 2"
 
     // A date that's added later can put a file back on its old schedule.
     import_files([("E", "", "2020-03-01")])
-    expect page_of("E") == awaiting_closure and first_line().overdue == 0
+    expect_governed("E", after_closure(), "awaiting_trigger")
+    expect first_line().overdue == 0
     expect scene.total("trigger=final_payment") == "[0,0,0] 0 1 1"
 
-    others = ["A", "B", "D", "E"].map(reference => page_of(reference))
+    others = ["A", "B", "D", "E"].map(reference => file_page(file_id(reference)))
     expect scene.revise(id, after_closure(), "2030-01-01").status() == 204
-    expect page_of("C") == awaiting_closure
-    expect ["A", "B", "D", "E"].map(reference => page_of(reference)) == others
+    expect_governed("C", after_closure(), "awaiting_trigger")
+    expect ["A", "B", "D", "E"].map(reference => file_page(file_id(reference))) == others
   })
 }
 
@@ -125,7 +124,7 @@ test "a retroactive revision does reach into the past" {
     import_files([("A", "", "2020-03-01")])
     expect scene.revise(id, after_payment()).status() == 204
 
-    expect page_of("A") == (after_payment(), "2022-03-01")
+    expect_governed("A", after_payment(), "2022-03-01")
     line = first_line()
     expect line.due[0] == 1 and line.overdue == 1 and line.files == 1
   })
