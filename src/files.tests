@@ -1,14 +1,17 @@
 import keys
+import tasks
 import server/row
-import server/scenarios
+import server/scenarios { wait }
 import server/test_db
 import ./scene {
-  TestFile, add_series, admin, closed, file_page, list_size, post_file, put_file, schedule_of,
-  test_keys, with_server,
+  Rival, TestFile, add_fin, add_series, admin, closed, file_page, fill_fin_overdue, hold_file,
+  hold_series, import_counts, list_size, move_to, post_file, post_outcome, put_file, schedule_of,
+  test_keys, total, with_server,
 }
 
 with scenarios
 with Keys, keys.KeyChecks = test_keys()
+with db.Pool = db.new_pool()
 
 test "a file's due date follows its dates, its series and that series' revisions" {
   with_server(() => {
@@ -54,6 +57,121 @@ test "a file needs a series, real dates and a reference of its own" {
   })
 }
 
+// ## What stops a rename, a move or a deletion
+
+test "a held file can be corrected, but not deleted or moved" {
+  with_server(() => {
+    file = TestFile { reference: "f", series_id: add_series("A", schedule_of(1)) }
+    moved = TestFile { ..file, series_id: add_series("B", schedule_of(1)) }
+    id = scene.add_file(file)
+    hold = if each(true, false) { hold_file(id) } else { hold_series(file.series_id) }
+
+    refused = admin().delete("/files/{id}")
+    expect refused.status() == 409
+    expect refused.text_at("error") == "A file under a hold can't be deleted."
+    with db.Db = test_db.of_scene() {
+      expect db.transaction(tx => {
+        change = access.take_turn(edit tx, account_id: 1).change(edit tx, [file.series_id])
+        tx.must_change("delete from {change.files()}")
+      }) fails error.Error { .. }
+    }
+
+    expect put_file(id, moved).status() == 409
+    expect put_file(id, TestFile { ..file, dates: closed("2020-01-01") }).status() == 200
+
+    scene.lift(hold)
+    expect put_file(id, moved).status() == 200
+    expect admin().delete("/files/{id}").status() == 204
+  })
+}
+
+test "a file keeps its reference until the last of its holds is lifted" {
+  with_server(() => {
+    series_id = add_fin()
+    file = TestFile { reference: "B", series_id, dates: closed("2018-01-01") }
+    renamed = TestFile { ..file, reference: "B2" }
+    id = scene.add_file(file)
+    on_file = hold_file(id)
+    expect put_file(id, renamed).status() == 409
+    corrected = TestFile { ..file, agency: "Roads", dates: closed("2019-01-01") }
+    expect put_file(id, corrected).status() == 200
+
+    on_series = hold_series(series_id)
+    scene.lift(on_file)
+    expect put_file(id, renamed).status() == 409
+    scene.lift(on_series)
+    expect put_file(id, renamed).status() == 200
+  })
+}
+
+test "a file that's kept past today can't be deleted or renamed" {
+  with_server(() => {
+    move_to("2027-01-15")
+    (fin, hr) = (add_fin(), add_series("HR", schedule_of(75 * 12)))
+    file = TestFile { reference: "K", series_id: fin, dates: closed("2018-01-01") }
+    id = scene.add_file(file)
+    expect post_outcome([id], "kept", "2040-01-01").status() == 201
+    expect admin().delete("/files/{id}").status() == 409
+    expect put_file(id, TestFile { ..file, reference: "K2" }).status() == 409
+    expect file_page(id).summary() == "2040-01-01 review 2040-01-01"
+    expect put_file(id, TestFile { ..file, series_id: hr }).status() == 200
+
+    expect post_outcome([id], "kept", "2027-01-16").status() == 201
+    expect admin().delete("/files/{id}").status() == 409
+    expect post_outcome([id], "kept", "2027-01-15").status() == 201
+    expect admin().delete("/files/{id}").status() == 204 and list_size("/outcomes") == 3
+  })
+}
+
+test "a kept file is protected until its date begins in the archive's time zone" {
+  scene.with_settings(["TZ=HST10"], () => {
+    file = TestFile { reference: "f", series_id: add_series("A", schedule_of(1)) }
+    id = scene.add_file(file)
+    expect post_outcome([id], "kept", "2027-03-01").status() == 201
+    renamed = TestFile { ..file, reference: "g" }
+    expect put_file(id, renamed).status() == 409
+    expect admin().delete("/files/{id}").status() == 409
+    wait(1h)
+    expect put_file(id, renamed).status() == 200
+    expect admin().delete("/files/{id}").status() == 204
+  })
+}
+
+test "a rename that waits for its turn is stopped by a hold or a keep that was ahead of it" {
+  with_server(() => {
+    fill_fin_overdue(1)
+    rival = each(Rival.file_hold, Rival.series_hold, Rival.keeping)
+    _ = tasks.all(
+      () => scene.while_locked("hold, file in share mode", () => wait(2s)),
+      () => {
+        wait(500ms)
+        expect rival.send().status() == 201
+      },
+      () => {
+        wait(1s)
+        expect put_file(1, TestFile { reference: "g", series_id: 1 }).status() == 409
+      },
+    )
+  })
+}
+
+test "the reference of a file that has gone can't be used again, though a deleted one's can" {
+  with_server(() => {
+    series_id = add_series("A", schedule_of(1))
+    _ = scene.import_rows(["gone,A,Water,2020-01-01", "mistake,A,Water,", "other,A,Water,"])
+    expect post_outcome([1], each("destroyed", "transferred")).status() == 201
+    expect admin().delete("/files/2").status() == 204 and list_size("/outcomes") == 1
+
+    gone = TestFile { reference: "gone", series_id }
+    expect post_file(gone).status() == 409 and put_file(3, gone).status() == 409
+    rows: List<Str> = ["gone,A,Water,2020-01-01", "mistake,A,Water,", "other,A,Roads,"]
+    reply = scene.import_rows(rows, query: "change_agency=true")
+    expect import_counts(reply) == (1, 1, 1)
+    expect scene.import_rows(["gone,A,Water,"]).int_at("skipped") == 1
+    expect total() == "[0,0,0] 0 2 2"
+  })
+}
+
 // ## Many holds
 
 const archive_size = 20_000
@@ -75,7 +193,7 @@ test "however many holds there are, a batch of files reads only a few for each f
   with_server(() => {
     _ = (add_series("A", schedule_of(1)), add_series("B", schedule_of(1)))
     _ = scene.hold_series(2)
-    with db.Pool = db.new_pool(), db.Db = test_db.of_scene() {
+    with db.Db = test_db.of_scene() {
       _ = db.execute(db.unchecked("""
         insert into file (reference, series_id, agency, dates)
         select n::text, case when n % 100 = 0 then 2 else 1 end, 'Water', '\{}'

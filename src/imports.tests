@@ -1,8 +1,8 @@
 import keys
 import server/scenarios
 import ./scene {
-  add_fin, add_series, admin, file_page, import_counts, import_rows, list_size, schedule_of,
-  test_keys, total, with_server,
+  add_fin, add_series, admin, file_page, import_counts, import_rows, list_size, post_outcome,
+  schedule_of, test_keys, total, with_server,
 }
 
 with scenarios
@@ -42,6 +42,19 @@ test "an import whose last row is refused saves nothing" {
     }
 
     expect total() == "[0,0,0] 1 0 1" and list_size("/files") == 1
+  })
+}
+
+test "a row that an import would pass over is still checked" {
+  with_server(() => {
+    scene.fill_archive()
+    expect post_outcome([1], "destroyed").status() == 201
+    for row in ["free,Z,Water,", "free,A,,", "free,A,W\u{0}r,", "free,A,Water,soon"] {
+      expect import_rows(["new,A,Water,", row]).status() == 400
+    }
+
+    expect import_rows(["free,A,Water,", "free,A,Water,"]).status() == 400
+    expect total() == "[0,0,0] 1 0 1"
   })
 }
 

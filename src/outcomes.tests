@@ -1,17 +1,12 @@
-import error
 import keys
-import sql
-import server/db
 import server/scenarios
-import server/test_db
 import ./scene {
-  TestFile, add_file, add_fin, add_series, admin, closed, due, file_page, fill_fin, import_counts,
-  list_size, move_to, post_outcome, schedule_of, test_keys, total, with_server,
+  TestFile, add_file, add_series, admin, closed, due, file_page, fill_fin, list_size, move_to,
+  post_outcome, schedule_of, test_keys, total, with_server,
 }
 
 with scenarios
 with Keys, keys.KeyChecks = test_keys()
-with db.Pool = db.new_pool()
 
 test "files that go leave every list and count, and each has an entry, in the order sent" {
   with_server(() => {
@@ -99,54 +94,6 @@ test "a bad request is refused before its files are looked for" {
   })
 }
 
-test "the database refuses to change or remove an entry" {
-  with_server(() => {
-    scene.fill_archive()
-    expect post_outcome([1], "destroyed").status() == 201
-    statement: Sql = if each(true, false) {
-      "update outcome set note = ''"
-    } else {
-      "delete from outcome"
-    }
-
-    with db.Db = test_db.of_scene() {
-      expect db.execute(db.unchecked(statement)) fails error.Error { status: 500, .. }
-    }
-
-    expect admin().get("/outcomes").text_at("items.0.note") == "Done"
-  })
-}
-
-test "the reference of a file that has gone can't be used again, though a deleted one's can" {
-  with_server(() => {
-    series_id = add_series("A", schedule_of(1))
-    _ = scene.import_rows(["gone,A,Water,2020-01-01", "mistake,A,Water,", "other,A,Water,"])
-    expect post_outcome([1], each("destroyed", "transferred")).status() == 201
-    expect admin().delete("/files/2").status() == 204 and list_size("/outcomes") == 1
-
-    gone = TestFile { reference: "gone", series_id }
-    expect scene.post_file(gone).status() == 409 and scene.put_file(3, gone).status() == 409
-    rows: List<Str> = ["gone,A,Water,2020-01-01", "mistake,A,Water,", "other,A,Roads,"]
-    reply = scene.import_rows(rows, query: "change_agency=true")
-    expect import_counts(reply) == (1, 1, 1)
-    expect scene.import_rows(["gone,A,Water,"]).int_at("skipped") == 1
-    expect total() == "[0,0,0] 0 2 2"
-  })
-}
-
-test "a row that an import would pass over is still checked" {
-  with_server(() => {
-    scene.fill_archive()
-    expect post_outcome([1], "destroyed").status() == 201
-    for row in ["free,Z,Water,", "free,A,,", "free,A,W\u{0}r,", "free,A,Water,soon"] {
-      expect scene.import_rows(["new,A,Water,", row]).status() == 400
-    }
-
-    expect scene.import_rows(["free,A,Water,", "free,A,Water,"]).status() == 400
-    expect total() == "[0,0,0] 1 0 1"
-  })
-}
-
 // ## Kept files
 
 test "a kept file is due on the later date, and is reviewed unless that's its schedule's alone" {
@@ -201,39 +148,6 @@ test "`until` stays through corrections, moves and imports, and goes only with t
     expect admin().delete("/files/{id}").status() == 204
     expect file_page(add_file(moved)).summary() == "2020-03-01 review -"
     expect admin().get("/outcomes?reference=f").text_at("items.0.until") == "2027-04-01"
-  })
-}
-
-test "a file that's kept past today can't be deleted or renamed" {
-  with_server(() => {
-    move_to("2027-01-15")
-    (fin, hr) = (add_fin(), add_series("HR", schedule_of(75 * 12)))
-    file = TestFile { reference: "K", series_id: fin, dates: closed("2018-01-01") }
-    id = add_file(file)
-    expect post_outcome([id], "kept", "2040-01-01").status() == 201
-    expect admin().delete("/files/{id}").status() == 409
-    expect scene.put_file(id, TestFile { ..file, reference: "K2" }).status() == 409
-    expect file_page(id).summary() == "2040-01-01 review 2040-01-01"
-    expect scene.put_file(id, TestFile { ..file, series_id: hr }).status() == 200
-
-    expect post_outcome([id], "kept", "2027-01-16").status() == 201
-    expect admin().delete("/files/{id}").status() == 409
-    expect post_outcome([id], "kept", "2027-01-15").status() == 201
-    expect admin().delete("/files/{id}").status() == 204 and list_size("/outcomes") == 3
-  })
-}
-
-test "a kept file is protected until its date begins in the archive's time zone" {
-  scene.with_settings(["TZ=HST10"], () => {
-    file = TestFile { reference: "f", series_id: add_series("A", schedule_of(1)) }
-    id = add_file(file)
-    expect post_outcome([id], "kept", "2027-03-01").status() == 201
-    renamed = TestFile { ..file, reference: "g" }
-    expect scene.put_file(id, renamed).status() == 409
-    expect admin().delete("/files/{id}").status() == 409
-    scenarios.wait(1h)
-    expect scene.put_file(id, renamed).status() == 200
-    expect admin().delete("/files/{id}").status() == 204
   })
 }
 

@@ -1,13 +1,33 @@
+import error
 import keys
+import sql
 import server/db { Schema }
 import server/scenarios
 import server/test_db
 import ./database
 import ./main
-import ./scene { admin, post_outcome, test_keys }
+import ./scene { admin, post_outcome, test_keys, with_server }
 
 with scenarios
 with Keys, keys.KeyChecks = test_keys()
+
+test "the database refuses to change or remove an entry" {
+  with_server(() => {
+    scene.fill_archive()
+    expect post_outcome([1], "destroyed").status() == 201
+    statement: Sql = if each(true, false) {
+      "update outcome set note = ''"
+    } else {
+      "delete from outcome"
+    }
+
+    with db.Pool = db.new_pool(), db.Db = test_db.of_scene() {
+      expect db.execute(db.unchecked(statement)) fails error.Error { status: 500, .. }
+    }
+
+    expect admin().get("/outcomes").text_at("items.0.note") == "Done"
+  })
+}
 
 const steps_before_done_on = 18
 

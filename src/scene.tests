@@ -340,3 +340,16 @@ pub fn other_changes() -> List<Write> {
     Write { method: "POST", path: "/accounts/2/token" },
   ]
 }
+
+// Each of these stops the file F1 of `fill_fin` from going.
+pub type Rival = file_hold | series_hold | revision | keeping | correction
+
+pub fn Rival.send(self) -> Reply {
+  match self {
+    :file_hold => admin().post("/holds", `{"file_id":1,"reason":"Suit"}`)
+    :series_hold => admin().post("/holds", `{"series_id":1,"reason":"Suit"}`)
+    :revision => revise(1, schedule_of(600))
+    :keeping => post_outcome([1], "kept", "2030-01-01")
+    :correction => put_file(1, TestFile { reference: "F1", series_id: 1 })
+  }
+}
