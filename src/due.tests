@@ -1,7 +1,8 @@
 import keys
 import server/scenarios
 import ./scene {
-  TestFile, add_file, add_series, admin, closed, due, schedule_of, test_keys, with_server,
+  TestFile, add_file, add_series, admin, closed, column, due, fill_fin_overdue, has_next, move_to,
+  schedule_of, test_keys, with_server,
 }
 
 with scenarios
@@ -84,6 +85,20 @@ test "pages are full and miss no file, however far apart the due files are" {
 
       expect pages == due_ids.chunks(limit).map(ids => copy ids)
     }
+  })
+}
+
+test "a later page shows the archive as it is by then, and carries on from the same file" {
+  with_server(() => {
+    move_to("2027-01-15")
+    fill_fin_overdue(5)
+    first = admin().get("/due?limit=2")
+    expect column(first, "file.reference") == "F1 F2"
+
+    _ = scene.hold_file(3)
+    expect scene.post_outcome([1], "destroyed").status() == 201
+    second = admin().get("/due?limit=2&after={first.text_at("next")}")
+    expect column(second, "file.reference") == "F4 F5" and not has_next(second)
   })
 }
 

@@ -5,8 +5,8 @@ import server/scenarios { wait }
 import server/test_db
 import ./scene {
   Rival, TestFile, add_fin, add_series, admin, closed, file_page, fill_fin_overdue, hold_file,
-  hold_series, import_counts, list_size, move_to, post_file, post_outcome, put_file, schedule_of,
-  test_keys, total, with_server,
+  hold_series, import_counts, list_size, move_to, post_file, post_outcome, put_file, refusal,
+  schedule_of, test_keys, total, with_server,
 }
 
 with scenarios
@@ -169,6 +169,31 @@ test "the reference of a file that has gone can't be used again, though a delete
     expect import_counts(reply) == (1, 1, 1)
     expect scene.import_rows(["gone,A,Water,"]).int_at("skipped") == 1
     expect total() == "[0,0,0] 0 2 2"
+  })
+}
+
+test "a missing series is refused first, then a retired reference, then a hold, and then a keep" {
+  with_server(() => {
+    move_to("2027-01-15")
+    fill_fin_overdue(2)
+    _ = hold_file(1)
+    expect post_outcome([1], "kept", "2040-01-01").status() == 201
+    expect post_outcome([2], "destroyed").status() == 201
+
+    deleted = admin().delete("/files/1")
+    expect deleted.status() == 409
+    expect deleted.text_at("error") == "A file under a hold can't be deleted."
+
+    as_x = TestFile { reference: "X", series_id: 1, dates: closed("2018-01-01") }
+    renamed = put_file(1, as_x)
+    expect renamed.status() == 409
+    expect renamed.text_at("error") == "A file under a hold can't be renamed."
+
+    as_f2 = TestFile { ..as_x, reference: "F2" }
+    expect refusal(put_file(1, as_f2)).starts_with("409 reference_retired: ")
+    for file in [as_x, as_f2] {
+      expect put_file(1, TestFile { ..file, series_id: 99 }).status() == 404
+    }
   })
 }
 

@@ -7,8 +7,8 @@ import time { Date }
 import server/db
 import server/scenarios { move_clock, wait }
 import ./scene {
-  TestFile, add_series, admin, closed, file_id, fill_fin_overdue, hold_file, import_rows, lift,
-  list_size, move_to, post_outcome, schedule_of, test_keys, with_server,
+  TestFile, add_series, admin, closed, file_id, fill_fin, fill_fin_overdue, hold_file, import_rows,
+  lift, list_size, move_to, post_outcome, refusal, schedule_of, test_keys, with_server,
 }
 
 with scenarios
@@ -118,6 +118,44 @@ test "a copy whose clock is behind doesn't record a file as gone before its hold
     expect post_outcome([1], "destroyed").status() == 409
     wait(5s)
     expect post_outcome([1], "destroyed").status() == 201
+  })
+}
+
+// Holds these files from 2026-12-01 until 2026-12-20, and goes on to 2027-01-15.
+fn hold_in_december(file_ids: [Int]) {
+  move_to("2026-12-01")
+  hold_ids = file_ids.map(id => scene.hold_file(id))
+  move_to("2026-12-20")
+  for id in hold_ids { scene.lift(id) }
+  move_to("2027-01-15")
+}
+
+test "the first file that can't go is named, whether a lifted hold stops it or something else" {
+  with_server(() => {
+    fill_fin(["2018-01-01", "2024-01-01", ""])
+    hold_in_december([1])
+    for (ids, why) in [
+      ([1, 2], "409 held: File 1 was under a hold at that time."),
+      ([2, 1], "409 not_due: File 2 isn't due yet."),
+      ([3, 1], "409 awaiting_trigger: File 3 is awaiting its trigger."),
+    ] {
+      expect refusal(post_outcome(ids, "destroyed", done_on: "2026-12-10")) == why
+    }
+
+    expect list_size("/outcomes") == 0
+  })
+}
+
+test "a lifted hold is the last of the reasons that a file can't go" {
+  with_server(() => {
+    fill_fin(["2019-12-15", "2018-01-01"])
+    hold_in_december([1, 2])
+    _ = scene.hold_file(2)
+    expect refusal(post_outcome([1], "destroyed", done_on: "2026-12-10"))
+      == `409 not_due: File 1 wasn't due yet on the "done_on" date.`
+    expect refusal(post_outcome([2], "destroyed", done_on: "2026-12-10"))
+      == "409 held: File 2 is under a hold."
+    expect destroy_on(1, "2026-12-20") == 201
   })
 }
 

@@ -1,8 +1,8 @@
 import keys
 import server/scenarios
 import ./scene {
-  add_fin, add_series, admin, file_page, import_counts, import_rows, list_size, post_outcome,
-  schedule_of, test_keys, total, with_server,
+  add_fin, add_series, admin, file_page, import_counts, import_rows, list_size, move_to,
+  post_outcome, refusal, schedule_of, test_keys, total, with_server,
 }
 
 with scenarios
@@ -55,6 +55,24 @@ test "a row that an import would pass over is still checked" {
 
     expect import_rows(["free,A,Water,", "free,A,Water,"]).status() == 400
     expect total() == "[0,0,0] 1 0 1"
+  })
+}
+
+fn import_with_key(key: Str, reference: Str) -> scenarios.Reply {
+  sheet = "reference,series,agency,closure\n{reference},FIN,Water,2018-01-01"
+  admin().with_header("idempotency-key", key).post("/imports", sheet, :text)
+}
+
+test "an import that's sent again with its key gets its first answer, and no other sheet may use it" {
+  with_server(() => {
+    move_to("2027-01-15")
+    _ = add_fin()
+    for _ in 0..2 {
+      expect import_counts(import_with_key("k1", "N1")) == (1, 0, 0)
+    }
+
+    expect import_counts(import_with_key("k2", "N1")) == (0, 1, 0)
+    expect refusal(import_with_key("k1", "N2")).starts_with("409 key_reused: ")
   })
 }
 

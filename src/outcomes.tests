@@ -1,8 +1,8 @@
 import keys
 import server/scenarios
 import ./scene {
-  TestFile, add_file, add_series, admin, closed, due, file_page, fill_fin, list_size, move_to,
-  post_outcome, schedule_of, test_keys, total, with_server,
+  TestFile, add_file, add_series, admin, closed, column, due, file_page, fill_fin, list_size,
+  move_to, post_outcome, schedule_of, test_keys, total, with_server,
 }
 
 with scenarios
@@ -167,11 +167,7 @@ test "only `kept` takes `until`, and needs one from today in the archive's time 
 
 // ## The day on which it was done
 
-// One field of every entry, with spaces between them.
-fn registered(field: Str) -> Text {
-  listed = admin().get("/outcomes")
-  List.filled_by(listed.int_at("items.size"), at => listed.text_at("items.{at}.{field}")).join(" ")
-}
+fn registered(field: Str) -> Text { column(admin().get("/outcomes"), field) }
 
 // In FIN, these files all fell due before 2027.
 const closures: List<Str> = ["2018-03-31", "2019-06-30", "2019-11-02", "2017-05-05", "2016-08-20"]
@@ -238,6 +234,24 @@ test "`done_on` has to be a date, which may be long ago" {
     expect post_outcome([1], "kept", "2030-01-01", done_on: "2027-01-16").status() == 400
     expect post_outcome([1], "kept", "2030-01-01", done_on: "0001-01-01").status() == 201
     expect registered("done_on") == "0001-01-01"
+  })
+}
+
+test "a bad `until` is refused before a bad `done_on`, and both before a missing file" {
+  with_server(() => {
+    move_to("2027-01-15")
+    mismatched: Str = `Give an "until" date with the outcome "kept", and with no other.`
+    cases: List<(Str, Text?, Str)> = [
+      ("kept", none, mismatched),
+      ("destroyed", "2001-01-01", mismatched),
+      ("kept", "2001-01-01", `The "until" date can't be before today.`),
+      ("destroyed", none, `The "done_on" date can't be after today.`),
+    ]
+
+    for (outcome, until, why) in cases {
+      reply = post_outcome([99], outcome, until, done_on: "2999-01-01")
+      expect reply.status() == 400 and reply.text_at("error") == why
+    }
   })
 }
 

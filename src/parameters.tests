@@ -43,6 +43,24 @@ test "a stranger, a wrong path or method, and a health check get the same as wit
   })
 }
 
+test "the first unknown parameter is named, after a wrong role and before any other fault" {
+  with_server(() => {
+    for (method, path, name) in [
+      ("GET", "/due.csv?limit=5", "limit"),
+      ("GET", "/files/99?limit=5", "limit"),
+      ("GET", "/files/x?limit=5", "limit"),
+      ("POST", "/holds?change_agency=true", "change_agency"),
+      ("POST", "/files?limit=5", "limit"),
+      ("GET", "/due?month=1999-01&acton=x&agancy=y", "acton"),
+    ] {
+      reply = admin().call(method, path, "", :text)
+      expect refuses(reply, name) and reply.text_at("field") == name
+    }
+
+    expect scene.add_manager("ann").post("/accounts?x=1", "").status() == 403
+  })
+}
+
 const names: List<Str> = [
   "action", "after", "agency", "change_agency", "filter", "limit", "month", "months", "reference",
   "saved_filter", "series", "series_id", "trigger", "id", "unheard_of",

@@ -141,6 +141,11 @@ pub fn fill_fin_overdue(files: Size) { fill_fin(List.filled(files, "2018-01-01")
 
 // ## Reading the archive
 
+// A refusal, as "status code: error".
+pub fn refusal(reply: Reply) -> Text {
+  "{reply.status()} {reply.text_at("code")}: {reply.text_at("error")}"
+}
+
 // How many items a list has on its first page.
 pub fn list_size(path: Str) -> Int { admin().get(path).int_at("items.size") }
 
@@ -187,6 +192,13 @@ pub fn pages(path: Str, client: TestClient = admin()) -> List<Reply> {
 
   all
 }
+
+// One field of each item on a list's page, with spaces between them.
+pub fn column(page: Reply, field: Str) -> Text {
+  List.filled_by(page.int_at("items.size"), at => page.text_at("items.{at}.{field}")).join(" ")
+}
+
+pub fn has_next(page: Reply) -> Bool { json.parse(page.body).at("next").opt_text() is not none }
 
 // The references on a due list, with spaces between them.
 pub fn due(query: Str = "", client: TestClient = admin()) -> Text {
