@@ -3,4 +3,6 @@ import settings { Given }
 import time { Date }
 import zone { Zone }
 
-pub fn local_date(at: Moment) -> Date { Given<Zone>.get().to_local(at).date }
+pub fn local_zone() -> Frozen<Zone> { Given<Zone>.get() }
+
+pub fn local_date(at: Moment) -> Date { local_zone().to_local(at).date }

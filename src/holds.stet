@@ -4,6 +4,7 @@ import error
 import json { Json }
 import sql { Row }
 import time { Date }
+import zone { Zone }
 import server/db { Page, Tx }
 import server/http { Created, SignedIn }
 import server/owned
@@ -11,7 +12,6 @@ import server/row
 import server/row_ids { Id }
 import server/verbs { Verbs }
 import ./access { Editor, Holds, User }
-import ./days { local_date }
 import ./files { File, Found }
 import ./names { Description }
 import ./register
@@ -81,31 +81,25 @@ fn lift(editor: Editor, edit tx: Tx, id: Int) {
 // ## Lifted holds
 // These are only kept so that no file is later recorded as having gone while one stood.
 
-pub data Period is Row { series_id: Int?, file_id: Int?, placed_at: Moment, lifted_at: Moment }
-pub data Lifted { period: Period, placed_on: Date, lifted_on: Date }
+pub data LiftedHold is Row { series_id: Int?, file_id: Int?, placed_at: Moment, lifted_at: Moment }
 
 // Returns the lifted holds that were on any of these files, or on their series.
-pub fn lifted(edit tx: Tx, from_files: [Found]) -> List<Lifted> {
+pub fn lifted(edit tx: Tx, from_files: [Found]) -> List<LiftedHold> {
   file_ids = from_files.map(found => found.file.id.value)
   series_ids = Set.of(from_files.map(found => found.file.series_id)).keys()
-  periods = tx.all<Period>("""
+  tx.all<LiftedHold>("""
     select * from {access.lifted_holds()}
     where file_id = any({file_ids}) or series_id = any({series_ids})
     """)
-
-  periods.map(period => Lifted {
-    period,
-    placed_on: local_date(period.placed_at),
-    lifted_on: local_date(period.lifted_at),
-  })
 }
 
-pub fn Lifted.was_on(self, file: File) -> Bool {
-  @period.file_id == some(file.id.value) or @period.series_id == some(file.series_id)
+pub fn LiftedHold.was_on(self, file: File) -> Bool {
+  @file_id == some(file.id.value) or @series_id == some(file.series_id)
 }
 
 // Whether either of an entry's dates would be inside the hold. On its first or last day, a file may
 // have gone before or after it. Only a clock that's behind can put `recorded_at` inside.
-pub fn Lifted.spans(self, done_on: Date, recorded_at: Moment) -> Bool {
-  @placed_on < done_on < @lifted_on or @period.placed_at <= recorded_at < @period.lifted_at
+pub fn LiftedHold.spans(self, done_on: Date, recorded_at: Moment, local: Zone) -> Bool {
+  local.to_local(@placed_at).date < done_on < local.to_local(@lifted_at).date
+    or @placed_at <= recorded_at < @lifted_at
 }

@@ -2,12 +2,13 @@
 import error
 import json { Json }
 import time { Date }
+import zone { Zone }
 import server/db { Tx }
 import server/http { Created }
 import ./access { Editor, User }
-import ./days { local_date }
+import ./days { local_date, local_zone }
 import ./files { Found }
-import ./holds
+import ./holds { LiftedHold }
 import ./names { Description }
 import ./register { Entry, Outcome }
 import ./retention { EventDate, History }
@@ -44,11 +45,12 @@ spec fn may_go(found: Found, history: History, day: Date) -> Bool {
     and (found.kept_until else day) <= day
 }
 
-spec fn shows_gone_under(entry: Entry, found: Found, hold: holds.Lifted) -> Bool {
-  period = hold.period
-  (period.file_id == some(entry.file_id) or period.series_id == some(found.file.series_id))
-    and ((entry.done_on is some(day) and hold.placed_on < day and day < hold.lifted_on)
-      or (period.placed_at <= entry.recorded_at and entry.recorded_at < period.lifted_at))
+spec fn shows_gone_under(entry: Entry, found: Found, hold: LiftedHold, local: Zone) -> Bool {
+  (placed_on, lifted_on) =
+    (local.to_local(hold.placed_at).date, local.to_local(hold.lifted_at).date)
+  (hold.file_id == some(entry.file_id) or hold.series_id == some(found.file.series_id))
+    and ((entry.done_on is some(day) and placed_on < day and day < lifted_on)
+      or (hold.placed_at <= entry.recorded_at and entry.recorded_at < hold.lifted_at))
 }
 
 fn record(editor: Editor, edit tx: Tx, new: NewOutcome) -> Created<Recorded> {
@@ -94,9 +96,10 @@ fn record(editor: Editor, edit tx: Tx, new: NewOutcome) -> Created<Recorded> {
   claim before register.add(_, _, entries) {
     if new.outcome != :kept {
       last files.find_all(_, new.file_ids) returned sent
+        and last local_zone returned local
         and any holds.lifted(_, asked) returned past {
           identical(asked, sent) and every at, found in sent {
-            every hold in past { not shows_gone_under(entries[at], found, hold) }
+            every hold in past { not shows_gone_under(entries[at], found, hold, local) }
           }
         }
     }
@@ -124,7 +127,8 @@ fn record(editor: Editor, edit tx: Tx, new: NewOutcome) -> Created<Recorded> {
   histories = schedules.histories(edit tx, series_ids)
   if new.outcome != :kept {
     lifted = holds.lifted(edit tx, sent)
-    spanning = lifted.filter(hold => hold.spans(done_on, now))
+    local = local_zone()
+    spanning = lifted.filter(hold => hold.spans(done_on, now, local))
     for done, found in sent {
       invariant every one in sent[..done] {
         histories.get(one.file.series_id) is some(history)
@@ -133,7 +137,7 @@ fn record(editor: Editor, edit tx: Tx, new: NewOutcome) -> Created<Recorded> {
       }
 
       invariant every one in sent[..done], hold in lifted {
-        not (hold.was_on(one.file) and hold.spans(done_on, now))
+        not (hold.was_on(one.file) and hold.spans(done_on, now, local))
       }
 
       must_be_free_to_go(found, histories[found.file.series_id], done_on, today)

@@ -1,6 +1,5 @@
 // Counts each series afresh in the night after an import has changed it, so that the morning's
 // first forecast needn't. However many imports there were that day, a series is rebuilt once.
-import settings { Given }
 import sql { Row }
 import tasks
 import zone { Zone }
@@ -9,10 +8,11 @@ import server/jobs
 import server/jobs_sql
 import ./access
 import ./counts
+import ./days
 
 // Returns when the rebuild will begin.
 pub fn schedule(edit tx: Tx, series_ids: [Int]) -> Moment {
-  at = next_night(Given<Zone>.get(), Clock.now())
+  at = next_night(days.local_zone(), Clock.now())
   tx.execute("""
     update {access.series()} set rebuild_at = {at}, rebuild_number = rebuild_number + 1
     where id = any({series_ids})
