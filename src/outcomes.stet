@@ -1,13 +1,15 @@
 // Records what became of some files: all of them, or none.
+part outcomes_claims
+
 import error
 import json { Json }
 import time { Date }
 import zone { Zone }
 import server/db { Tx }
 import server/http { Created }
-import ./access { Editor, User }
+import ./access { Change, Editor, User }
 import ./days { local_date, local_zone }
-import ./files { Found }
+import ./files { FileStatus, Found }
 import ./holds { LiftedHold }
 import ./names { Description }
 import ./register { Entry, Outcome }
@@ -36,154 +38,100 @@ data NewOutcome is Json {
 
 data Recorded is Json { recorded: Int }
 
-// No hold covers the file, its retention period has run out by `day`, and it isn't kept past then.
-spec fn may_go(found: Found, history: History, day: Date) -> Bool {
-  schedule = history.schedule_for(found.file.dates.value)
-  not found.is_held
-    and found.file.dates.value.get(schedule.trigger) is some(start)
-    and schedule.due_date(start) <= day
-    and (found.kept_until else day) <= day
-}
-
-spec fn shows_gone_under(entry: Entry, found: Found, hold: LiftedHold, local: Zone) -> Bool {
-  (placed_on, lifted_on) =
-    (local.to_local(hold.placed_at).date, local.to_local(hold.lifted_at).date)
-  (hold.file_id == some(entry.file_id) or hold.series_id == some(found.file.series_id))
-    and ((entry.done_on is some(day) and placed_on < day and day < lifted_on)
-      or (hold.placed_at <= entry.recorded_at and entry.recorded_at < hold.lifted_at))
-}
-
 fn record(editor: Editor, edit tx: Tx, new: NewOutcome) -> Created<Recorded> {
-  // There's an entry for each file, and none says that its file has gone unless it may go.
-  claim before register.add(_, _, entries) {
-    last files.find_all(_, new.file_ids) returned sent
-      and last schedules.histories returned histories
-      and entries.size == sent.size
-      and every at, found in sent {
-        entries[at].file_id == found.file.id.value
-          and entries[at].outcome == new.outcome
-          and (new.outcome == :kept
-            or (histories.get(found.file.series_id) is some(history)
-              and any local_date(moment) returned today {
-                moment == entries[at].recorded_at
-                  and may_go(found, history, today)
-                  and may_go(found, history, new.done_on else today)
-              }))
-      }
-  }
-
-  // Each entry has the date that was sent, or else the day of its recording, and never a later one.
-  claim before register.add(_, _, entries) {
-    every entry in entries {
-      any local_date(moment) returned today {
-        moment == entry.recorded_at
-          and entry.done_on is some(day)
-          and day == (new.done_on else today)
-          and day <= today
-      }
-    }
-  }
-
-  // No entry shows a file that went before it was due.
-  claim before register.add(_, _, entries) {
-    every entry in entries {
-      entry.outcome == :kept
-        or (entry.due_on is some(due) and entry.done_on is some(day) and due <= day)
-    }
-  }
-
-  // Nor one that went, by either of its dates, while a hold stood that has since been lifted.
-  claim before register.add(_, _, entries) {
-    if new.outcome != :kept {
-      last files.find_all(_, new.file_ids) returned sent
-        and last local_zone returned local
-        and any holds.lifted(_, asked) returned past {
-          identical(asked, sent) and every at, found in sent {
-            every hold in past { not shows_gone_under(entries[at], found, hold, local) }
-          }
-        }
-    }
-  }
-
+  claim before register.add(_, _, entries) { has_each_file_and_none_goes_early(entries, new) }
+  claim before register.add(_, _, entries) { are_dated_as_sent(entries, new) }
+  claim before register.add(_, _, entries) { none_shows_gone_before_due(entries) }
+  claim before register.add(_, _, entries) { none_shows_gone_under_lifted_hold(entries, new) }
   claim if succeeds { register.add returned _ }
 
-  now = Clock.now()
-  today = local_date(now)
-  if (new.outcome == :kept) != (new.until is not none) {
-    fail error.bad_request(`Give an "until" date with the outcome "kept", and with no other.`)
-  }
-
-  if new.until is some(until) and until < today {
-    fail error.bad_request(`The "until" date can't be before today.`)
-  }
-
-  done_on: Date = new.done_on else today
-  if done_on > today {
-    fail error.bad_request(`The "done_on" date can't be after today.`)
-  }
-
+  decision = new.decide(Clock.now())
   sent = files.find_all(edit tx, new.file_ids)
   series_ids = Set.of(sent.map(found => found.file.series_id)).keys()
   histories = schedules.histories(edit tx, series_ids)
-  if new.outcome != :kept {
-    lifted = holds.lifted(edit tx, sent)
-    local = local_zone()
-    spanning = lifted.filter(hold => hold.spans(done_on, now, local))
-    for done, found in sent {
-      invariant every one in sent[..done] {
-        histories.get(one.file.series_id) is some(history)
-          and may_go(one, history, today)
-          and may_go(one, history, done_on)
-      }
-
-      invariant every one in sent[..done], hold in lifted {
-        not (hold.was_on(one.file) and hold.spans(done_on, now, local))
-      }
-
-      must_be_free_to_go(found, histories[found.file.series_id], done_on, today)
-      if spanning.any(hold => hold.was_on(found.file)) {
-        fail error.conflict(
-          "File {found.file.id.value} was under a hold at that time.",
-          code: "held",
-        )
-      }
-    }
+  if decision.fate is :gone {
+    must_all_be_free_to_go(sent, histories, holds.lifted(edit tx, sent), decision, local_zone())
   }
 
   codes = series.codes(edit tx, series_ids)
   entries = sent.map(found => {
-    before = found.status(histories[found.file.series_id])
-    Entry {
-      outcome: new.outcome,
-      until: new.until,
-      note: new.note,
-      account_id: editor.account_id,
-      recorded_at: now,
-      done_on,
-      file_id: found.file.id.value,
-      reference: found.file.reference,
-      series: codes[found.file.series_id],
-      agency: found.file.agency,
-      dates: found.file.dates,
-      schedule: json.AsText(before.schedule),
-      due_on: before.due_on,
-    }
+    series_id = found.file.series_id
+    new.entry(editor, decision, found.status(histories[series_id]), codes[series_id])
   })
 
   change = editor.change(edit tx, series_ids)
-  if new.until is some(until) {
-    tx.execute("update {change.files()} set kept_until = {until} where id = any({new.file_ids})")
-  } else {
-    tx.execute("delete from {change.files()} where id = any({new.file_ids})")
-  }
-
+  carry_out(edit tx, change, new.file_ids, decision.fate)
   register.add(editor, edit tx, entries)
   Created(Recorded { recorded: entries.size })
 }
 
-// Fails with 409 unless the file may go, and was already due on the day that it went.
-fn must_be_free_to_go(found: Found, history: History, done_on: Date, today: Date) {
-  claim succeeds == (may_go(found, history, today) and may_go(found, history, done_on))
+// ## The request's dates
+
+// A file is gone whether it was destroyed or transferred.
+type Fate = gone | kept(until: Date)
+
+// What a request comes to, once its dates have been checked. `today` is the day of `recorded_at`.
+data Decision { fate: Fate, done_on: Date, recorded_at: Moment, today: Date }
+
+// Fails with 400 if the request's dates don't suit its outcome, or the day.
+fn NewOutcome.decide(self, now: Moment) -> Decision {
+  today = local_date(now)
+  fate: Fate = match (@outcome, @until) {
+    (:destroyed | :transferred, none) => :gone
+    (:kept, some(until)) => :kept(until: until)
+    else =>
+      fail error.bad_request(`Give an "until" date with the outcome "kept", and with no other.`)
+  }
+
+  if fate is :kept(until) and until < today {
+    fail error.bad_request(`The "until" date can't be before today.`)
+  }
+
+  done_on: Date = @done_on else today
+  if done_on > today {
+    fail error.bad_request(`The "done_on" date can't be after today.`)
+  }
+
+  Decision { fate, done_on, recorded_at: now, today }
+}
+
+// ## Whether the files can go
+
+// Fails with 409 for the first file that can't go.
+fn must_all_be_free_to_go(
+  sent: [Found],
+  histories: Map<Int, History>,
+  lifted: [LiftedHold],
+  decision: Decision,
+  local: Zone,
+) {
+  claim if succeeds {
+    every found in sent {
+      histories.get(found.file.series_id) is some(history)
+        and may_go(found, history, decision.today)
+        and may_go(found, history, decision.done_on)
+    }
+  }
+
+  claim if succeeds {
+    every found in sent, hold in lifted {
+      not (hold.was_on(found.file) and hold.spans(decision.done_on, decision.recorded_at, local))
+    }
+  }
+
+  spanning = lifted.filter(hold => hold.spans(decision.done_on, decision.recorded_at, local))
+  for found in sent {
+    must_be_free_to_go(found, histories[found.file.series_id], spanning, decision)
+  }
+}
+
+// These are all the reasons why a file can't go, and the first that applies is given. `spanning`
+// has the lifted holds, on any of the files, that one of the decision's dates is inside.
+fn must_be_free_to_go(found: Found, history: History, spanning: [LiftedHold], decision: Decision) {
+  claim succeeds
+    == (may_go(found, history, decision.today)
+      and may_go(found, history, decision.done_on)
+      and every hold in spanning { not hold.was_on(found.file) })
 
   (id, dates) = (found.file.id.value, found.file.dates.value)
   match history.schedule_for(dates).standing(dates, found.is_held, found.kept_until) {
@@ -191,10 +139,47 @@ fn must_be_free_to_go(found: Found, history: History, done_on: Date, today: Date
     :awaiting_trigger => {
       fail error.conflict("File {id} is awaiting its trigger.", code: "awaiting_trigger")
     }
-    :due(day) => if day > today {
+    :due(day) => if day > decision.today {
       fail error.conflict("File {id} isn't due yet.", code: "not_due")
-    } else if day > done_on {
+    } else if day > decision.done_on {
       fail error.conflict("File {id} wasn't due yet on the \"done_on\" date.", code: "not_due")
+    } else if spanning.any(hold => hold.was_on(found.file)) {
+      fail error.conflict("File {id} was under a hold at that time.", code: "held")
+    }
+  }
+}
+
+// ## What's saved
+
+fn NewOutcome.entry(
+  self,
+  editor: Editor,
+  decision: Decision,
+  before: FileStatus,
+  series_code: Str,
+) -> Entry {
+  Entry {
+    outcome: @outcome,
+    until: @until,
+    note: @note,
+    account_id: editor.account_id,
+    recorded_at: decision.recorded_at,
+    done_on: decision.done_on,
+    file_id: before.file.id.value,
+    reference: before.file.reference,
+    series: series_code,
+    agency: before.file.agency,
+    dates: before.file.dates,
+    schedule: json.AsText(before.schedule),
+    due_on: before.due_on,
+  }
+}
+
+fn carry_out(edit tx: Tx, change: Change, file_ids: [Int], fate: Fate) {
+  match fate {
+    :gone => tx.execute("delete from {change.files()} where id = any({file_ids})")
+    :kept(until) => {
+      tx.execute("update {change.files()} set kept_until = {until} where id = any({file_ids})")
     }
   }
 }
