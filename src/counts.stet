@@ -6,12 +6,20 @@ import time { YearMonth }
 import server/cached
 import server/db { Tx }
 import ./files { Found }
-import ./retention { Action, History, Standing }
+import ./retention { Action, History, Schedule, Standing }
 import ./schedules
 import ./tally { Figure, Tally, Window, one_if }
 
 // The files of a series that no filter can tell apart.
 pub data Group is Json { agency: Text, trigger: Text, action: Action }
+
+// Returns a file's group, given the schedule that governs it. Filters see only groups, so the
+// counts and the due lists both get theirs here, or a list could differ from its figure in the
+// forecast.
+pub fn group_under(schedule: Schedule, found: Found) -> Group {
+  action = schedule.action_for(found.file.dates.value, found.kept_until)
+  Group { agency: found.file.agency, trigger: schedule.trigger, action }
+}
 
 pub type Counts = Map<Group, Tally>
 
@@ -23,6 +31,7 @@ spec fn figure_in(counts: Counts, group: Group, window: Window, figure: Figure) 
   if counts.get(group) is some(found) { found.figure(window, figure) } else { 0 }
 }
 
+// The claims hold `group_under` to this, so it mustn't call that.
 pub spec fn group_of(history: History, found: Found) -> Group {
   schedule = history.schedule_for(found.file.dates.value)
   action = schedule.action_for(found.file.dates.value, found.kept_until)
@@ -75,10 +84,8 @@ fn count_file(edit counts: Counts, history: History, found: Found) {
 
   dates = found.file.dates.value
   schedule = history.schedule_for(dates)
-  action = schedule.action_for(dates, found.kept_until)
-  group = Group { agency: found.file.agency, trigger: schedule.trigger, action }
   standing = schedule.standing(dates, found.is_held, found.kept_until)
-  counts.get_or_insert(group, Tally.new()).add(standing)
+  counts.get_or_insert(group_under(schedule, found), Tally.new()).add(standing)
 }
 
 fn read_batch(edit tx: Tx, series_id: Int, after_id: Int, size: Size) -> List<Found> {

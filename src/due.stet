@@ -9,16 +9,18 @@ import server/sheets
 import server/verbs { Verbs }
 import ./access { User }
 import ./counts { Group, group_of, standing_of }
+import ./days { this_month }
 import ./files { FileStatus, Found }
-import ./forecast { Filters, let_others_run }
+import ./long_reads { let_others_run }
 import ./retention { History }
 import ./schedules
-import ./selection { Selection }
+import ./selection { Filters, Selection }
+import ./series
 import ./tally { Horizon, Window }
 
 pub fn add_routes(edit router: http.Router<User>) {
   // Due dates aren't stored, so a list may have to go through every file in the archive.
-  router.with(http.Options { time_limit: 5m, cpu: 60s }, group => {
+  router.with(long_reads.limits, group => {
     group.read("GET /due", list_due)
     group.read("GET /due.csv", download)
   })
@@ -33,7 +35,7 @@ data Wanted is http.Query { month: YearMonth? }
 data Month { first: YearMonth, wanted: YearMonth }
 
 fn Wanted.in_forecast(self) -> Month {
-  first = forecast.this_month()
+  first = this_month()
   wanted = @month else first
   if Horizon.of(first.months_until(wanted) + 1) is none {
     fail error.bad_request("The month has to be in the longest forecast, from this month on.")
@@ -76,9 +78,9 @@ type Search { month: Month, matcher: Matcher, codes: Map<Int, Text>, histories: 
 
 fn begin_search(edit tx: Tx, take chosen: Selection, month: Month) -> Search {
   var codes = Map<Int, Text>()
-  for series in forecast.all_series(edit tx) {
+  for one in series.all_by_code(edit tx) {
     let_others_run()
-    if chosen.covers_series(series.code) != some(false) { codes[series.id.value] = series.code }
+    if chosen.covers_series(one.code) != some(false) { codes[one.id.value] = one.code }
   }
 
   histories = schedules.histories(edit tx, codes.keys())
@@ -113,12 +115,7 @@ fn Search.sift(edit self, batch: [Found]) -> List<FileStatus> {
   for found in batch {
     status = found.status(@histories[found.file.series_id])
     if status.due_on is some(day) and @month.includes(day) {
-      group = Group {
-        agency: found.file.agency,
-        trigger: status.schedule.trigger,
-        action: status.action,
-      }
-
+      group = counts.group_under(status.schedule, found)
       if @matcher.covers(@codes[found.file.series_id], group) { listed.push(status) }
     }
   }

@@ -1,9 +1,7 @@
 // The forecast: how many of each series' files fall due in each of the coming months.
 import csv
-import error
 import format { Flat }
 import json { Json }
-import tasks
 import time { YearMonth }
 import server/db { Tx }
 import server/http { SignedIn }
@@ -11,17 +9,17 @@ import server/sheets
 import server/verbs { Verbs }
 import ./access { User }
 import ./counts { Counts, are_counts_of, group_of, standing_of }
-import ./days { local_date }
+import ./days { this_month }
 import ./files { Found }
-import ./retention { Action, History }
-import ./saved_filters
-import ./selection { FilterText, Selection }
-import ./series { Series }
+import ./long_reads { let_others_run }
+import ./retention { History }
+import ./selection { Filters, Selection }
+import ./series { Series, all_by_code }
 import ./tally { Figure, Horizon, Line, Window }
 
 pub fn add_routes(edit router: http.Router<User>) {
   // A forecast may have to count every file in the archive.
-  router.with(http.Options { time_limit: 5m, cpu: 60s }, group => {
+  router.with(long_reads.limits, group => {
     group.read("GET /forecast", forecast)
     group.read("GET /forecast.csv", download)
   })
@@ -30,27 +28,6 @@ pub fn add_routes(edit router: http.Router<User>) {
 const usual_months = 36
 
 data Wanted is http.Query { months: Horizon? }
-
-pub data Filters is http.Query {
-  series: List<Text> = [],
-  agency: List<Text> = [],
-  trigger: List<Text> = [],
-  filter: FilterText?,
-  saved_filter: Int?,
-  action: Action?,
-}
-
-pub fn Filters.selection(self, caller: SignedIn<User>, edit tx: Tx) -> Selection {
-  var chosen = selection.with_action(@action)
-  chosen.narrow_to(:series, @series)
-  chosen.narrow_to(:agency, @agency)
-  chosen.narrow_to(:trigger, @trigger)
-  if @filter is some(text) { chosen.narrow(text) }
-  if @saved_filter is some(id) { chosen.narrow(saved_filters.text_of(caller, edit tx, id)) }
-  chosen
-}
-
-pub fn this_month() -> YearMonth { local_date(Clock.now()).year_month() }
 
 data SeriesLine is Json { series: Series, line: Flat<Line> }
 data Forecast is Json { months: List<YearMonth>, lines: List<SeriesLine>, total: Line }
@@ -145,10 +122,6 @@ fn line_of(stored: Counts, code: Str, chosen: Selection, window: Window) -> Line
   line
 }
 
-pub fn all_series(edit tx: Tx) -> List<Series> {
-  tx.all<Series>("select * from {access.series()} order by code")
-}
-
 // Whether the line is a full recount of the files that its series' stored counts were made from.
 spec fn is_recount(row: SeriesLine, chosen: Selection, window: Window) -> Bool {
   any counts.stored(_, id) returned stored {
@@ -181,13 +154,13 @@ fn add_up(edit tx: Tx, chosen: Selection, window: Window) -> Forecast {
 
   // Each series has one line, unless it's filtered out.
   claim if succeeds {
-    last all_series returned listed and every series in listed {
+    last all_by_code returned listed and every series in listed {
       result.lines.any(row => row.series == series) or is_filtered_out(series, chosen, window)
     }
   }
 
   claim if succeeds {
-    last all_series returned listed and every series: Series {
+    last all_by_code returned listed and every series: Series {
       result.lines.count(row => row.series == series) <= listed.count_of(series)
     }
   }
@@ -200,7 +173,7 @@ fn add_up(edit tx: Tx, chosen: Selection, window: Window) -> Forecast {
   }
 
   var lines = List<SeriesLine>(), total = Line.empty(window)
-  listed = all_series(edit tx)
+  listed = all_by_code(edit tx)
   for done, series in listed {
     invariant every one: Series {
       lines.count(row => row.series == one) <= listed[..done].count_of(one)
@@ -223,12 +196,6 @@ fn add_up(edit tx: Tx, chosen: Selection, window: Window) -> Forecast {
 
   last_month = window.first.plus_months(window.months - 1) else panic("it's long before 9999")
   Forecast { months: window.first.through(last_month), lines, total }
-}
-
-pub fn let_others_run() {
-  if not tasks.yield_now() {
-    fail error.unavailable("The forecast was canceled or took too long.")
-  }
 }
 
 fn download(caller: SignedIn<User>, wanted: Wanted, filters: Filters) -> http.Response {

@@ -1,8 +1,12 @@
-// Which files a forecast covers, by their agency, series, trigger and action.
+// Which files a forecast or a due list covers, by their agency, series, trigger and action.
 import error
 import filters { Filter, Operand, Record, Value }
+import server/db { Tx }
+import server/http { SignedIn }
+import ./access { User }
 import ./counts { Group }
 import ./retention { Action }
+import ./saved_filters
 
 pub type FilterText = Text where it.size <= 10_000
 
@@ -13,8 +17,6 @@ pub type Selection { conditions: List<Filter> = [], action: Action? = none }
 pub type Field = agency | series | trigger
 
 pub fn everything() -> Selection { Selection {} }
-
-pub fn with_action(action: Action?) -> Selection { Selection { action } }
 
 // Narrows it by a filter such as `agency = "Water" and trigger != "closure"`, or fails with 400.
 pub fn Selection.narrow(edit self, text: FilterText) {
@@ -93,4 +95,26 @@ pub fn Selection.covers(self, code: Str, group: Group) -> Bool {
 
 pub proof fn no_filter_leaves_nothing_out(code: Str, group: Group) {
   claim everything().covers_series(code) == some(true) and everything().passes(code, group)
+}
+
+// ## From a request
+
+// The query parameters that narrow a forecast or a due list.
+pub data Filters is http.Query {
+  series: List<Text> = [],
+  agency: List<Text> = [],
+  trigger: List<Text> = [],
+  filter: FilterText?,
+  saved_filter: Int?,
+  action: Action?,
+}
+
+pub fn Filters.selection(self, caller: SignedIn<User>, edit tx: Tx) -> Selection {
+  var chosen = Selection { action: @action }
+  chosen.narrow_to(:series, @series)
+  chosen.narrow_to(:agency, @agency)
+  chosen.narrow_to(:trigger, @trigger)
+  if @filter is some(text) { chosen.narrow(text) }
+  if @saved_filter is some(id) { chosen.narrow(saved_filters.text_of(caller, edit tx, id)) }
+  chosen
 }

@@ -46,6 +46,10 @@ pub fn must_exist(edit tx: Tx, id: Int) {
   }
 }
 
+pub fn all_by_code(edit tx: Tx) -> List<Series> {
+  tx.all<Series>("select * from {access.series()} order by code")
+}
+
 // Returns the code of each of these series, by its id.
 pub fn codes(edit tx: Tx, ids: [Int]) -> Map<Int, Text> {
   found = tx.all<Series>("select * from {access.series()} where id = any({ids})")
