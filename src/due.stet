@@ -29,12 +29,12 @@ pub fn add_routes(edit router: http.Router<User>) {
 const batch_size = 1000
 const max_remembered = 100_000
 
-data Wanted is http.Query { month: YearMonth? }
+data DueQuery is http.Query { month: YearMonth? }
 
 // One of the months of a forecast that begins with `first`.
 data Month { first: YearMonth, wanted: YearMonth }
 
-fn Wanted.in_forecast(self) -> Month {
+fn DueQuery.in_forecast(self) -> Month {
   first = this_month()
   wanted = @month else first
   if Horizon.of(first.months_until(wanted) + 1) is none {
@@ -73,10 +73,11 @@ fn Matcher.covers(edit self, code: Str, group: Group) -> Bool {
   answer
 }
 
-// `codes` and `histories` have each series that the filters don't rule out, by its id.
-type Search { month: Month, matcher: Matcher, codes: Map<Int, Text>, histories: Map<Int, History> }
+// A due list under way. `codes` and `histories` have each series that the filters don't rule out,
+// by its id.
+type Scan { month: Month, matcher: Matcher, codes: Map<Int, Text>, histories: Map<Int, History> }
 
-fn begin_search(edit tx: Tx, take chosen: Selection, month: Month) -> Search {
+fn begin_scan(edit tx: Tx, take chosen: Selection, month: Month) -> Scan {
   var codes = Map<Int, Text>()
   for one in series.all_by_code(edit tx) {
     let_others_run()
@@ -84,11 +85,11 @@ fn begin_search(edit tx: Tx, take chosen: Selection, month: Month) -> Search {
   }
 
   histories = schedules.histories(edit tx, codes.keys())
-  Search { month, matcher: Matcher { chosen }, codes, histories }
+  Scan { month, matcher: Matcher { chosen }, codes, histories }
 }
 
-// Whether a forecast with the same filters counts the file in the search's month.
-spec fn Search.is_counted(self, found: Found, window: Window) -> Bool {
+// Whether a forecast with the same filters counts the file in the scan's month.
+spec fn Scan.is_counted(self, found: Found, window: Window) -> Bool {
   @histories.get(found.file.series_id) is some(history)
     and @codes.get(found.file.series_id) is some(code)
     and @matcher.chosen.passes(code, group_of(history, found))
@@ -96,7 +97,7 @@ spec fn Search.is_counted(self, found: Found, window: Window) -> Bool {
 }
 
 // Returns the files of the batch that are on the list.
-fn Search.sift(edit self, batch: [Found]) -> List<FileStatus> {
+fn Scan.sift(edit self, batch: [Found]) -> List<FileStatus> {
   claim every window: Window {
     if succeeds and @month.is_in(window) {
       result.map(item => item.file.id)
@@ -124,7 +125,7 @@ fn Search.sift(edit self, batch: [Found]) -> List<FileStatus> {
 }
 
 // Goes through one batch of files, so the page may be empty even if it isn't the last.
-fn Search.next_batch(edit self, edit tx: Tx, after: Text?) -> Page<FileStatus> {
+fn Scan.next_batch(edit self, edit tx: Tx, after: Text?) -> Page<FileStatus> {
   // `is true` has Postgres walk the files by id. With a plain `= any`, just after a large import,
   // it takes a series to be small, and sorts all of it for each batch.
   rows =
@@ -135,19 +136,19 @@ fn Search.next_batch(edit self, edit tx: Tx, after: Text?) -> Page<FileStatus> {
 
 fn list_due(
   caller: SignedIn<User>,
-  wanted: Wanted,
+  query: DueQuery,
   filters: Filters,
   paging: owned.Wanted<1000>,
 ) -> Page<FileStatus> {
-  (month, request) = (wanted.in_forecast(), paging.page())
+  (month, request) = (query.in_forecast(), paging.page())
   var nothing = ()
   db.long_snapshot(edit nothing, (tx, _) => {
-    var search = begin_search(edit tx, filters.selection(caller, edit tx), month)
+    var scan = begin_scan(edit tx, filters.selection(caller, edit tx), month)
 
     // It takes one file more than the page holds to tell that there's another page.
     var items = List<FileStatus>(), after = request.after
     loop {
-      batch = search.next_batch(edit tx, after)
+      batch = scan.next_batch(edit tx, after)
       items.extend(batch.items)
       if items.size > request.limit or batch.next is none { break }
       after = batch.next
@@ -163,18 +164,16 @@ fn list_due(
   })
 }
 
-fn download(caller: SignedIn<User>, wanted: Wanted, filters: Filters) -> http.Response {
-  month = wanted.in_forecast()
+fn download(caller: SignedIn<User>, query: DueQuery, filters: Filters) -> http.Response {
+  month = query.in_forecast()
   var sheet = csv.Writer.for_people(',', [:general, :words, :words, :words])
   sheet.write_row(["Id", "Reference", "Series", "Agency", "Due on", "Action"])
   db.long_snapshot(edit sheet, (tx, out) => {
-    var search = begin_search(edit tx, filters.selection(caller, edit tx), month)
+    var scan = begin_scan(edit tx, filters.selection(caller, edit tx), month)
     var after: Text? = none
     loop {
-      batch = search.next_batch(edit tx, after)
-      for item in batch.items {
-        write_item(edit out, item, search.codes[item.file.series_id])
-      }
+      batch = scan.next_batch(edit tx, after)
+      for item in batch.items { write_item(edit out, item, scan.codes[item.file.series_id]) }
 
       if batch.next is none { break }
       after = batch.next

@@ -92,12 +92,12 @@ fn add_file(editor: Editor, edit tx: Tx, new: NewFile) -> Created<File> {
   Created(added)
 }
 
-data Search is http.Query { series_id: Int?, reference: Text? }
+data FileQuery is http.Query { series_id: Int?, reference: Text? }
 
-fn list_files(_: SignedIn<User>, search: Search, paging: owned.Wanted<1000>) -> Page<File> {
+fn list_files(_: SignedIn<User>, query: FileQuery, paging: owned.Wanted<1000>) -> Page<File> {
   var rows = access.files()
-  if search.series_id is some(id) { rows = rows.where("series_id = {id}") }
-  if search.reference is some(reference) { rows = rows.where("reference = {reference}") }
+  if query.series_id is some(id) { rows = rows.where("series_id = {id}") }
+  if query.reference is some(reference) { rows = rows.where("reference = {reference}") }
   db.page<File>(rows, "id", paging.page())
 }
 

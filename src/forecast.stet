@@ -27,20 +27,20 @@ pub fn add_routes(edit router: http.Router<User>) {
 
 const usual_months = 36
 
-data Wanted is http.Query { months: Horizon? }
+data ForecastQuery is http.Query { months: Horizon? }
 
 data SeriesLine is Json { series: Series, line: Flat<Line> }
 data Forecast is Json { months: List<YearMonth>, lines: List<SeriesLine>, total: Line }
 
 // An ordinary snapshot is ended if it's idle for a few seconds, which a long filter could cause.
-fn forecast(caller: SignedIn<User>, wanted: Wanted, filters: Filters) -> Forecast {
+fn forecast(caller: SignedIn<User>, query: ForecastQuery, filters: Filters) -> Forecast {
   claim if succeeds {
     any add_up(_, _, window) returned made {
-      window.months == (wanted.months else usual_months) and identical(result, made)
+      window.months == (query.months else usual_months) and identical(result, made)
     }
   }
 
-  window = Window { first: this_month(), months: wanted.months else usual_months }
+  window = Window { first: this_month(), months: query.months else usual_months }
   var nothing = ()
   db.long_snapshot(edit nothing, (tx, _) => {
     chosen = filters.selection(caller, edit tx)
@@ -198,8 +198,8 @@ fn add_up(edit tx: Tx, chosen: Selection, window: Window) -> Forecast {
   Forecast { months: window.first.through(last_month), lines, total }
 }
 
-fn download(caller: SignedIn<User>, wanted: Wanted, filters: Filters) -> http.Response {
-  Forecast { months, lines, total } = forecast(caller, wanted, filters)
+fn download(caller: SignedIn<User>, query: ForecastQuery, filters: Filters) -> http.Response {
+  Forecast { months, lines, total } = forecast(caller, query, filters)
   var sheet = csv.Writer.for_people(',', [:words, :words])
   sheet.write_row(["Series", "Title"] + months.map(month => "{month}") + total_headings)
   for row in lines {

@@ -9,9 +9,17 @@ import ./retention { Dates, EventDate, Trigger, max_triggers }
 const max_rows = 100_000
 const first_columns: List<Text> = ["reference", "series", "agency"]
 
-// `dates` has an item for each of the sheet's triggers, which is none if its cell is empty.
-pub data Entry { row: Int, reference: Name, series: Name, agency: Name, dates: List<EventDate?> }
-pub data Sheet { triggers: List<Trigger>, entries: List<Entry> }
+// `number` counts the header as row 1. `dates` has an item for each of the sheet's triggers, which
+// is none if its cell is empty.
+pub data SheetRow {
+  number: Int,
+  reference: Name,
+  series: Name,
+  agency: Name,
+  dates: List<EventDate?>,
+}
+
+pub data Sheet { triggers: List<Trigger>, rows: List<SheetRow> }
 
 // Fails with a 4xx that says which row is at fault.
 pub fn read(body: [u8]) -> Sheet {
@@ -30,53 +38,53 @@ fn read_text(text: Str) -> Sheet {
       else fail error.bad_request("Each later column has to be a trigger, such as final_payment.")
   })
 
-  var entries = List<Entry>(), references = Set<Text>()
+  var rows = List<SheetRow>(), references = Set<Text>()
   while reader.next() {
-    if entries.size == max_rows {
+    if rows.size == max_rows {
       fail error.new(413, "A sheet can have up to {max_rows} files.")
     }
 
-    entry = read_entry(reader.row_number, reader.row)
-    if references.has(entry.reference) {
-      fail error.bad_request("Row {entry.row} repeats an earlier row's reference.")
+    row = read_row(reader.row_number, reader.row)
+    if references.has(row.reference) {
+      fail error.bad_request("Row {row.number} repeats an earlier row's reference.")
     }
 
-    references.add(entry.reference)
-    entries.push(entry)
+    references.add(row.reference)
+    rows.push(row)
   }
 
-  Sheet { triggers, entries }
+  Sheet { triggers, rows }
 }
 
-fn read_entry(row: Int, cells: [Text]) -> Entry {
-  Entry {
-    row,
-    reference: read_name(row, "reference", cells[0]),
-    series: read_name(row, "series", cells[1]),
-    agency: read_name(row, "agency", cells[2]),
-    dates: cells[first_columns.size..].map(cell => read_date(row, cell)),
+fn read_row(number: Int, cells: [Text]) -> SheetRow {
+  SheetRow {
+    number,
+    reference: read_name(number, "reference", cells[0]),
+    series: read_name(number, "series", cells[1]),
+    agency: read_name(number, "agency", cells[2]),
+    dates: cells[first_columns.size..].map(cell => read_date(number, cell)),
   }
 }
 
-fn read_name(row: Int, column: Literal, cell: Str) -> Name {
+fn read_name(number: Int, column: Literal, cell: Str) -> Name {
   // The database would refuse this too, but doesn't see a row that's passed over.
   if cell.contains("\u{0}") {
-    fail error.bad_request("Row {row}: the {column} can't have a NUL.")
+    fail error.bad_request("Row {number}: the {column} can't have a NUL.")
   }
 
   Name.of(cell) else fail error.bad_request(
-    "Row {row}: the {column} must have 1 to 200 characters, with no space at either end."
+    "Row {number}: the {column} must have 1 to 200 characters, with no space at either end."
   )
 }
 
-fn read_date(row: Int, cell: Str) -> EventDate? {
+fn read_date(number: Int, cell: Str) -> EventDate? {
   if cell.is_empty() { return none }
   if Date.parse(cell) is some(day) and EventDate.of(day) is some(checked) { return checked }
-  fail error.bad_request("Row {row}: a date must be like 2027-01-31, in the years 1 to 8999.")
+  fail error.bad_request("Row {number}: a date must be like 2027-01-31, in the years 1 to 8999.")
 }
 
 // Returns a file's dates after the import. It keeps those that the sheet has no column for.
-pub fn Sheet.merge_dates(self, entry: Entry, before: Dates) -> Dates {
+pub fn Sheet.merge_dates(self, row: SheetRow, before: Dates) -> Dates {
   claim every trigger: Trigger {
     if succeeds and not @triggers.has(trigger) { result.get(trigger) == before.get(trigger) }
   }
@@ -87,7 +95,7 @@ pub fn Sheet.merge_dates(self, entry: Entry, before: Dates) -> Dates {
   }
 
   claim every at, trigger in @triggers {
-    if succeeds and are_distinct { result.get(trigger) == entry.dates[at] }
+    if succeeds and are_distinct { result.get(trigger) == row.dates[at] }
   }
 
   var dates = Map<Trigger, EventDate>()
@@ -99,16 +107,16 @@ pub fn Sheet.merge_dates(self, entry: Entry, before: Dates) -> Dates {
     invariant every i in 0..@triggers.size {
       if are_distinct {
         if i < at {
-          i < entry.dates.size and dates.get(@triggers[i]) == entry.dates[i]
+          i < row.dates.size and dates.get(@triggers[i]) == row.dates[i]
         } else {
           not dates.has(@triggers[i])
         }
       }
     }
 
-    if entry.dates[at] is some(day) { dates[trigger] = day }
+    if row.dates[at] is some(day) { dates[trigger] = day }
   }
 
   Dates.of(dates)
-    else fail error.bad_request("Row {entry.row} would give its file over {max_triggers} dates.")
+    else fail error.bad_request("Row {row.number} would give its file over {max_triggers} dates.")
 }

@@ -33,8 +33,8 @@ test "a cell sets a date, an empty one clears it, and other dates are kept" {
   sheet = read("reference,series,agency,closure,audit\na,A,W,2027-01-31,\n")
   before = json.decode<Dates>(`{"closure":"2001-01-01","audit":"2002-02-02","expiry":"2003-03-03"}`)
   after = json.decode<Dates>(`{"closure":"2027-01-31","expiry":"2003-03-03"}`)
-  expect sheet.merge_dates(sheet.entries[0], before) == after
+  expect sheet.merge_dates(sheet.rows[0], before) == after
 
   full = Map.of(List.filled_by(max_triggers, i => i), i => (Trigger("t{i}"), before["audit"]))
-  expect sheet.merge_dates(sheet.entries[0], full) fails error.Error { status: 400, .. }
+  expect sheet.merge_dates(sheet.rows[0], full) fails error.Error { status: 400, .. }
 }

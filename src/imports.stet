@@ -6,7 +6,7 @@ import server/db { Tx }
 import server/http
 import ./access { Change, Editor, User }
 import ./files { Found }
-import ./import_sheet { Entry, Sheet }
+import ./import_sheet { Sheet, SheetRow }
 import ./rebuild
 import ./register
 import ./retention { Dates }
@@ -20,15 +20,15 @@ pub fn add_routes(edit router: http.Router<User>) {
 
 const batch_size = 2000
 
-data Options is http.Query { change_agency: Bool? }
+data ImportQuery is http.Query { change_agency: Bool? }
 data Imported is Json { added: Int, updated: Int, skipped: Int, rebuild_at: Moment }
 
-fn import_files(editor: Editor, edit tx: Tx, options: Options, body: http.Body) -> Imported {
+fn import_files(editor: Editor, edit tx: Tx, query: ImportQuery, body: http.Body) -> Imported {
   sheet = import_sheet.read(body.bytes)
-  series_ids = find_series(edit tx, sheet.entries)
+  series_ids = find_series(edit tx, sheet.rows)
 
   // A file that moves changes the counts of the series that it leaves too.
-  references = sheet.entries.map(entry => entry.reference)
+  references = sheet.rows.map(row => row.reference)
   earlier_ids = tx.all<Int>(
     "select distinct series_id from {access.files()} where reference = any({references})"
   )
@@ -37,27 +37,27 @@ fn import_files(editor: Editor, edit tx: Tx, options: Options, body: http.Body) 
   rebuild_at = rebuild.schedule(edit tx, changed_ids)
   change = editor.change(edit tx, changed_ids)
   var updated = 0, skipped = 0
-  for batch in sheet.entries.chunks(batch_size) {
+  for batch in sheet.rows.chunks(batch_size) {
     known = look_up(edit tx, batch)
-    if options.change_agency != some(true) { must_keep_agencies(batch, known) }
-    wanted = batch.filter(entry => not known.retired.has(entry.reference))
+    if query.change_agency != some(true) { must_keep_agencies(batch, known) }
+    wanted = batch.filter(row => not known.retired.has(row.reference))
     save_batch(edit tx, change, sheet, wanted, known.existing, series_ids)
     skipped += batch.size - wanted.size
     updated += known.existing.size
   }
 
-  Imported { added: sheet.entries.size - updated - skipped, updated, skipped, rebuild_at }
+  Imported { added: sheet.rows.size - updated - skipped, updated, skipped, rebuild_at }
 }
 
 data Coded is Row { id: Int, code: Text }
 
-// Returns the id of each series that the entries name, by its code.
-fn find_series(edit tx: Tx, entries: [Entry]) -> Map<Text, Int> {
-  codes = Set.of(entries.map(entry => entry.series)).keys()
+// Returns the id of each series that the rows name, by its code.
+fn find_series(edit tx: Tx, rows: [SheetRow]) -> Map<Text, Int> {
+  codes = Set.of(rows.map(row => row.series)).keys()
   found = tx.all<Coded>("select id, code from {access.series()} where code = any({codes})")
   ids = Map.of(found, series => (copy series.code, series.id))
-  if entries.first_where(entry => not ids.has(entry.series)) is some(entry) {
-    fail error.bad_request("Row {entry.row}: no series has that code.")
+  if rows.first_where(row => not ids.has(row.series)) is some(row) {
+    fail error.bad_request("Row {row.number}: no series has that code.")
   }
 
   ids
@@ -66,8 +66,8 @@ fn find_series(edit tx: Tx, entries: [Entry]) -> Map<Text, Int> {
 // The files that have a batch's references, and the last agencies of those that have gone.
 data Known { existing: Map<Text, Found>, retired: Map<Text, Text> }
 
-fn look_up(edit tx: Tx, batch: [Entry]) -> Known {
-  references = batch.map(entry => entry.reference)
+fn look_up(edit tx: Tx, batch: [SheetRow]) -> Known {
+  references = batch.map(row => row.reference)
   found =
     tx.all<Found>("select * from {files.with_holds()} as found where reference = any({references})")
 
@@ -78,15 +78,15 @@ fn look_up(edit tx: Tx, batch: [Entry]) -> Known {
 }
 
 // A sheet can't show whether a row corrects a file's agency, or is another agency's file.
-fn must_keep_agencies(batch: [Entry], known: Known) {
-  for entry in batch {
-    agency = known.existing.get(entry.reference)?.file.agency
-      else known.retired.get(entry.reference)
+fn must_keep_agencies(batch: [SheetRow], known: Known) {
+  for row in batch {
+    agency = known.existing.get(row.reference)?.file.agency
+      else known.retired.get(row.reference)
       else continue
 
-    if agency != entry.agency {
+    if agency != row.agency {
       fail error.conflict(
-        "Row {entry.row}: that reference is another agency's. If this is a correction, send change_agency=true.",
+        "Row {row.number}: that reference is another agency's. If this is a correction, send change_agency=true.",
         code: "other_agency",
       )
     }
@@ -99,27 +99,27 @@ fn save_batch(
   edit tx: Tx,
   change: Change,
   sheet: Sheet,
-  batch: [Entry],
+  batch: [SheetRow],
   existing: Map<Text, Found>,
   series_ids: Map<Text, Int>,
 ) {
-  rows = batch.map(entry => {
-    series_id = series_ids[entry.series]
+  file_rows = batch.map(row => {
+    series_id = series_ids[row.series]
     var dates_before: Dates = Map()
-    if existing.get(entry.reference) is some(before) {
+    if existing.get(row.reference) is some(before) {
       // The database would refuse too, but wouldn't say which row.
       if before.is_held and before.file.series_id != series_id {
-        fail error.conflict("Row {entry.row}: a file under a hold can't move to another series.")
+        fail error.conflict("Row {row.number}: a file under a hold can't move to another series.")
       }
 
       dates_before = before.file.dates.value
     }
 
-    dates = json.AsText(sheet.merge_dates(entry, dates_before))
-    FileRow { reference: entry.reference, series_id, agency: entry.agency, dates }
+    dates = json.AsText(sheet.merge_dates(row, dates_before))
+    FileRow { reference: row.reference, series_id, agency: row.agency, dates }
   })
 
-  _ = tx.insert_all(change.files(), rows, on_conflict: """
+  _ = tx.insert_all(change.files(), file_rows, on_conflict: """
     (reference) do update
     set series_id = excluded.series_id, agency = excluded.agency, dates = excluded.dates
     """)

@@ -27,9 +27,9 @@ fn next_night(local: Zone, now: Moment) -> Moment {
   nightly.next(local, now) else panic("it's long before the year 9999")
 }
 
-// Each import asks for a rebuild with a new number. The time can't tell them apart, since a copy
-// whose clock is behind may name one that has passed.
-data Due is Row { id: Int, rebuild_number: Int }
+// A series' row while it waits to be rebuilt. Each import asks for a rebuild with a new number. The
+// time can't tell them apart, since a copy whose clock is behind may name one that has passed.
+data PendingRebuild is Row { id: Int, rebuild_number: Int }
 
 pub fn run() {
   jobs_sql.run_due(
@@ -44,19 +44,19 @@ pub fn run() {
   )
 }
 
-fn begin(edit tx: Tx, series: Due, _was_cut_short: Bool) -> Due? {
-  counts.forget(edit tx, series.id)
-  series
+fn begin(edit tx: Tx, pending: PendingRebuild, _was_cut_short: Bool) -> PendingRebuild? {
+  counts.forget(edit tx, pending.id)
+  pending
 }
 
 // Counts are only stored by a transaction that can't write, so this is a step of its own.
-fn count_again(series: Due) -> Due {
-  _ = db.snapshot(tx => counts.stored(edit tx, series.id))
-  series
+fn count_again(pending: PendingRebuild) -> PendingRebuild {
+  _ = db.snapshot(tx => counts.stored(edit tx, pending.id))
+  pending
 }
 
 // If another import has come meanwhile, the rebuild that it asked for stands.
-fn finish(edit tx: Tx, _now: Due?, begun: Due) {
+fn finish(edit tx: Tx, _now: PendingRebuild?, begun: PendingRebuild) {
   tx.execute("""
     update {access.series()} set rebuild_at = null
     where id = {begun.id} and rebuild_number = {begun.rebuild_number}

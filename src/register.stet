@@ -66,11 +66,11 @@ pub fn last_disposal(edit tx: Tx, series_id: Int) -> Moment? {
 
 data Numbered is Row { id: Int, entry: Entry }
 data Listed is Json { id: Int, entry: Flat<Entry> }
-data Search is http.Query { reference: Text? }
+data EntryQuery is http.Query { reference: Text? }
 
-fn list_entries(_: SignedIn<User>, search: Search, paging: owned.Wanted<1000>) -> Page<Listed> {
+fn list_entries(_: SignedIn<User>, query: EntryQuery, paging: owned.Wanted<1000>) -> Page<Listed> {
   var rows = access.register()
-  if search.reference is some(reference) { rows = rows.where("reference = {reference}") }
+  if query.reference is some(reference) { rows = rows.where("reference = {reference}") }
   Page { items, next } = db.page<Numbered>(rows, "id", paging.page())
   Page { items: items.map(row => Listed { id: row.id, entry: Flat(row.entry) }), next }
 }
