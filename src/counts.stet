@@ -2,7 +2,6 @@
 part counts_lemmas
 
 import json { Json }
-import time { YearMonth }
 import server/cached
 import server/db { Tx }
 import ./files { Found }
@@ -22,10 +21,6 @@ pub fn group_under(schedule: Schedule, found: Found) -> Group {
 }
 
 pub type Counts = Map<Group, Tally>
-
-spec fn due_in(counts: Counts, group: Group, month: YearMonth) -> Int {
-  if counts.get(group) is some(found) { found.due_in(month) } else { 0 }
-}
 
 spec fn figure_in(counts: Counts, group: Group, window: Window, figure: Figure) -> Int {
   if counts.get(group) is some(found) { found.figure(window, figure) } else { 0 }
@@ -53,33 +48,14 @@ pub spec fn are_counts_of(counts: Counts, history: History, all: [Found]) -> Boo
 }
 
 fn count_file(edit counts: Counts, history: History, found: Found) {
-  claim counts.values().sum(part => part.files) == (old counts).values().sum(part => part.files) + 1
-
-  claim counts.values().sum(part => part.held)
-    == (old counts).values().sum(part => part.held) + if found.is_held { 1 } else { 0 }
-
-  // It's due in one month of one group, if at all, and no other month's count changes.
-  claim every group: Group, month: YearMonth {
-    is_here = group == group_of(history, found)
-      and standing_of(history, found) is :due(day)
-      and day.year_month() == month
-
-    due_in(counts, group, month) == due_in(old counts, group, month) + if is_here { 1 } else { 0 }
-  }
-
+  // In every forecast, the file adds one to just the figures that it counts in, in its own group. A
+  // held file counts as held, and in no month.
   claim every group: Group, window: Window, figure: Figure {
     is_here =
       group == group_of(history, found) and window.counts(standing_of(history, found), figure)
 
     figure_in(counts, group, window, figure)
       == figure_in(old counts, group, window, figure) + one_if(is_here)
-  }
-
-  // A held file is never counted as due.
-  claim every group: Group, month: YearMonth {
-    if found.is_held {
-      due_in(counts, group, month) == due_in(old counts, group, month)
-    }
   }
 
   dates = found.file.dates.value
