@@ -38,7 +38,14 @@ data NewFile is Json { reference: Name, series_id: Int, agency: Name, dates: jso
 
 pub data Found is Row { file: File, is_held: Bool, kept_until: Date? }
 
-// Every file, with whether it's under any hold. Nothing else works that out.
+// Files are read in batches of 1,000 or 2,000. So while no more than this many have holds of their
+// own, reading all the holds costs no more than looking up each file of a batch. It's a Sql so that
+// it's part of the statement's text, where Postgres can plan by it.
+const few_held_files: Sql = "1000"
+
+// Every file, with whether it's under any hold. Every route and recount learns that here. The rules
+// `held_file_is_kept` and `held_file_stays_in_its_series` in database.stet work it out for
+// themselves, so a new kind of hold has to be added to them too.
 //
 // For a plain `exists`, Postgres reads all the holds for each batch of files. That's fastest while
 // few files are held. Past that, `offset 0` has it look up each file in the index, which it
@@ -50,7 +57,7 @@ pub fn with_holds() -> sql.Rows<Found> {
         select 1 from {access.holds()}
         where hold.series_id = file.series_id and hold.series_id is not null)
       or case
-        when exists (select distinct hold.file_id from {access.holds()} offset 1000)
+        when exists (select distinct hold.file_id from {access.holds()} offset {few_held_files})
         then exists (select 1 from {access.holds()} where hold.file_id = file.id offset 0)
         else exists (select 1 from {access.holds()} where hold.file_id = file.id)
       end as is_held
