@@ -8,6 +8,7 @@ import server/row
 import server/verbs { Verbs }
 import ./access { Admin, Role, User }
 import ./names { Name }
+import ./parameters
 
 pub fn add_routes(edit router: http.Router<User>) {
   router.change("POST /accounts", add_account)
@@ -15,6 +16,9 @@ pub fn add_routes(edit router: http.Router<User>) {
   // A token is never stored, so a retry can't be sent the same one. It gets a new one.
   router.change("POST /accounts/:id/token", replace_token, key: :ignored)
 }
+
+// No query types are listed here, so any query parameter is refused.
+pub const queries: List<parameters.Taken> = []
 
 data NewAccount is Json { name: Name, role: Role }
 data Added is Json, Row { id: Int }

@@ -12,6 +12,7 @@ import ./counts { Group, group_of, standing_of }
 import ./days { this_month }
 import ./files { FileStatus, Found }
 import ./long_reads { let_others_run }
+import ./parameters
 import ./retention { History }
 import ./schedules
 import ./selection { Filters, Selection }
@@ -25,6 +26,12 @@ pub fn add_routes(edit router: http.Router<User>) {
     group.read("GET /due.csv", download)
   })
 }
+
+// A route refuses any query parameter that isn't a field of a type that's listed for it here.
+pub const queries: List<parameters.Taken> = [
+  parameters.of<DueQuery>("GET /due").plus<Filters>().plus<owned.Wanted<1000>>(),
+  parameters.of<DueQuery>("GET /due.csv").plus<Filters>(),
+]
 
 const batch_size = 1000
 const max_remembered = 100_000

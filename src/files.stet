@@ -11,6 +11,7 @@ import server/verbs { Verbs }
 import ./access { Editor, Files, User }
 import ./days { local_date }
 import ./names { Name }
+import ./parameters
 import ./register
 import ./retention { Action, Dates, History, Schedule }
 import ./schedules
@@ -24,6 +25,11 @@ pub fn add_routes(edit router: http.Router<User>) {
   turns.change(edit router, "PUT /files/:id", replace_file)
   turns.change(edit router, "DELETE /files/:id", delete_file)
 }
+
+// A route refuses any query parameter that isn't a field of a type that's listed for it here.
+pub const queries: List<parameters.Taken> = [
+  parameters.of<FileQuery>("GET /files").plus<owned.Wanted<1000>>(),
+]
 
 pub data File is Json, Row {
   id: Id<Files>,

@@ -12,6 +12,7 @@ import ./counts { Counts, are_counts_of, group_of, standing_of }
 import ./days { this_month }
 import ./files { Found }
 import ./long_reads { let_others_run }
+import ./parameters
 import ./retention { History }
 import ./selection { Filters, Selection }
 import ./series { Series, all_by_code }
@@ -24,6 +25,12 @@ pub fn add_routes(edit router: http.Router<User>) {
     group.read("GET /forecast.csv", download)
   })
 }
+
+// A route refuses any query parameter that isn't a field of a type that's listed for it here.
+pub const queries: List<parameters.Taken> = [
+  parameters.of<ForecastQuery>("GET /forecast").plus<Filters>(),
+  parameters.of<ForecastQuery>("GET /forecast.csv").plus<Filters>(),
+]
 
 const usual_months = 36
 

@@ -14,6 +14,7 @@ import server/verbs { Verbs }
 import ./access { Editor, Holds, User }
 import ./files { File, Found }
 import ./names { Description }
+import ./parameters
 import ./register
 import ./series
 import ./turns
@@ -23,6 +24,9 @@ pub fn add_routes(edit router: http.Router<User>) {
   router.read("GET /holds", list_holds)
   turns.change(edit router, "DELETE /holds/:id", lift)
 }
+
+// A route refuses any query parameter that isn't a field of a type that's listed for it here.
+pub const queries: List<parameters.Taken> = [parameters.of<owned.Wanted<1000>>("GET /holds")]
 
 data Hold is Json, Row {
   id: Id<Holds>,

@@ -7,6 +7,7 @@ import server/http
 import ./access { Change, Editor, User }
 import ./files { Found }
 import ./import_sheet { Sheet, SheetRow }
+import ./parameters
 import ./rebuild
 import ./register
 import ./retention { Dates }
@@ -17,6 +18,9 @@ pub fn add_routes(edit router: http.Router<User>) {
     turns.change(edit group, "POST /imports", import_files)
   })
 }
+
+// A route refuses any query parameter that isn't a field of a type that's listed for it here.
+pub const queries: List<parameters.Taken> = [parameters.of<ImportQuery>("POST /imports")]
 
 const batch_size = 2000
 

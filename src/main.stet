@@ -63,6 +63,19 @@ fn add_routes(edit router: http.Router<User>) {
   router.health("/healthz", () => true)
 }
 
+// The query parameters that those routes take.
+pub const queries = accounts.queries
+  + series.queries
+  + schedules.queries
+  + files.queries
+  + holds.queries
+  + imports.queries
+  + forecast.queries
+  + due.queries
+  + outcomes.queries
+  + register.queries
+  + saved_filters.queries
+
 // HOSTS lists the names that the server answers to, DATABASE_URL names the database, and TZ the
 // archive's time zone.
 pub fn main() {
@@ -97,7 +110,7 @@ pub fn main() {
         request => access.sign_in(request, admin_token),
         http.json_errors,
         add_routes,
-        order: parameters.Checked {},
+        order: parameters.Checked { queries },
       )
     }
   })

@@ -12,6 +12,7 @@ import ./days { local_date, local_zone }
 import ./files { FileStatus, Found }
 import ./holds { LiftedHold }
 import ./names { Description }
+import ./parameters
 import ./register { Entry, Outcome }
 import ./retention { EventDate, History }
 import ./schedules
@@ -21,6 +22,9 @@ import ./turns
 pub fn add_routes(edit router: http.Router<User>) {
   turns.change(edit router, "POST /outcomes", record)
 }
+
+// No query types are listed here, so any query parameter is refused.
+pub const queries: List<parameters.Taken> = []
 
 type FileIds = List<Int>
   where 1 <= it.size <= 1000 and Set.of(it).size == it.size, "must have 1 to 1,000 different ids"

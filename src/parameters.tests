@@ -1,5 +1,6 @@
 import keys
 import server/scenarios { Reply, anonymous }
+import ./main
 import ./scene { admin, import_rows, list_size, test_keys, with_server }
 
 with scenarios
@@ -61,7 +62,7 @@ test "the first unknown parameter is named, after a wrong role and before any ot
   })
 }
 
-const names: List<Str> = [
+const usual_names: List<Str> = [
   "action", "after", "agency", "change_agency", "filter", "limit", "month", "months", "reference",
   "saved_filter", "series", "series_id", "trigger", "id", "unheard_of",
 ]
@@ -71,12 +72,20 @@ test "no route ignores any parameter" {
   with_server(() => {
     routes = scenarios.served_routes().filter(((_, pattern)) => pattern != "/healthz")
     expect not routes.is_empty()
+    names = Set.of(usual_names.map(name => copy name) + main.queries.flat_map(taken => taken.names))
     for (method, pattern) in routes {
       for name in names {
         reply = admin().call(method, "{pattern.replace(":id", "1")}?{name}=%FF", "", :text)
         expect reply.status() == 400 and (method == "HEAD" or refuses(reply, name))
       }
     }
+  })
+}
+
+test "parameters are listed only for routes that there are" {
+  with_server(() => {
+    routes = scenarios.served_routes().map(((method, pattern)) => "{method} {pattern}")
+    for taken in main.queries { expect routes.has(taken.route) }
   })
 }
 

@@ -8,9 +8,15 @@ import server/http { SignedIn }
 import server/owned
 import server/verbs { Verbs }
 import ./access { Editor, User }
+import ./parameters
 import ./retention { Dates, Schedule }
 
 pub fn add_routes(edit router: http.Router<User>) { router.read("GET /outcomes", list_entries) }
+
+// A route refuses any query parameter that isn't a field of a type that's listed for it here.
+pub const queries: List<parameters.Taken> = [
+  parameters.of<EntryQuery>("GET /outcomes").plus<owned.Wanted<1000>>(),
+]
 
 pub type Outcome = destroyed | transferred | kept
 pub Outcome is Json

@@ -9,6 +9,7 @@ import server/row_ids { Id }
 import server/verbs { Verbs }
 import ./access { Manager, SavedFilters, User }
 import ./names { Name }
+import ./parameters
 import ./selection { FilterText }
 
 pub fn add_routes(edit router: http.Router<User>) {
@@ -16,6 +17,9 @@ pub fn add_routes(edit router: http.Router<User>) {
   router.read("GET /filters", list_filters)
   router.change("DELETE /filters/:id", delete_filter)
 }
+
+// A route refuses any query parameter that isn't a field of a type that's listed for it here.
+pub const queries: List<parameters.Taken> = [parameters.of<owned.Wanted<100>>("GET /filters")]
 
 data SavedFilter is Json, Row { id: Id<SavedFilters>, name: Text, filter: FilterText }
 data NewFilter is Json { name: Name, filter: FilterText }

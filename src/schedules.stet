@@ -6,6 +6,7 @@ import server/db { Tx }
 import server/http { SignedIn }
 import server/verbs { Verbs }
 import ./access { Editor, User }
+import ./parameters
 import ./retention { EventDate, History, Revision, Schedule }
 import ./series
 import ./turns
@@ -14,6 +15,9 @@ pub fn add_routes(edit router: http.Router<User>) {
   turns.change(edit router, "POST /series/:id/revisions", revise)
   router.query("GET /series/:id/schedule", show_history)
 }
+
+// No query types are listed here, so any query parameter is refused.
+pub const queries: List<parameters.Taken> = []
 
 // The first of a series' rows is its original schedule, and the others are revisions.
 pub fn add(editor: Editor, edit tx: Tx, series_id: Int, new: Revision) {

@@ -9,6 +9,7 @@ import server/row_ids { Id }
 import server/verbs { Verbs }
 import ./access { AllSeries, Editor, User }
 import ./names { Description, Name }
+import ./parameters
 import ./retention { Revision, Schedule }
 import ./schedules
 import ./turns
@@ -17,6 +18,9 @@ pub fn add_routes(edit router: http.Router<User>) {
   turns.change(edit router, "POST /series", add_series)
   router.read("GET /series", list_series)
 }
+
+// A route refuses any query parameter that isn't a field of a type that's listed for it here.
+pub const queries: List<parameters.Taken> = [parameters.of<owned.Wanted<1000>>("GET /series")]
 
 pub data Series is Json, Row { id: Id<AllSeries>, code: Text, title: Text }
 data NewSeries is Json { code: Name, title: Description, schedule: Schedule }
