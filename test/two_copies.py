@@ -9,55 +9,19 @@ import calendar
 import csv
 import datetime
 import io
-import json
 import os
 import random
-import subprocess
 import time
 import urllib.error
-import urllib.request
 from collections import Counter
 from concurrent.futures import ThreadPoolExecutor
 
-TOKEN = "the-admin-token-of-this-script"
-PORTS = [int(os.environ["PORT"]), int(os.environ["PORT"]) + 1]
+from harness import MAX_ROWS, running, timed
+
 SHEETS = int(os.environ.get("SHEETS", 1))
 SERIES = int(os.environ.get("SERIES", 50))
-MAX_ROWS = 100_000
 MAX_MONTHS = 600
 FIGURES = ["held", "beyond_horizon", "files", "overdue", "awaiting_trigger"]
-
-
-def call(copy, method, path, body=None):
-    is_json = isinstance(body, dict)
-    request = urllib.request.Request(
-        f"http://127.0.0.1:{PORTS[copy]}{path}",
-        data=(json.dumps(body) if is_json else body or "").encode() or None,
-        method=method,
-        headers={
-            "Authorization": f"Bearer {TOKEN}",
-            "Content-Type": "application/json" if is_json else "text/csv",
-        },
-    )
-    with urllib.request.urlopen(request, timeout=300) as reply:
-        text = reply.read().decode("utf-8-sig")
-        return json.loads(text) if "json" in reply.headers.get("content-type", "") else text
-
-
-def timed(what, action):
-    began = time.monotonic()
-    result = action()
-    print(f"{what}: {time.monotonic() - began:.2f} s", flush=True)
-    return result
-
-
-def wait_until_up(copy):
-    for _ in range(600):
-        try:
-            return call(copy, "GET", "/healthz")
-        except OSError:
-            time.sleep(0.1)
-    raise SystemExit("the server didn't start")
 
 
 def schedule(months):
@@ -95,9 +59,9 @@ def figures_of(line):
     return line["due"] + [line[figure] for figure in FIGURES]
 
 
-def forecast(copy, months=36, query=""):
+def forecast(server, months=36, query=""):
     """Returns the forecast's months, and each series' line."""
-    reply = call(copy, "GET", f"/forecast?months={months}&{query}")
+    reply = server.get(f"/forecast?months={months}&{query}")
     lines = reply["lines"]
     for line in lines:
         assert sum(line["due"]) + line["held"] + line["beyond_horizon"] == line["files"]
@@ -106,13 +70,13 @@ def forecast(copy, months=36, query=""):
     return reply["months"], {line["series"]["code"]: line for line in lines}
 
 
-def check():
+def check(copies):
     rng = random.Random(1)
     periods = {}
     for series in range(1, SERIES + 1):
         periods[series] = rng.randrange(480)
         body = {"code": f"S{series}", "title": "Papers", "schedule": schedule(periods[series])}
-        assert call(0, "POST", "/series", body)["id"] == series
+        assert copies[0].post("/series", body)["id"] == series
 
     def random_file(n):
         closed = datetime.date.today() - datetime.timedelta(rng.randrange(15_000))
@@ -122,107 +86,109 @@ def check():
     files = [random_file(n) for n in range(SHEETS * MAX_ROWS)]
     sheets = [sheet_of(files[at:at + MAX_ROWS]) for at in range(0, len(files), MAX_ROWS)]
     try:
-        call(0, "POST", "/imports", sheets[0] + "one too many,S1,Water,\n")
+        copies[0].post("/imports", sheets[0] + "one too many,S1,Water,\n")
         raise SystemExit("a sheet over the limit was accepted")
     except urllib.error.HTTPError as refusal:
         assert refusal.code == 413
 
     def import_all():
         for sheet in sheets:
-            assert timed("import", lambda: call(0, "POST", "/imports", sheet))["added"] == MAX_ROWS
+            assert timed("import", lambda: copies[0].post("/imports", sheet))["added"] == MAX_ROWS
 
     # Each manager changes a series of their own, so the outcome doesn't depend on the order.
     def manage(series, importing):
         turn = 0
         while turn < 3 or not importing.done():
             turn += 1
-            hold = call(turn % 2, "POST", "/holds", {"series_id": series, "reason": "Suit"})
-            line = forecast(1 - turn % 2)[1][f"S{series}"]
+            hold = copies[turn % 2].post("/holds", {"series_id": series, "reason": "Suit"})
+            line = forecast(copies[1 - turn % 2])[1][f"S{series}"]
             assert line["held"] == line["files"], "the other copy counted a held file as due"
             periods[series] = turn % 480
             body = {"schedule": schedule(periods[series]), "retroactive": True}
-            call(turn % 2, "POST", f"/series/{series}/revisions", body)
-            call(1 - turn % 2, "DELETE", f"/holds/{hold['id']}")
+            copies[turn % 2].post(f"/series/{series}/revisions", body)
+            copies[1 - turn % 2].delete(f"/holds/{hold['id']}")
 
     with ThreadPoolExecutor(4) as pool:
         importing = pool.submit(import_all)
         for work in [importing] + [pool.submit(manage, series, importing) for series in (1, 2, 3)]:
             work.result()
 
-    assert timed("import again", lambda: call(1, "POST", "/imports", sheets[0]))["added"] == 0
-    call(0, "POST", "/holds", {"series_id": 2, "reason": "Suit"})
+    assert timed("import again", lambda: copies[1].post("/imports", sheets[0]))["added"] == 0
+    copies[0].post("/holds", {"series_id": 2, "reason": "Suit"})
     held_files = {f"F{n}" for n in rng.sample(range(len(files)), 20)}
     for reference in held_files:
-        file_id = call(0, "GET", f"/files?reference={reference}")["items"][0]["id"]
-        call(1, "POST", "/holds", {"file_id": file_id, "reason": "Suit"})
+        file_id = copies[0].get(f"/files?reference={reference}")["items"][0]["id"]
+        copies[1].post("/holds", {"file_id": file_id, "reason": "Suit"})
 
     of_one_agency = [file for file in files if file[2] == "Agency 7"]
-    for copy in (0, 1):
-        timed("forecast, recounted", lambda: forecast(copy))
-        timed("forecast, stored", lambda: forecast(copy))
+    for server in copies:
+        timed("forecast, recounted", lambda: forecast(server))
+        timed("forecast, stored", lambda: forecast(server))
         for query, chosen in (("agency=Agency+7", of_one_agency), ("", files)):
-            months, lines = forecast(copy, MAX_MONTHS, query)
+            months, lines = forecast(server, MAX_MONTHS, query)
             expected = recount(chosen, periods, {2}, held_files, months)
             expected = {code: line for code, line in expected.items() if any(line) or not query}
             assert {code: figures_of(line) for code, line in lines.items()} == expected
 
-    text = timed("spreadsheet", lambda: call(0, "GET", f"/forecast.csv?months={MAX_MONTHS}"))
+    text = timed("spreadsheet", lambda: copies[0].get(f"/forecast.csv?months={MAX_MONTHS}"))
     rows = list(csv.reader(io.StringIO(text)))[1:-1]
     assert {row[0]: [int(cell) for cell in row[2:]] for row in rows} == expected
 
     for at in (0, 1, MAX_MONTHS // 4):
-        text = timed("due list", lambda: call(1, "GET", f"/due.csv?month={months[at]}"))
+        text = timed("due list", lambda: copies[1].get(f"/due.csv?month={months[at]}"))
         listed = Counter(row["Series"] for row in csv.DictReader(io.StringIO(text)))
         assert listed == {code: line[at] for code, line in expected.items() if line[at]}
 
-    hold_while_destroying()
-    hold_series_while_destroying(sheets[0])
+    hold_while_destroying(copies)
+    hold_series_while_destroying(copies, sheets[0])
 
 
-def status(copy, path, body):
+def status(server, path, body):
     try:
-        call(copy, "POST", path, body)
+        server.post(path, body)
         return 201
     except urllib.error.HTTPError as refusal:
         return refusal.code
 
 
-def destroy(file):
-    return status(0, "/outcomes", {"file_ids": [file["id"]], "outcome": "destroyed", "note": "Done"})
+def destroy(server, file):
+    body = {"file_ids": [file["id"]], "outcome": "destroyed", "note": "Done"}
+    return status(server, "/outcomes", body)
 
 
-def overdue_files():
+def overdue_files(server):
     today = datetime.date.today().isoformat()
-    items = call(0, "GET", "/due?limit=100")["items"]
+    items = server.get("/due?limit=100")["items"]
     files = [item["file"] for item in items if item["due_on"] < today]
     assert files
     return files
 
 
-def hold_while_destroying():
+def hold_while_destroying(copies):
     """Sends a hold to one copy as the other is told to destroy its file, and only one may win."""
     with ThreadPoolExecutor(2) as pool:
-        for file in overdue_files():
-            destroyed = pool.submit(destroy, file)
-            held = pool.submit(status, 1, "/holds", {"file_id": file["id"], "reason": "Suit"})
+        for file in overdue_files(copies[0]):
+            hold = {"file_id": file["id"], "reason": "Suit"}
+            destroyed = pool.submit(destroy, copies[0], file)
+            held = pool.submit(status, copies[1], "/holds", hold)
             assert (destroyed.result(), held.result()) in [(201, 404), (409, 201)]
 
 
-def hold_series_while_destroying(sheet):
+def hold_series_while_destroying(copies, sheet):
     """A hold on the series either stops the destruction, or isn't dated before it."""
     with ThreadPoolExecutor(2) as pool:
         def race(file, head_start):
-            destroyed = pool.submit(destroy, file)
+            destroyed = pool.submit(destroy, copies[0], file)
             time.sleep(head_start)
-            hold = call(1, "POST", "/holds", {"series_id": file["series_id"], "reason": "Suit"})
+            hold = copies[1].post("/holds", {"series_id": file["series_id"], "reason": "Suit"})
             if destroyed.result() != 409:
-                [entry] = call(0, "GET", f"/outcomes?reference={file['reference']}")["items"]
+                [entry] = copies[0].get(f"/outcomes?reference={file['reference']}")["items"]
                 moment = datetime.datetime.fromisoformat
                 assert moment(hold["placed_at"]) >= moment(entry["recorded_at"])
-            call(1, "DELETE", f"/holds/{hold['id']}")
+            copies[1].delete(f"/holds/{hold['id']}")
 
-        first, *others = overdue_files()
-        importing = pool.submit(call, 0, "POST", "/imports", sheet)
+        first, *others = overdue_files(copies[0])
+        importing = pool.submit(copies[0].post, "/imports", sheet)
         time.sleep(0.2)
         race(first, head_start=0.1)
         importing.result()
@@ -231,17 +197,8 @@ def hold_series_while_destroying(sheet):
 
 
 def main():
-    servers = []
-    try:
-        for copy, port in enumerate(PORTS):
-            settings = {**os.environ, "PORT": str(port), "ADMIN_TOKEN": TOKEN}
-            servers.append(subprocess.Popen([os.environ["PROGRAM"]], env=settings))
-            wait_until_up(copy)
-        check()
-    finally:
-        for server in servers:
-            server.terminate()
-            server.wait()
+    with running(copy=0) as first, running(copy=1) as second:
+        check([first, second])
 
 
 main()
