@@ -14,38 +14,43 @@
 11. The reference of a file that was destroyed or transferred is never used again.
 
 ## Other rules
-- A file that fell due before this month counts in the forecast's first month, since its review still has to be staffed. `overdue` says how many of those there are.
-- A file whose trigger hasn't happened counts as beyond the horizon. `awaiting_trigger` says how many of those there are.
-- An agency is a file's, so several agencies can share a series.
+
+### Accounts
 - Any manager may change any series, file or hold. An admin may do all that a manager may, and each sees only their own saved filters. Their ids count up across all accounts, so they show how many others have been saved.
-- An account can't be removed, so shut one out by replacing its token. A change that already has its turn still finishes. ADMIN_TOKEN ends only when that setting is changed, which leaves any token that was handed out for its account, number 1.
-- A revision with an effective date leaves a file on the schedule that it had if the file's date for that schedule's trigger, or for the revision's own, is before the effective date. A date on that day isn't before it. The revision takes over every other file at once, even if its date is still to come.
-- Revisions apply in the order in which they were made, so where several cover a file, the last wins, whatever their effective dates. They apply to a file's dates as they now stand, so adding or correcting a date can change its schedule. A revision can't be removed, so correct it with another.
-- A period's years and months are added in one go, so 29 February 2024 plus a year and a month is 29 March 2025.
+- An account can't be removed, so shut one out by replacing its token. A change that already has its turn still finishes. ADMIN_TOKEN ends only when that setting is changed, which leaves any token that was handed out for its account, number 1. No route lists the accounts, or says whose an entry's `account_id` is.
+
+### Schedules
 - A trigger is any name of lower-case letters, digits and underscores. A date starts a file's retention period only while the file's schedule names its trigger, and it may be in the future.
+- A period's years and months are added in one go, so 29 February 2024 plus a year and a month is 29 March 2025.
+- A revision with an effective date takes over the files that it covers at once, even if that date is still to come. A file whose date is on that very day is covered.
+- Revisions apply to a file's dates as they now stand, so adding or correcting a date can change its schedule. A revision can't be removed, so correct it with another.
+
+### Forecasts and due lists
+- A parameter of a forecast or a due list that's left blank is as good as left out, except that a blank `limit` gets 400. On any route, so does a blank parameter that it doesn't take, once the caller has signed in.
 - A filter's `trigger` is that of the schedule that governs each file. `=` and `in` match case, and `contains`, `starts_with` and `like` ignore it in ASCII.
-- A parameter of a forecast or a due list that's left blank is as good as left out, except that a blank `limit` gets 400. So does a parameter that a route doesn't take, even if it's blank, once the caller has signed in.
 - `action` takes one value, and isn't a field that a filter can compare. It picks held files and those awaiting their trigger too, by the action that their pages show.
-- This month's due list has the files that are due later in the month, which can't be destroyed or transferred yet. Each page shows the archive as it is when that page is asked for.
 - In a filtered forecast, each line counts only the matching files. A series with none is left out, unless its code alone satisfies the filter and no `action` is given.
+- This month's due list has the files that are due later in the month, which can't be destroyed or transferred yet. Each page shows the archive as it is when that page is asked for.
 - The spreadsheets mark only the codes, references and agencies that look like numbers or formulas with a ', and not every code that has a digit.
-- A held file's dates and agency can still be corrected. Its retention period keeps running, so it may be overdue as soon as the hold is lifted.
+
+### Holds
+- A hold on a series covers files that join it later. A held file's dates and agency can still be corrected. Its retention period keeps running, so it may be overdue as soon as the hold is lifted.
 - A hold's `placed_at` is when it gets its turn. If the copies' clocks disagree, a series' hold is dated no earlier than the last destruction or transfer in that series.
-- A hold on a series covers files that join it later.
-- A lifted hold is no longer listed. It only stops a destruction or a transfer whose `done_on` is after the day of its placing and before that of its lifting, or whose `recorded_at` a slow clock would put inside it. One on a series covers the files that are in it at the recording. One on a file follows it through renames and moves, but not to a new file that takes its reference.
-- Any outcome may follow either action. "Today" is the date in the archive's time zone when the outcome gets its turn, which is also its `recorded_at`.
-- A `done_on` after today gets 400, before any file is looked for. A destruction or a transfer gets 409 if its `done_on` is before any of its files' due dates, even if the file really was shredded early. Holds and due dates are taken as they stand at the recording, so a hold stops an outcome even if it was placed after `done_on`.
-- Any file can be kept, with any `done_on` up to today, and `until` has to be today or later. The `until` that was recorded last replaces the one before, even if it or its `done_on` is earlier. It stays with the file through corrections, imports, moves and holds, and after it has passed. A kept file that's held or awaiting its trigger stays so.
-- A kept file's action is `review` when its schedule's date is on or before `until`, even while it's held. Every other file's action is its schedule's.
-- The register is in order of recording, whatever each `done_on`. That's null in an entry from before the register had it.
-- A mistaken outcome can't be corrected, or marked as a mistake. No route lists the accounts, or says whose an entry's `account_id` is.
+- A lifted hold is no longer listed, and only stops a destruction or a transfer that would be dated inside it, as by a slow clock. One on a series covers the files that are in it at the recording. One on a file follows it through renames and moves, but not to a new file that takes its reference.
+
+### Outcomes
+- An outcome's `recorded_at` is when it gets its turn, and "today" is that moment's date in the archive's time zone. Its `until` and then its `done_on` are checked before any file is looked for.
+- The `until` that was recorded last replaces the one before, even if it or its `done_on` is earlier. It stays with the file through corrections, imports, moves and holds, and after it has passed. A kept file that's held or awaiting its trigger stays so, and a hold doesn't change its action.
+- Deleting a file records nothing and frees the reference. A kept file can be deleted or renamed from the day of its `until`, so to undo a mistaken keep, keep the file until today. No outcome can otherwise be corrected, or marked as a mistake.
 - An entry's `until` is null unless its file was kept, and its `due_on` is null if the file was held or awaiting its trigger. The register's `reference` finds entries by the reference that the file had then.
-- Deleting a file is for one that was entered by mistake. It records nothing and frees the reference. A kept file can be deleted or renamed from the day of its `until`, so to undo a mistaken keep, keep the file until today.
+
+### Imports and stored counts
+- An import matches files by reference. Agencies have to match exactly, even in case, unless `change_agency` is true, and a blank one isn't. An empty cell clears that date. A reference may appear only once in a sheet, and its series has to exist. A misspelt column is taken for another trigger, and a sheet that was cut off after a row's last comma clears that date, both with no warning.
 - An import checks a row whose file was destroyed or transferred like any other, and then passes over it and counts it in `skipped`.
-- An import matches files by reference. Agencies have to match exactly, even in case, unless `change_agency` is true, and a blank one isn't. An empty cell clears that date, and a date that has no column is kept. A reference may appear only once in a sheet, and its series has to exist. A misspelt column is taken for another trigger, and a sheet that was cut off after a row's last comma clears that date, both with no warning.
-- Changes to the archive take turns, so they wait for an import that's under way. One that isn't done in five minutes gets 503, and one whose client has hung up may still be made. Forecasts, other reads, and changes to accounts and filters don't wait.
-- Counts never lag behind an import. It shows at once, and the overnight rebuild counts its series again, ready for the morning.
-- An import that's under way at 02:00 has its series rebuilt as soon as it's saved. One that begins during a rebuild gets another the next night, or at once if its copy's clock hasn't reached 02:00.
+- An import shows in the counts at once, and the overnight rebuild counts its series again, ready for the morning. One that's under way at 02:00 has its series rebuilt as soon as it's saved. One that begins during a rebuild gets another the next night, or at once if its copy's clock hasn't reached 02:00.
 - Stored counts are kept in each copy's memory for up to a day. The overnight rebuild leaves them ready in the copy that ran it, and any other recounts when it's first asked. A change made directly in the database isn't noticed until they're recounted, so restart the server after one.
+
+### Waits and limits
+- Changes to the archive take turns. One that isn't done in five minutes gets 503, and one whose client has hung up may still be made.
 - Managers are trusted, so there are no quotas. Four slow forecasts or due lists make a copy's others wait, and nothing limits how many filters, revisions or agencies are saved. A recount slows with each revision, and a forecast gets 507 if one series has over about 500,000 agencies. A due list goes through every file until its page is full, and its spreadsheet gets 507 past about 128 MB, or two million ordinary files.
-- Limits: a sheet has up to 100,000 files and 16 MiB, a file 32 dates in the years 1 to 8999, a period 500 years plus 6,000 months, a forecast 600 months, an outcome 1,000 files, and a filter 10,000 bytes. A `done_on` is in the year 1 or later. Codes, references, agencies and names have up to 200 characters, with no space at either end, and titles, reasons and notes 2,000.
+- Limits: a sheet has up to 100,000 files and 16 MiB, a file 32 dates in the years 1 to 8999, a period 500 years plus 6,000 months, a forecast 600 months, and a filter 10,000 bytes. A `done_on` is in the year 1 or later. Codes, references, agencies and names have up to 200 characters, with no space at either end, and titles, reasons and notes 2,000.
